@@ -1,0 +1,78 @@
+// Runs a plan over units written as "." for conforming and "x" for a defect. Returns a letter for
+// each unit: the first of its mode, in upper case if it's selected.
+fn modes(plan: Plan, units: Str, seed: Seed = 7) -> Text {
+  var run = Run(plan, seed, 1), letters = ""
+  for unit in units.bytes {
+    letter = run.mode.name[..1]
+    letters.add(if run.selects(run.next) { letter.upper_ascii() } else { letter })
+    run = run.after(unit == '.')
+  }
+
+  letters
+}
+
+// With one in one, sampling selects every unit, so these examples don't depend on the draw.
+const every_unit = Plan { clearance: 3, one_in: 1, watch_run: 2 }
+
+test "a defect during full inspection starts the count again" {
+  expect modes(every_unit, ".....") == "FFFSS"
+  expect modes(every_unit, "..x....") == "FFFFFFS"
+}
+
+test "a second defect reverts on the last unit of the watch run, and not after it" {
+  expect modes(every_unit, "...xx.") == "FFFSWF"
+  expect modes(every_unit, "...x.x....") == "FFFSWWFFFS"
+  expect modes(every_unit, "...x..x...") == "FFFSWWSWWS"
+}
+
+test "a seed's choices stay the same from one release to the next" {
+  plan = Plan { clearance: 1, one_in: 4, watch_run: 1 }
+  expect modes(plan, ".".repeat(21)) == "FssSssSssSsssssSssSss"
+  expect modes(plan, ".".repeat(21), seed: 8) != modes(plan, ".".repeat(21))
+}
+
+test "each place in a block is selected about as often as the others" {
+  letters = modes(Plan { clearance: 1, one_in: 5, watch_run: 1 }, ".".repeat(25_001))
+  for place in 0..5 {
+    expect 900 <= letters.bytes[1..].chunks(5).list().count(block => block[place] == 'S') <= 1_100
+  }
+}
+
+type Small = Int where 1 <= it <= 4
+type Quality = Int where 0 <= it <= 3  // A unit is a defect if this is 0.
+
+// This reads the spec's rules off the list of units, a stretch between two switches at a time. It
+// takes only the choice within a block from the code.
+test "a run follows the spec" (
+  clearance: Small,
+  one_in: Small,
+  watch_run: Small,
+  seed: Seed,
+  qualities: [Quality; 60],
+) {
+  units = qualities.map(quality => if quality == 0 { "x" } else { "." }).join("")
+  letters = modes(Plan { clearance, one_in, watch_run }, units, seed)
+
+  var at = 0
+  while at < units.size {
+    cleared = units[at..].find_bytes(".".repeat(clearance))
+    sampling_from = if cleared is some(offset) { at + offset + clearance } else { units.size }
+    expect letters[at..sampling_from] == "F".repeat(sampling_from - at)
+
+    var inspected = List<u8>()
+    at = sampling_from
+    while at < units.size {
+      is_watched = inspected.last_items(watch_run).has('x')
+      expect letters[at].lower_ascii() == if is_watched { 'w' } else { 's' }
+      if (at - sampling_from) % one_in == 0 and at + one_in <= units.size {
+        block = letters[at..at + one_in]
+        expect block.cut('F').0.bytes.count(letter => letter is 'S' | 'W') == 1
+      }
+
+      if letters[at] is 'S' | 'W' { inspected.push(units[at]) }
+      is_second_defect = letters[at] == 'W' and units[at] == 'x'
+      at += 1
+      if is_second_defect { break }
+    }
+  }
+}

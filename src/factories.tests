@@ -1,5 +1,6 @@
+import tasks
 import server/scenarios { anonymous }
-import ./helpers { named, sign_up, with_server }
+import ./helpers { add_factory, give_role, named, sign_up, with_server }
 
 with scenarios
 
@@ -14,5 +15,37 @@ test "a member can create up to 20 named factories" {
 
     expect ann.post("/factories", named("Acme")).status() == 409
     expect sign_up("bo").post("/factories", named("Acme")).status() == 201
+  })
+}
+
+test "an auditor reads, a stranger sees nothing, and a removed person becomes a stranger" {
+  with_server(() => {
+    (ann, bo) = (sign_up("ann"), sign_up("bo"))
+    factory = add_factory(ann, "Acme")
+    expect bo.get("{factory}/people").status() == 404
+    expect give_role(ann, factory, "nobody", "auditor").status() == 404
+
+    bo_id = give_role(ann, factory, "bo", "auditor").text_at("id")
+    expect bo.get("/factories").text_at("items.0.role") == "auditor"
+    expect bo.get("{factory}/people").int_at("items.size") == 2
+    expect give_role(bo, factory, "bo", "engineer").status() == 403
+
+    expect ann.delete("{factory}/people/{bo_id}").status() == 204
+    expect bo.get("{factory}/people").status() == 404
+    expect bo.get("/factories").int_at("items.size") == 0
+  })
+}
+
+test "when the last two engineers step down at once, one has to stay" {
+  with_server(() => {
+    names: List<Text> = ["ann", "bo"]
+    people = names.map(name => sign_up(name))
+    factory = add_factory(people[0], "Acme")
+    _ = give_role(people[0], factory, "bo", "engineer")
+    statuses = simulate(only: [], () => {
+      tasks.map_index(2, i => give_role(people[i], factory, names[i], "auditor").status())
+    })
+
+    expect statuses.has(200) and statuses.has(409)
   })
 }

@@ -1,7 +1,7 @@
 // Steps that the scenario tests share. They run the real server on a simulated network, disk and
 // clock.
 import json
-import server/scenarios { TestClient, anonymous, as_user }
+import server/scenarios { Reply, TestClient, anonymous, as_user }
 import ./main
 
 pub fn with_server(scenario: fn()) { scenarios.run(main.main, scenario) }
@@ -10,14 +10,13 @@ pub fn sign_up(name: Str) -> TestClient {
   as_user(name).with_login(anonymous().post("/join", "name={name}&password={name}+password", :form))
 }
 
-pub fn log_in(name: Str) -> TestClient {
-  as_user(name)
-    .with_login(anonymous().post("/login", "name={name}&password={name}+password", :form))
-}
-
 pub fn named(name: Str) -> Text { json.object().put("name", name).finish() }
 
 // Returns the new factory's path.
 pub fn add_factory(founder: TestClient, name: Str) -> Text {
   "/factories/{founder.post("/factories", named(name)).text_at("id")}"
+}
+
+pub fn give_role(by: TestClient, factory: Str, name: Str, role: Str) -> Reply {
+  by.post("{factory}/people", json.object().put("name", name).put("role", role).finish())
 }

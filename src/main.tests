@@ -2,19 +2,29 @@
 import server/access_test { Customer }
 import server/request_search
 import server/scenarios
-import ./helpers { add_factory, log_in, sign_up, with_server }
+import ./helpers { add_factory, give_role, sign_up, with_server }
 
 with scenarios
 
 fn set_up_customer(name: Str) -> Customer {
-  (owner, spare) = (sign_up(name), log_in(name))
-  _ = add_factory(owner, "{name} works")
-  Customer { people: [owner], leavers: [(spare, spare.new_request("POST", "/logout", ""))] }
+  (engineer, auditor, spare) = (sign_up(name), sign_up("{name}-audit"), sign_up("{name}-spare"))
+  factory = add_factory(engineer, "{name} works")
+  _ = give_role(engineer, factory, "{name}-audit", "auditor")
+  spare_id = give_role(engineer, factory, "{name}-spare", "engineer").text_at("id")
+  Customer {
+    people: [engineer, auditor],
+    refused: [(auditor, "POST /factories/:factory/*")],
+    leavers: [(spare, engineer.new_request("DELETE", "{factory}/people/{spare_id}", ""))],
+  }
 }
 
 test "each route keeps factories apart" {
   set_time_limit(5m)
-  access_test.run(with_server, set_up_customer)
+
+  // An engineer may give a role to any account, since one auditor may serve several factories.
+  access_test.run(with_server, set_up_customer, [
+    :shared_input("POST /factories/:factory/people", "name"),
+  ])
 }
 
 test "no sequence of requests breaks a rule" (seed: request_search.Seed) {

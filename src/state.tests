@@ -4,6 +4,8 @@
 fn sample_state() -> State {
   var state = State {}
   state.factories.insert("acme", Factory { name: "Acme", number: 1, founder: "ann" })
+  state.roles.insert(("acme", "ann"), :engineer)
+  state.roles.insert(("acme", "audrey"), :auditor)
   state
 }
 
@@ -21,4 +23,19 @@ test "a factory is never changed or removed" {
   expect is_allowed("bo", state => state.factories.insert("other", other))
   expect not is_allowed("bo", state => state.factories.put("acme", other))
   expect not is_allowed("ann", state => state.factories.remove("acme"))
+}
+
+test "only an engineer gives or takes a role, but anyone may leave" {
+  expect is_allowed("ann", state => state.roles.put(("acme", "bo"), :engineer))
+  expect not is_allowed("bo", state => state.roles.put(("acme", "bo"), :auditor))
+  expect not is_allowed("audrey", state => state.roles.put(("acme", "audrey"), :engineer))
+  expect not is_allowed("bo", state => state.roles.remove(("acme", "audrey")))
+  expect is_allowed("audrey", state => state.roles.remove(("acme", "audrey")))
+}
+
+test "a factory has at most 10,000 people" {
+  count = each(10_000, 10_001)
+  expect (count == 10_000) == is_allowed("ann", state => {
+    for i in 2..count { state.roles.put(("acme", "{i}"), :auditor) }
+  })
 }

@@ -2,6 +2,7 @@
 // themselves. A stranger gets 404, as if the factory didn't exist.
 import error
 import server/http { SignedIn }
+import ./production { Line }
 import ./state { Role, State }
 
 pub type Action = read | manage
@@ -30,4 +31,17 @@ pub fn permit(
 // Anyone may leave a factory, but only an engineer may remove someone else.
 pub fn permit_removal(state: State, caller: SignedIn<Text>, factory: Str, member: Str) {
   permit(state, caller, factory, if member == caller.id { :read } else { :manage })
+}
+
+// Returns the line, or fails unless the caller may do this in its factory.
+pub fn line(state: State, caller: SignedIn<Text>, id: Str, action: Action) -> Line {
+  claim if succeeds { state.lines.row(id) == result }
+  claim if succeeds { state.roles.row((result.factory, caller.id)) is not none }
+  claim if succeeds and action is :manage {
+    state.roles.row((result.factory, caller.id)) == :engineer
+  }
+
+  found = error.found(state.lines.get(id))
+  permit(state, caller, found.factory, action)
+  found
 }

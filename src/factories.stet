@@ -5,7 +5,8 @@ import server/http { Created, Reply, Request, Response, SignedIn }
 import server/verbs { Verbs }
 import ./access
 import ./paging { Page }
-import ./state { database, Factory, Name, Role, State }
+import ./production { Name }
+import ./state { database, Factory, Role, State }
 
 pub fn add_routes(edit router: http.Router<Text>) {
   router.write("POST /factories", create)

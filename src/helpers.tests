@@ -20,3 +20,18 @@ pub fn add_factory(founder: TestClient, name: Str) -> Text {
 pub fn give_role(by: TestClient, factory: Str, name: Str, role: Str) -> Reply {
   by.post("{factory}/people", json.object().put("name", name).put("role", role).finish())
 }
+
+// This takes any numbers, so that a test can send bad ones.
+pub fn plan(clearance: Int, one_in: Int, watch_run: Int) -> Text {
+  json.object()
+    .put("clearance", clearance)
+    .put("one_in", one_in)
+    .put("watch_run", watch_run)
+    .finish()
+}
+
+// Returns the new line's path.
+pub fn add_line(engineer: TestClient, factory: Str, settings: Str, name: Str = "Press") -> Text {
+  body = "\{\"name\":{json.quote(name)},\"seed\":7,\"plan\":{settings}\}"
+  "/lines/{engineer.post("{factory}/lines", body).text_at("id")}"
+}

@@ -1,9 +1,8 @@
 // The stored data, and the rules that every change to it has to follow.
 import server/saved_state { Tx }
 import server/store
-
-// What people call a factory, a line or a station.
-pub type Name = Text where 1 <= it.char_count() <= 100, not it.is_blank()
+import ./production { Line, Name, Position }
+import ./sampling { Plan }
 
 // `number` identifies the factory when the server shares out its background work.
 pub data Factory { name: Name, number: Int, founder: Text }
@@ -29,11 +28,24 @@ pub RoleIndexes is store.Indexes<(Text, Text), Role> {
   }
 }
 
+pub data LineIndexes { factory: store.Index<Text> }
+
+pub LineIndexes is store.Indexes<Text, Line> {
+  fn add_keys(edit self, _id: Text, line: Line) { @factory.add(line.factory) }
+}
+
+pub data PlanChange { settings: Plan, first: Position, set_at: Moment, set_by: Text }
+
 pub type State {
   pub factories: store.Table<Text, Factory, store.InMemory, FactoryIndexes> = store.Table(),
 
   // by factory and member
   pub roles: store.Table<(Text, Text), Role, store.InMemory, RoleIndexes> = store.Table(),
+
+  pub lines: store.Table<Text, Line, store.InMemory, LineIndexes> = store.Table(),
+
+  // by line and plan number
+  pub plans: store.Table<(Text, Int), PlanChange, store.OnDisk> = store.Table(),
 }
 
 pub State is store.Tables
@@ -45,10 +57,11 @@ pub State is saved_state.Stored {
 
   fn rules(before: State, after: State, edit tx: Tx) {
     // A new table won't compile until it's listed here.
-    State { factories: _, roles: _ } = after
+    State { factories: _, roles: _, lines: _, plans: _ } = after
 
     guard_factories(before, after, edit tx)
     guard_roles(before, after, edit tx)
+    guard_lines(before, after, edit tx)
   }
 }
 
@@ -91,4 +104,29 @@ fn guard_roles(before: State, after: State, edit tx: Tx) {
   })
 
   tx.guard_rule("the quota of people", within_quota, message: "A factory can have 10,000 people.")
+}
+
+fn guard_lines(before: State, after: State, edit tx: Tx) {
+  is_kept = after.lines.all_changes(before.lines, (_, was, line) => {
+    was is none or (was?.factory == line?.factory and was?.seed == line?.seed)
+  })
+
+  tx.guard_rule("a line keeps its factory and its seed", is_kept)
+
+  is_by_engineer = after.lines.all_changes(before.lines, (id, was, changed) => {
+    line = changed else return true
+    was?.plan == some(line.plan)
+      or (before.is_engineer(tx.user_id, line.factory) and after.plans.has((id, line.plan.number)))
+  })
+
+  tx.guard_rule("only an engineer sets a plan, and it's recorded", is_by_engineer)
+
+  tx.guard_rule("past plans never change", after.plans.all_old_rows(before.plans, _ => false))
+
+  within_quota = after.lines.all_new_values(
+    before.lines,
+    line => line.factory,
+    factory => after.lines.count_by(it => it.factory, factory) <= 1_000,
+  )
+  tx.guard_rule("the quota of lines", within_quota, message: "A factory can have 1,000 lines.")
 }

@@ -1,11 +1,24 @@
 // These tests break each rule in `State.rules` on purpose. The routes never do, so nothing else
 // would notice if a rule were weakened or removed.
 
+const sample_plan = Plan { clearance: 2, one_in: 2, watch_run: 2 }
+
+fn add_line(edit state: State, id: Str) {
+  state.lines.insert(id, Line("acme", "Press", 7, sample_plan))
+  add_plan(edit state, id, 1)
+}
+
+fn add_plan(edit state: State, line: Str, number: Int, set_by: Str = "ann") {
+  change = PlanChange { settings: sample_plan, first: 1, set_at: Moment.epoch(), set_by }
+  state.plans.put((line, number), change)
+}
+
 fn sample_state() -> State {
   var state = State {}
   state.factories.insert("acme", Factory { name: "Acme", number: 1, founder: "ann" })
   state.roles.insert(("acme", "ann"), :engineer)
   state.roles.insert(("acme", "audrey"), :auditor)
+  add_line(edit state, "press")
   state
 }
 
@@ -38,4 +51,25 @@ test "a factory has at most 10,000 people" {
   expect (count == 10_000) == is_allowed("ann", state => {
     for i in 2..count { state.roles.put(("acme", "{i}"), :auditor) }
   })
+}
+
+test "a line keeps its factory and its seed" {
+  expect not is_allowed("ann", state => state.lines.remove("press"))
+  expect not is_allowed("ann", state => _ = state.lines.update("press", line => line.seed = 8))
+  expect not is_allowed("ann", state => _ = state.lines.update("press", line => line.factory = "x"))
+}
+
+test "only an engineer sets a plan, it's recorded, and the record stays" {
+  (user, is_recorded) = (each("ann", "audrey", ""), each(true, false))
+  expect (user == "ann" and is_recorded) == is_allowed(user, state => {
+    _ = state.lines.update("press", line => _ = line.set_plan(Plan { ..sample_plan, one_in: 9 }))
+    if is_recorded { add_plan(edit state, "press", 2) }
+  })
+
+  expect not is_allowed("ann", state => add_plan(edit state, "press", 1, set_by: "bo"))
+}
+
+test "a factory has at most 1,000 lines" {
+  expect is_allowed("ann", state => for i in 1..1_000 { add_line(edit state, "{i}") })
+  expect not is_allowed("ann", state => for i in 1..1_001 { add_line(edit state, "{i}") })
 }

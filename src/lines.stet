@@ -1,0 +1,96 @@
+// The routes for a factory's lines and their plans.
+import json { Json }
+import server/http { Created, Reply, Request, Response, SignedIn }
+import server/saved_state { Tx }
+import server/verbs { Verbs }
+import ./access
+import ./paging { Page }
+import ./production { Line, Name }
+import ./sampling { Plan, Seed }
+import ./state { database, PlanChange, State }
+
+pub fn add_routes(edit router: http.Router<Text>) {
+  router.write("POST /factories/:factory/lines", create)
+  router.read("GET /factories/:factory/lines", list)
+  router.read("GET /lines/:id", show)
+  router.write("PUT /lines/:id/plan", set_plan)
+  router.read("GET /lines/:id/plans", list_plans)
+}
+
+data LineView is Json { id: Text, name: Text, seed: Int, plan: Plan, plan_number: Int }
+
+fn view(id: Str, line: Line) -> LineView {
+  LineView {
+    id,
+    name: line.name,
+    seed: line.seed,
+    plan: line.plan.settings,
+    plan_number: line.plan.number,
+  }
+}
+
+// Saves a line whose plan is new, along with who set that plan.
+fn save_with_new_plan(edit state: State, tx: Tx, id: Str, line: Line) {
+  state.lines.put(id, line)
+  state.plans.insert((id, line.plan.number), PlanChange {
+    settings: line.plan.settings,
+    first: line.plan.first,
+    set_at: tx.now,
+    set_by: tx.user_id,
+  })
+}
+
+data NewLine is Json { name: Name, plan: Plan, seed: Seed? }
+
+fn create(caller: SignedIn<Text>, request: Request, factory: Str, new: NewLine) -> Response {
+  database.write(request, caller, (state, tx) => {
+    access.permit(state, caller, factory, :manage)
+    id = tx.new_id()
+    line = Line(factory, new.name, new.seed else Random.below(sampling.seed_count), new.plan)
+    save_with_new_plan(edit state, tx, id, line)
+    Created(view(id, line)).respond()
+  })
+}
+
+fn list(
+  caller: SignedIn<Text>,
+  request: Request,
+  factory: Str,
+  wanted: paging.Wanted,
+) -> Page<LineView> {
+  database.read(request, state => {
+    access.permit(state, caller, factory, :read)
+    lines = state.lines.all_with_key(it => it.factory, factory)
+    paging.reply(lines.page(wanted.cursor, wanted.limit, (id, line) => view(id, line)))
+  })
+}
+
+fn show(caller: SignedIn<Text>, request: Request, id: Str) -> LineView {
+  database.read(request, state => view(id, access.line(state, caller, id, :read)))
+}
+
+fn set_plan(caller: SignedIn<Text>, request: Request, id: Str, settings: Plan) -> Response {
+  database.write(request, caller, (state, tx) => {
+    var line = access.line(state, caller, id, :manage)
+    if line.set_plan(settings) { save_with_new_plan(edit state, tx, id, line) }
+    http.json_of(200, view(id, line))
+  })
+}
+
+data PlanView is Json { number: Int, plan: Plan, first_position: Int, set_at: Moment, set_by: Text }
+
+fn list_plans(
+  caller: SignedIn<Text>,
+  request: Request,
+  id: Str,
+  wanted: paging.Wanted,
+) -> Page<PlanView> {
+  database.read(request, state => {
+    _ = access.line(state, caller, id, :read)
+    changes = state.plans.all().under(id)
+    paging.reply(changes.page(wanted.cursor, wanted.limit, ((_, number), change) => {
+      PlanChange { settings, first, set_at, set_by } = change
+      PlanView { number, plan: settings, first_position: first, set_at, set_by }
+    }))
+  })
+}

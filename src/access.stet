@@ -1,9 +1,10 @@
 // Who may do what. Handlers get a factory's rows through these functions, and don't test the caller
 // themselves. A stranger gets 404, as if the factory didn't exist.
 import error
+import server/api_keys
 import server/http { SignedIn }
 import ./production { Line }
-import ./state { Role, State }
+import ./state { database, Role, State }
 
 pub type Action = read | manage
 
@@ -44,4 +45,9 @@ pub fn line(state: State, caller: SignedIn<Text>, id: Str, action: Action) -> Li
   found = error.found(state.lines.get(id))
   permit(state, caller, found.factory, action)
   found
+}
+
+// Returns the id of the line whose station is calling, which is the only line that it may use.
+pub fn station_line(caller: SignedIn<Text>) -> Text {
+  api_keys.team_of(database.members(), caller) else fail error.new(401)
 }

@@ -35,3 +35,9 @@ pub fn add_line(engineer: TestClient, factory: Str, settings: Str, name: Str = "
   body = "\{\"name\":{json.quote(name)},\"seed\":7,\"plan\":{settings}\}"
   "/lines/{engineer.post("{factory}/lines", body).text_at("id")}"
 }
+
+// Returns a client that signs in with a new key for the line.
+pub fn add_station(engineer: TestClient, line: Str, name: Str = "gauge") -> TestClient {
+  key = engineer.post("{line}/keys", json.object().put("label", name).finish()).text_at("key")
+  as_user(name).with_header("authorization", "Bearer {key}")
+}

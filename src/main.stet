@@ -14,11 +14,15 @@ import ./accounts
 import ./factories
 import ./lines
 import ./state { database }
+import ./station_keys
+import ./stations
 
 fn add_routes(edit router: http.Router<Text>) {
   accounts.add_routes(edit router)
   factories.add_routes(edit router)
   lines.add_routes(edit router)
+  station_keys.add_routes(edit router)
+  stations.add_routes(edit router)
   router.health("/healthz", () => true)
 }
 

@@ -2,7 +2,7 @@
 import server/access_test { Customer }
 import server/request_search
 import server/scenarios
-import ./helpers { add_factory, add_line, give_role, plan, sign_up, with_server }
+import ./helpers { add_factory, add_line, add_station, give_role, plan, sign_up, with_server }
 
 with scenarios
 
@@ -13,8 +13,9 @@ fn set_up_customer(name: Str) -> Customer {
   spare_id = give_role(engineer, factory, "{name}-spare", "engineer").text_at("id")
   line = add_line(engineer, factory, plan(3, 2, 2), "{name} press")
   _ = engineer.put("{line}/plan", plan(1, 2, 2))
+  station = add_station(engineer, line, "{name}-gauge")
   Customer {
-    people: [engineer, auditor],
+    people: [engineer, auditor, station],
     refused: [(auditor, "POST /factories/:factory/*"), (auditor, "POST PUT DELETE /lines/*")],
     leavers: [(spare, engineer.new_request("DELETE", "{factory}/people/{spare_id}", ""))],
   }

@@ -50,6 +50,9 @@ pub type State {
 
 pub State is store.Tables
 
+// For an id that the server stored itself. One from a caller goes through access.stet.
+pub fn State.line(self, id: Str) -> Line { @lines.get(id) else panic("a line is never removed") }
+
 pub const database = saved_state.Database<State>.new()
 
 pub State is saved_state.Stored {

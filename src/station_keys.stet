@@ -1,0 +1,52 @@
+// The routes for the keys that stations sign in with. A key belongs to its line, and not to the
+// engineer who made it, so that the line doesn't stop when they leave.
+import json { Json }
+import server/account
+import server/api_keys
+import server/http { Request, Response, SignedIn }
+import server/members
+import server/verbs { Verbs }
+import ./access
+import ./production { Name }
+import ./state { database }
+
+pub fn add_routes(edit router: http.Router<Text>) {
+  router.with(members.slow, group => group.write("POST /lines/:id/keys", create))
+  router.read("GET /lines/:id/keys", list)
+  router.write("DELETE /lines/:id/keys/:key", revoke)
+}
+
+data NewKey is Json { label: Name, password: account.Password? }
+
+// A key outlasts the session, so ten minutes after logging in this needs the password.
+fn create(caller: SignedIn<Text>, request: Request, id: Str, new: NewKey) -> Response {
+  api_keys.create(
+    request,
+    caller,
+    new.password,
+    new.label,
+    database,
+    password_grace: 10m,
+    rights: :team(id),
+    prefix: "station_",
+    (state, _, key) => {
+      _ = access.line(state, caller, id, :manage)
+      http.json_of(201, key)
+    },
+  )
+}
+
+data Keys is Json { items: List<api_keys.Key> }
+
+fn list(caller: SignedIn<Text>, request: Request, id: Str) -> Keys {
+  _ = database.read(request, state => access.line(state, caller, id, :read))
+  Keys { items: api_keys.list(database.members(), :team(id)) }
+}
+
+fn revoke(caller: SignedIn<Text>, request: Request, id: Str, key: Str) -> Response {
+  database.write(request, caller, (state, tx) => {
+    _ = access.line(state, caller, id, :manage)
+    api_keys.revoke(edit tx, :team(id), key)
+    http.empty(204)
+  })
+}

@@ -41,3 +41,26 @@ pub fn add_station(engineer: TestClient, line: Str, name: Str = "gauge") -> Test
   key = engineer.post("{line}/keys", json.object().put("label", name).finish()).text_at("key")
   as_user(name).with_header("authorization", "Bearer {key}")
 }
+
+// A factory that has one engineer, one line and one station.
+pub data Plant { engineer: TestClient, factory: Text, line: Text, station: TestClient }
+
+pub fn Plant.new(name: Str, settings: Text = plan(2, 4, 2)) -> Plant {
+  engineer = sign_up(name)
+  factory = add_factory(engineer, "{name} works")
+  line = add_line(engineer, factory, settings, "{name} press")
+  station = add_station(engineer, line, "{name}-gauge")
+  Plant { engineer, factory, line, station }
+}
+
+pub fn post_units(station: TestClient, serials: List<Text>) -> Reply {
+  station.post("/station/units", json.object().put("serials", serials).finish())
+}
+
+data NewResult is json.Json { serial: Text, conforms: Bool }
+
+// Each result is a serial, and whether that unit conforms.
+pub fn post_results(station: TestClient, results: List<(Text, Bool)>) -> Reply {
+  body = results.map(((serial, conforms)) => NewResult { serial, conforms })
+  station.post("/station/results", json.object().put("results", body).finish())
+}

@@ -2,7 +2,10 @@
 import server/access_test { Customer }
 import server/request_search
 import server/scenarios
-import ./helpers { add_factory, add_line, add_station, give_role, plan, sign_up, with_server }
+import ./helpers {
+  add_factory, add_line, add_station, give_role, plan, post_results, post_units, sign_up,
+  with_server,
+}
 
 with scenarios
 
@@ -14,6 +17,9 @@ fn set_up_customer(name: Str) -> Customer {
   line = add_line(engineer, factory, plan(3, 2, 2), "{name} press")
   _ = engineer.put("{line}/plan", plan(1, 2, 2))
   station = add_station(engineer, line, "{name}-gauge")
+  _ = post_units(station, List.filled_by(8, i => "{name} unit {i}"))
+  _ = post_results(station, List.filled_by(6, i => ("{name} unit {i}", i == 0)))
+  _ = station.get("/station/units?serial={name}+unit+0")
   Customer {
     people: [engineer, auditor, station],
     refused: [(auditor, "POST /factories/:factory/*"), (auditor, "POST PUT DELETE /lines/*")],

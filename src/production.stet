@@ -1,4 +1,4 @@
-// A production line and its plans. Nothing here knows about the store or about HTTP.
+// A production line, its plans and its units. Nothing here knows about the store or about HTTP.
 import ./sampling { Plan, Seed }
 
 // What people call a factory, a line or a station.
@@ -27,4 +27,15 @@ pub fn Line.set_plan(edit self, settings: Plan) -> Bool {
   if settings == @plan.settings { return false }
   @plan = PlanVersion { number: @plan.number + 1, settings, first: @next_position }
   true
+}
+
+pub type Serial = Text where 1 <= it.size <= 100, not it.is_blank()
+
+pub data Inspection { conforms: Bool, at: Moment }
+
+pub data Unit {
+  serial: Serial,
+  posted_at: Moment,
+  plan: PlanVersion,  // the line's plan when the unit was posted
+  inspection: Inspection? = none,
 }

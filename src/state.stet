@@ -1,7 +1,7 @@
 // The stored data, and the rules that every change to it has to follow.
 import server/saved_state { Tx }
 import server/store
-import ./production { Line, Name, Position }
+import ./production { Line, Name, Position, Unit }
 import ./sampling { Plan }
 
 // `number` identifies the factory when the server shares out its background work.
@@ -36,6 +36,17 @@ pub LineIndexes is store.Indexes<Text, Line> {
 
 pub data PlanChange { settings: Plan, first: Position, set_at: Moment, set_by: Text }
 
+pub type UnitKey = (Text, Int)  // the line's id, and the unit's position
+
+pub data UnitIndexes { serial: store.Index<(Text, Text)> }
+
+pub UnitIndexes is store.Indexes<UnitKey, Unit> {
+  fn add_keys(edit self, key: UnitKey, unit: Unit) {
+    (line, _) = key
+    @serial.add_unique((line, unit.serial))
+  }
+}
+
 pub type State {
   pub factories: store.Table<Text, Factory, store.InMemory, FactoryIndexes> = store.Table(),
 
@@ -46,12 +57,20 @@ pub type State {
 
   // by line and plan number
   pub plans: store.Table<(Text, Int), PlanChange, store.OnDisk> = store.Table(),
+
+  pub units: store.Table<UnitKey, Unit, store.OnDisk, UnitIndexes> = store.Table(),
 }
 
 pub State is store.Tables
 
 // For an id that the server stored itself. One from a caller goes through access.stet.
 pub fn State.line(self, id: Str) -> Line { @lines.get(id) else panic("a line is never removed") }
+
+// Returns the line's unit that has this serial, and its position.
+pub fn State.unit(self, line: Str, serial: Str) -> (Position, Unit)? {
+  ((_, position), unit) = try @units.find(it => it.serial, (line, serial))
+  (position, unit)
+}
 
 pub const database = saved_state.Database<State>.new()
 
@@ -60,11 +79,12 @@ pub State is saved_state.Stored {
 
   fn rules(before: State, after: State, edit tx: Tx) {
     // A new table won't compile until it's listed here.
-    State { factories: _, roles: _, lines: _, plans: _ } = after
+    State { factories: _, roles: _, lines: _, plans: _, units: _ } = after
 
     guard_factories(before, after, edit tx)
     guard_roles(before, after, edit tx)
     guard_lines(before, after, edit tx)
+    guard_units(before, after, edit tx)
   }
 }
 
@@ -132,4 +152,14 @@ fn guard_lines(before: State, after: State, edit tx: Tx) {
     factory => after.lines.count_by(it => it.factory, factory) <= 1_000,
   )
   tx.guard_rule("the quota of lines", within_quota, message: "A factory can have 1,000 lines.")
+}
+
+fn guard_units(before: State, after: State, edit tx: Tx) {
+  is_kept = after.units.all_changes(before.units, (_, was, changed) => {
+    earlier = was else return true
+    unit = changed else return false
+    unit == Unit { ..earlier, inspection: earlier.inspection else unit.inspection }
+  })
+
+  tx.guard_rule("what's on record about a unit never changes", is_kept)
 }

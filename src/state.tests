@@ -3,6 +3,8 @@
 
 const sample_plan = Plan { clearance: 2, one_in: 2, watch_run: 2 }
 
+const defect = production.Inspection { conforms: false, at: Moment.epoch() }
+
 fn add_line(edit state: State, id: Str) {
   state.lines.insert(id, Line("acme", "Press", 7, sample_plan))
   add_plan(edit state, id, 1)
@@ -19,6 +21,9 @@ fn sample_state() -> State {
   state.roles.insert(("acme", "ann"), :engineer)
   state.roles.insert(("acme", "audrey"), :auditor)
   add_line(edit state, "press")
+  unit = Unit { serial: "a", posted_at: Moment.epoch(), plan: state.line("press").plan }
+  state.units.insert(("press", 1), Unit { ..unit, inspection: defect })
+  state.units.insert(("press", 2), Unit { ..unit, serial: "b" })
   state
 }
 
@@ -72,4 +77,20 @@ test "only an engineer sets a plan, it's recorded, and the record stays" {
 test "a factory has at most 1,000 lines" {
   expect is_allowed("ann", state => for i in 1..1_000 { add_line(edit state, "{i}") })
   expect not is_allowed("ann", state => for i in 1..1_001 { add_line(edit state, "{i}") })
+}
+
+fn may_edit_unit(position: Int, make_edit: fn(edit Unit)) -> Bool {
+  is_allowed("", state => _ = state.units.update(("press", position), make_edit))
+}
+
+test "what's on record about a unit never changes" {
+  expect may_edit_unit(2, unit => unit.inspection = defect)
+  expect not may_edit_unit(1, unit => unit.inspection = production.Inspection {
+    ..defect,
+    conforms: true,
+  })
+
+  expect not may_edit_unit(1, unit => unit.inspection = none)
+  expect not may_edit_unit(2, unit => unit.serial = "c")
+  expect not is_allowed("", state => state.units.remove(("press", 2)))
 }

@@ -1,13 +1,20 @@
 // The routes that a line's stations call. A station's key says which line it's on.
+import error
 import json { Json }
-import server/http { Request, SignedIn }
+import server/http { Request, Response, SignedIn }
 import server/verbs { Verbs }
 import ./access
+import ./intake
+import ./production { Inspection, Position, Serial, Unit }
 import ./state { database }
 
 pub fn add_routes(edit router: http.Router<Text>) {
-  router.with(http.Options { caller_kinds: ["team_key"] }, group => {
+  options = http.Options { caller_kinds: ["team_key"], max_body: 1 << 20 }
+  router.with(options, group => {
     group.read("GET /station", show_line)
+    group.write("POST /station/units", add_units)
+    group.read("GET /station/units", show_unit)
+    group.write("POST /station/results", add_results)
   })
 }
 
@@ -19,4 +26,70 @@ fn show_line(caller: SignedIn<Text>, request: Request) -> StationView {
     line = state.line(id)
     StationView { line: id, name: line.name, next_position: line.next_position }
   })
+}
+
+data UnitView { position: Int, serial: Text, conforms: Bool? }
+UnitView is Json { writes_null = true }
+
+fn view(position: Position, unit: Unit) -> UnitView {
+  UnitView { position, serial: unit.serial, conforms: unit.inspection?.conforms }
+}
+
+// Other writers wait while a batch is saved, so its size is limited.
+const max_batch = 1_000
+
+type Serials = List<Serial> where it.size <= max_batch
+data NewUnits is Json { serials: Serials }
+
+// `repeated` has the serials that the line already had.
+data PostedUnits is Json { units: List<UnitView>, repeated: List<Text> }
+
+fn add_units(caller: SignedIn<Text>, request: Request, new: NewUnits) -> Response {
+  id = access.station_line(caller)
+  database.write(request, caller, (state, tx) => {
+    var posted = PostedUnits { units: [], repeated: [] }
+    for serial in new.serials {
+      (position, is_new) = intake.add_unit(edit state, id, serial, tx.now)
+      unit = state.units.get((id, position)) else panic("the unit was just saved")
+      posted.units.push(view(position, unit))
+      if not is_new { posted.repeated.push(serial) }
+    }
+
+    http.json_of(200, posted)
+  })
+}
+
+data WantedUnit is http.Query { serial: Serial }
+
+fn show_unit(caller: SignedIn<Text>, request: Request, wanted: WantedUnit) -> UnitView {
+  id = access.station_line(caller)
+  database.read(request, state => {
+    (position, unit) = error.found(state.unit(id, wanted.serial))
+    view(position, unit)
+  })
+}
+
+data NewResult { serial: Serial, conforms: Bool }
+type Results = List<NewResult> where it.size <= max_batch
+data NewResults is Json { results: Results }
+
+fn add_results(caller: SignedIn<Text>, request: Request, new: NewResults) -> Response {
+  id = access.station_line(caller)
+  database.write(request, caller, (state, tx) => {
+    for index, NewResult { serial, conforms } in new.results {
+      intake.add_result(edit state, id, serial, Inspection { conforms, at: tx.now }) catch refusal {
+        fail refused(refusal, index)
+      }
+    }
+
+    http.empty(204)
+  })
+}
+
+fn refused(refusal: intake.Refusal, index: Int) -> error.Error {
+  match refusal {
+    :unknown_serial => error.new(404, "results[{index}] has no unit.", code: "{refusal}")
+    :different_result =>
+      error.conflict("results[{index}] contradicts the record.", code: "{refusal}")
+  }
 }

@@ -1,0 +1,30 @@
+// Saves what stations post. Posting the same thing again changes nothing, so a station that got no
+// reply can always retry.
+import ./production { Inspection, Position, Serial, Unit }
+import ./state { State }
+
+pub type Refusal = unknown_serial | different_result
+
+// Adds a unit to the end of the line, unless the line already has one with this serial. Returns the
+// unit's position, and whether it's new.
+pub fn add_unit(edit state: State, line_id: Str, serial: Serial, now: Moment) -> (Position, Bool) {
+  if state.unit(line_id, serial) is some((position, _)) { return (position, false) }
+
+  var line = state.line(line_id)
+  position = line.next_position
+  state.units.insert((line_id, position), Unit { serial, posted_at: now, plan: line.plan })
+  line.next_position += 1
+  state.lines.put(line_id, line)
+  (position, true)
+}
+
+// Any unit may have a result, because a station can inspect one before its decision is known.
+pub fn add_result(edit state: State, line_id: Str, serial: Serial, inspection: Inspection) {
+  (position, unit) = state.unit(line_id, serial) else fail Refusal.unknown_serial
+  if unit.inspection is some(earlier) {
+    if earlier.conforms != inspection.conforms { fail Refusal.different_result }
+    return
+  }
+
+  state.units.put((line_id, position), Unit { ..unit, inspection })
+}

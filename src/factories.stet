@@ -33,8 +33,7 @@ fn list(caller: SignedIn<Text>, request: Request, wanted: paging.Wanted) -> Page
   database.read(request, state => {
     roles = state.roles.all_with_key(it => it.member, caller.id)
     paging.reply(roles.page(wanted.cursor, wanted.limit, ((id, _), role) => {
-      factory = state.factories.get(id) else panic("a factory is never removed")
-      FactoryView { id, name: factory.name, role }
+      FactoryView { id, name: state.factory(id).name, role }
     }))
   })
 }

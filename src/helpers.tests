@@ -1,7 +1,7 @@
 // Steps that the scenario tests share. They run the real server on a simulated network, disk and
 // clock.
 import json
-import server/scenarios { Reply, TestClient, anonymous, as_user }
+import server/scenarios { Reply, TestClient, anonymous, as_user, wait }
 import ./main
 
 pub fn with_server(scenario: fn()) { scenarios.run(main.main, scenario) }
@@ -64,3 +64,14 @@ pub fn post_results(station: TestClient, results: List<(Text, Bool)>) -> Reply {
   body = results.map(((serial, conforms)) => NewResult { serial, conforms })
   station.post("/station/results", json.object().put("results", body).finish())
 }
+
+// Posts a unit and its result for each of `results`, where "." conforms and "x" doesn't, and lets
+// the replay catch up. The serials are "u1", "u2" and so on, from `first`.
+pub fn Plant.produce(self, results: Str, first: Int = 1) {
+  units = List.filled_by(results.size, i => ("u{first + i}", results[i] == '.'))
+  expect post_units(@station, units.map(unit => unit.0)).status() == 200
+  expect post_results(@station, units).status() == 204
+  wait(1s)
+}
+
+pub fn Plant.status(self) -> Reply { @engineer.get(@line) }

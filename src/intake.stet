@@ -1,6 +1,6 @@
 // Saves what stations post. Posting the same thing again changes nothing, so a station that got no
 // reply can always retry.
-import ./production { Inspection, Position, Serial, Unit }
+import ./production { Inspection, Line, Position, Serial, Unit }
 import ./state { State }
 
 pub type Refusal = unknown_serial | different_result
@@ -14,6 +14,7 @@ pub fn add_unit(edit state: State, line_id: Str, serial: Serial, now: Moment) ->
   position = line.next_position
   state.units.insert((line_id, position), Unit { serial, posted_at: now, plan: line.plan })
   line.next_position += 1
+  line.needs_replay = true
   state.lines.put(line_id, line)
   (position, true)
 }
@@ -27,4 +28,5 @@ pub fn add_result(edit state: State, line_id: Str, serial: Serial, inspection: I
   }
 
   state.units.put((line_id, position), Unit { ..unit, inspection })
+  state.lines.put(line_id, Line { ..state.line(line_id), needs_replay: true })
 }

@@ -17,7 +17,19 @@ pub fn add_routes(edit router: http.Router<Text>) {
   router.read("GET /lines/:id/plans", list_plans)
 }
 
-data LineView is Json { id: Text, name: Text, seed: Int, plan: Plan, plan_number: Int }
+data LineView {
+  id: Text,
+  name: Text,
+  seed: Int,
+  plan: Plan,
+  plan_number: Int,
+  mode: Text,
+  posted: Int,
+  replayed: Int,
+  waiting_for: Text?,
+}
+
+LineView is Json { writes_null = true }
 
 fn view(id: Str, line: Line) -> LineView {
   LineView {
@@ -26,6 +38,10 @@ fn view(id: Str, line: Line) -> LineView {
     seed: line.seed,
     plan: line.plan.settings,
     plan_number: line.plan.number,
+    mode: line.progress.run_under(line.plan).mode.name,
+    posted: line.next_position - 1,
+    replayed: line.progress.run.next - 1,
+    waiting_for: line.waiting_for,
   }
 }
 

@@ -13,6 +13,7 @@ import server/saved_state_disk
 import ./accounts
 import ./factories
 import ./lines
+import ./replay
 import ./state { database }
 import ./station_keys
 import ./stations
@@ -23,6 +24,7 @@ fn add_routes(edit router: http.Router<Text>) {
   lines.add_routes(edit router)
   station_keys.add_routes(edit router)
   stations.add_routes(edit router)
+  router.background(() => replay.run())
   router.health("/healthz", () => true)
 }
 

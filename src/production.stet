@@ -1,5 +1,5 @@
 // A production line, its plans and its units. Nothing here knows about the store or about HTTP.
-import ./sampling { Plan, Seed }
+import ./sampling { Mode, Plan, Reason, Run, Seed }
 
 // What people call a factory, a line or a station.
 pub type Name = Text where 1 <= it.char_count() <= 100, not it.is_blank()
@@ -16,10 +16,15 @@ pub data Line {
   seed: Seed,
   plan: PlanVersion,            // the one for units that are posted from now on
   next_position: Position = 1,  // of the next unit that's posted
+  progress: Progress,
+  needs_replay: Bool = false,   // whether the replay may be able to get further
+  waiting_for: Serial? = none,  // the selected unit whose missing result stopped the replay
 }
 
 pub fn Line.new(factory: Str, name: Name, seed: Seed, settings: Plan) -> Line {
-  Line { factory, name, seed, plan: PlanVersion { number: 1, settings, first: 1 } }
+  plan = PlanVersion { number: 1, settings, first: 1 }
+  progress = Progress { plan_number: plan.number, run: Run(settings, seed, plan.first) }
+  Line { factory, name, seed, plan, progress }
 }
 
 // Returns false if the line already has these settings, so that a retry doesn't start it again.
@@ -38,4 +43,45 @@ pub data Unit {
   posted_at: Moment,
   plan: PlanVersion,  // the line's plan when the unit was posted
   inspection: Inspection? = none,
+  decision: Decision? = none,  // none until the replay has passed this unit
+}
+
+// `mode` is the one that the unit was made under. A switch for a new plan comes before the unit,
+// and any other comes after it, so a unit can have two.
+pub data Decision { mode: Mode, is_selected: Bool, switches: List<Reason>, at: Moment }
+
+// How far a line's replay has got, and which plan it was following.
+pub data Progress { plan_number: Int, run: Run }
+
+// Returns the run for this plan's units. A plan that the replay hasn't reached starts afresh.
+pub fn Progress.run_under(self, plan: PlanVersion) -> Run {
+  if plan.number == @plan_number { @run } else { Run(plan.settings, @run.seed, plan.first) }
+}
+
+// Decides the line's next unit, or returns none if that's selected and has no result yet.
+pub fn Progress.replay(edit self, unit: Unit, now: Moment) -> Decision? {
+  // A selected unit is never taken to conform for want of a result.
+  claim if result is some(decision) and decision.is_selected { unit.inspection is not none }
+  claim if result is none { self == old self and unit.inspection is none }
+  claim if result is some(decision) and decision.mode is :full { decision.is_selected }
+
+  // Every switch is recorded with its reason.
+  claim if result is some(decision) {
+    decision.switches.has(:cleared) == (decision.mode is :full and @run.mode is not :full)
+      and decision.switches.has(:second_defect)
+        == (decision.mode is not :full and @run.mode is :full)
+      and decision.switches.has(:plan_changed)
+        == (old @run.mode is not :full and decision.mode is :full)
+  }
+
+  run = @run_under(unit.plan)
+  is_selected = run.selects(run.next)
+  later = run.after(if is_selected { (try unit.inspection).conforms } else { true })
+
+  var switches = List<Reason>()
+  if unit.plan.number != @plan_number and @run.mode is not :full { switches.push(:plan_changed) }
+  if run.switch_to(later) is some(reason) { switches.push(reason) }
+
+  self = Progress { plan_number: unit.plan.number, run: later }
+  Decision { mode: run.mode, is_selected, switches, at: now }
 }

@@ -27,6 +27,7 @@ pub type Mode = full | sampling | watch
 pub table Reason | from: Str    | to: Str {
   cleared        | "full"       | "fractional"
   second_defect  | "fractional" | "full"
+  plan_changed   | "fractional" | "full"
 }
 
 // How far a plan has got.

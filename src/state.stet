@@ -28,10 +28,16 @@ pub RoleIndexes is store.Indexes<(Text, Text), Role> {
   }
 }
 
-pub data LineIndexes { factory: store.Index<Text> }
+pub data LineIndexes {
+  factory: store.Index<Text>,
+  needs_replay: store.Index<Text>,  // by factory, and only the lines that do
+}
 
 pub LineIndexes is store.Indexes<Text, Line> {
-  fn add_keys(edit self, _id: Text, line: Line) { @factory.add(line.factory) }
+  fn add_keys(edit self, _id: Text, line: Line) {
+    @factory.add(line.factory)
+    if line.needs_replay { @needs_replay.add(line.factory) }
+  }
 }
 
 pub data PlanChange { settings: Plan, first: Position, set_at: Moment, set_by: Text }
@@ -63,7 +69,12 @@ pub type State {
 
 pub State is store.Tables
 
-// For an id that the server stored itself. One from a caller goes through access.stet.
+// These two are for an id that the server stored itself. One from a caller goes through
+// access.stet.
+pub fn State.factory(self, id: Str) -> Factory {
+  @factories.get(id) else panic("a factory is never removed")
+}
+
 pub fn State.line(self, id: Str) -> Line { @lines.get(id) else panic("a line is never removed") }
 
 // Returns the line's unit that has this serial, and its position.
@@ -158,7 +169,11 @@ fn guard_units(before: State, after: State, edit tx: Tx) {
   is_kept = after.units.all_changes(before.units, (_, was, changed) => {
     earlier = was else return true
     unit = changed else return false
-    unit == Unit { ..earlier, inspection: earlier.inspection else unit.inspection }
+    unit == Unit {
+      ..earlier,
+      inspection: earlier.inspection else unit.inspection,
+      decision: earlier.decision else unit.decision,
+    }
   })
 
   tx.guard_rule("what's on record about a unit never changes", is_kept)

@@ -5,6 +5,13 @@ const sample_plan = Plan { clearance: 2, one_in: 2, watch_run: 2 }
 
 const defect = production.Inspection { conforms: false, at: Moment.epoch() }
 
+const selected = production.Decision {
+  mode: :full,
+  is_selected: true,
+  switches: [],
+  at: Moment.epoch(),
+}
+
 fn add_line(edit state: State, id: Str) {
   state.lines.insert(id, Line("acme", "Press", 7, sample_plan))
   add_plan(edit state, id, 1)
@@ -22,7 +29,7 @@ fn sample_state() -> State {
   state.roles.insert(("acme", "audrey"), :auditor)
   add_line(edit state, "press")
   unit = Unit { serial: "a", posted_at: Moment.epoch(), plan: state.line("press").plan }
-  state.units.insert(("press", 1), Unit { ..unit, inspection: defect })
+  state.units.insert(("press", 1), Unit { ..unit, inspection: defect, decision: selected })
   state.units.insert(("press", 2), Unit { ..unit, serial: "b" })
   state
 }
@@ -91,6 +98,12 @@ test "what's on record about a unit never changes" {
   })
 
   expect not may_edit_unit(1, unit => unit.inspection = none)
+  expect may_edit_unit(2, unit => unit.decision = selected)
+  expect not may_edit_unit(1, unit => unit.decision = production.Decision {
+    ..selected,
+    is_selected: false,
+  })
+
   expect not may_edit_unit(2, unit => unit.serial = "c")
   expect not is_allowed("", state => state.units.remove(("press", 2)))
 }

@@ -85,3 +85,17 @@ pub fn Progress.replay(edit self, unit: Unit, now: Moment) -> Decision? {
   self = Progress { plan_number: unit.plan.number, run: later }
   Decision { mode: run.mode, is_selected, switches, at: now }
 }
+
+// What a station should do with a unit. `hold` means that it isn't known yet.
+pub type Advice = pull | pass | hold
+
+// `unit` is the one at this position, or none if that's still to be posted.
+pub fn Line.advice(self, position: Position, unit: Unit?) -> Advice {
+  is_selected =
+    unit?.decision?.is_selected else @progress.run_under(unit?.plan else @plan).foresee(position)
+  match is_selected {
+    some(true) => :pull
+    some(false) => :pass
+    none => :hold
+  }
+}

@@ -1,6 +1,6 @@
 // A continuous sampling plan (CSP-2), run over a line's units one at a time. Units are known here
 // by their position on the line, and the first is at 1.
-part proofs/history
+part proofs/foresight, proofs/history
 
 import json { Json }
 import random
@@ -41,6 +41,7 @@ pub type Run {
 }
   claim 1 <= @since <= @next
   claim @clean >= 0
+  claim if @mode is :full { @clean < @plan.clearance }
 
 pub Run is store.Row
 pub Run is Equal
@@ -76,6 +77,28 @@ pub fn Run.selects(self, position: Int) -> Bool {
   claim if @mode is :full { result }
 
   @mode is :full or position == @pick(@block_of(position))
+}
+
+// Returns the first block whose selected unit hasn't been decided yet.
+fn Run.coming_block(self) -> Int {
+  block = @block_of(@next)
+  if @pick(block) < @next { block + 1 } else { block }
+}
+
+// Returns the position of the first unit whose result could switch the line.
+fn Run.earliest_switch(self) -> Int {
+  match @mode {
+    :full => @next + (@plan.clearance - @clean) - 1
+    :sampling => @pick(@coming_block() + 1)
+    :watch => @pick(@coming_block())
+  }
+}
+
+// Returns whether a coming unit will be selected, or none if that depends on results before it.
+pub fn Run.foresee(self, position: Int) -> Bool? {
+  require position >= @next
+
+  if position <= @earliest_switch() { @selects(position) } else { none }
 }
 
 // Returns the run after its next unit. `conforms` only counts if that unit is selected.

@@ -5,7 +5,8 @@ import server/http { Request, Response, SignedIn }
 import server/verbs { Verbs }
 import ./access
 import ./intake
-import ./production { Inspection, Position, Serial, Unit }
+import ./paging { PageSize }
+import ./production { Advice, Inspection, Line, Position, Serial, Unit }
 import ./state { database }
 
 pub fn add_routes(edit router: http.Router<Text>) {
@@ -14,6 +15,7 @@ pub fn add_routes(edit router: http.Router<Text>) {
     group.read("GET /station", show_line)
     group.write("POST /station/units", add_units)
     group.read("GET /station/units", show_unit)
+    group.read("GET /station/selections", list_selections)
     group.write("POST /station/results", add_results)
   })
 }
@@ -28,11 +30,17 @@ fn show_line(caller: SignedIn<Text>, request: Request) -> StationView {
   })
 }
 
-data UnitView { position: Int, serial: Text, conforms: Bool? }
+// A unit that's still to be posted has no serial.
+data UnitView { position: Int, serial: Text?, decision: Advice, conforms: Bool? }
 UnitView is Json { writes_null = true }
 
-fn view(position: Position, unit: Unit) -> UnitView {
-  UnitView { position, serial: unit.serial, conforms: unit.inspection?.conforms }
+fn view(line: Line, position: Position, unit: Unit?) -> UnitView {
+  UnitView {
+    position,
+    serial: unit?.serial,
+    decision: line.advice(position, unit),
+    conforms: unit?.inspection?.conforms,
+  }
 }
 
 // Other writers wait while a batch is saved, so its size is limited.
@@ -51,7 +59,7 @@ fn add_units(caller: SignedIn<Text>, request: Request, new: NewUnits) -> Respons
     for serial in new.serials {
       (position, is_new) = intake.add_unit(edit state, id, serial, tx.now)
       unit = state.units.get((id, position)) else panic("the unit was just saved")
-      posted.units.push(view(position, unit))
+      posted.units.push(view(state.line(id), position, unit))
       if not is_new { posted.repeated.push(serial) }
     }
 
@@ -65,7 +73,29 @@ fn show_unit(caller: SignedIn<Text>, request: Request, wanted: WantedUnit) -> Un
   id = access.station_line(caller)
   database.read(request, state => {
     (position, unit) = error.found(state.unit(id, wanted.serial))
-    view(position, unit)
+    view(state.line(id), position, unit)
+  })
+}
+
+data WantedUnits is http.Query { from: Position?, limit: PageSize = 100 }
+data Selections is Json { units: List<UnitView> }
+
+// Lists units in order, by default from the first that the replay hasn't passed. The list goes on
+// into those that are still to be posted, for as long as their decisions are known.
+fn list_selections(caller: SignedIn<Text>, request: Request, wanted: WantedUnits) -> Selections {
+  id = access.station_line(caller)
+  database.read(request, state => {
+    line = state.line(id)
+    from = wanted.from else line.progress.run.next
+    posted = state.units.all().under(id).from((id, from)).limit(wanted.limit).to_list()
+    var units = posted.map((((_, position), unit)) => view(line, position, unit))
+    while units.size < wanted.limit {
+      coming = view(line, from + units.size, none)
+      if coming.decision is :hold { break }
+      units.push(coming)
+    }
+
+    Selections { units }
   })
 }
 

@@ -1,6 +1,6 @@
 import tasks
-import server/scenarios { kill, start }
-import ./helpers { Plant, post_results, post_units, with_server }
+import server/scenarios { TestClient, kill, start, wait }
+import ./helpers { Plant, plan, post_results, post_units, with_server }
 
 with scenarios
 
@@ -57,5 +57,52 @@ test "stations that post at once share out the positions, and only one result wi
 
     expect statuses.has(204) and statuses.has(409)
     expect station.get("/station").int_at("next_position") == 4
+  })
+}
+
+fn selections(station: TestClient, query: Str = "") -> Text {
+  listed = station.get("/station/selections{query}")
+  List
+    .filled_by(listed.int_at("units.size"), i => {
+      "{listed.int_at("units.{i}.position")}:{listed.text_at("units.{i}.decision")}"
+    })
+    .join(" ")
+}
+
+// With this seed and plan, sampling that begins at 2 selects 4, 7, 10 and 16.
+test "a station sees coming units as far as the first result that could switch the line" {
+  with_server(() => {
+    plant = Plant("ann", plan(1, 4, 1))
+    expect selections(plant.station) == "1:pull"
+    plant.produce(".")
+    expect selections(plant.station) == "2:pass 3:pass 4:pull 5:pass 6:pass 7:pull"
+    expect selections(plant.station, "?from=1&limit=2") == "1:pull 2:pass"
+    expect selections(plant.station, "?from={Int.max_value()}") == ""
+
+    // Units 4 and 7 could both be defects, so 8 has to wait.
+    posted = post_units(plant.station, List.filled_by(7, i => "u{i + 2}"))
+    expect posted.text_at("units.5.decision") == "pull"
+    expect posted.text_at("units.6.decision") == "hold"
+
+    second_conforms = each(true, false)
+    _ = post_results(plant.station, [("u4", false), ("u7", second_conforms)])
+    wait(1s)
+    expect selections(plant.station, "?from=8")
+      == if second_conforms {
+        "8:pass 9:pass 10:pull 11:pass 12:pass 13:pass 14:pass 15:pass 16:pull"
+      } else {
+        "8:pull"
+      }
+  })
+}
+
+test "a new plan applies from the next unit that's posted" {
+  with_server(() => {
+    plant = Plant("ann", plan(1, 4, 1))
+    plant.produce(".")
+    _ = post_units(plant.station, ["u2", "u3", "u4", "u5"])
+    _ = plant.engineer.put("{plant.line}/plan", plan(2, 4, 1))
+    expect selections(plant.station, "?from=3") == "3:pass 4:pull 5:pass 6:pull 7:pull"
+    expect plant.status().text_at("mode") == "full"
   })
 }

@@ -1,0 +1,69 @@
+import ./production { Advice }
+import ./replay
+import ./sampling { Plan }
+
+type Small = Int where 1 <= it <= 3
+type Share = Int where 0 <= it <= 7
+
+// `inspect` gives a result to one of the first units that have none, and `replay` takes a short
+// turn.
+type Step =
+  | post(Small)
+  | inspect(Share, conforms: Bool)
+  | inspect_all
+  | replay(Small)
+  | plan(Small, Small, Small)
+
+fn advice_so_far(state: State) -> List<Advice> {
+  line = state.line("press")
+  state.units.all().to_list().map((((_, position), unit)) => line.advice(position, unit))
+}
+
+fn uninspected(state: State) -> List<Text> {
+  state.units.all().values().filter(unit => unit.inspection is none).map(unit => unit.serial)
+}
+
+fn take_step(edit state: State, step: Step) {
+  now = Moment.epoch()
+  match step {
+    :post(count) => for _ in 0..count {
+      _ = add_unit(edit state, "press", "u{state.units.size()}", now)
+    }
+    :inspect(skipped, conforms) => if uninspected(state).get(skipped) is some(serial) {
+      add_result(edit state, "press", serial, Inspection { conforms, at: now })
+    }
+    :inspect_all => for serial in uninspected(state) {
+      add_result(edit state, "press", serial, Inspection { conforms: true, at: now })
+    }
+    :replay(limit) => if state.line("press").needs_replay {
+      replay.replay_units(edit state, "press", now, limit)
+    }
+    :plan(clearance, one_in, watch_run) => _ = state.lines.update("press", line => {
+      _ = line.set_plan(Plan { clearance, one_in, watch_run })
+    })
+  }
+}
+
+test "what a station is told about a posted unit is what goes on record" (
+  clearance: Small,
+  one_in: Small,
+  watch_run: Small,
+  steps: [Step; 40],
+) {
+  var state = State {}, told = List<Advice>()
+  state.lines.insert("press", Line("acme", "Press", 7, Plan { clearance, one_in, watch_run }))
+  for step in steps {
+    take_step(edit state, step)
+    latest = advice_so_far(state)
+    for index, earlier in told { expect earlier is :hold or latest[index] == earlier }
+    told = latest
+  }
+
+  // Once every result is in, nothing is left undecided.
+  take_step(edit state, :inspect_all)
+  while state.line("press").needs_replay { take_step(edit state, :replay(3)) }
+  for index, unit in state.units.all().values() {
+    expect unit.decision is some(decision)
+      and told[index] != if decision.is_selected { :pass } else { :pull }
+  }
+}

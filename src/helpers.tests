@@ -1,5 +1,6 @@
 // Steps that the scenario tests share. They run the real server on a simulated network, disk and
 // clock.
+import csv
 import json
 import server/scenarios { Reply, TestClient, anonymous, as_user, wait }
 import ./main
@@ -75,3 +76,11 @@ pub fn Plant.produce(self, results: Str, first: Int = 1) {
 }
 
 pub fn Plant.status(self) -> Reply { @engineer.get(@line) }
+
+// Returns each row of a downloaded sheet, as its cells in these columns with spaces between.
+pub fn columns(sheet: Reply, names: List<Text>) -> List<Text> {
+  expect sheet.status() == 200
+  rows = csv.rows(sheet.body.trim_prefix("\u{feff}"), ',')
+  places = names.map(name => rows[0].find(name) else panic("there's no such column"))
+  rows[1..].map(row => places.map(place => row[place]).join(" "))
+}

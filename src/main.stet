@@ -11,6 +11,7 @@ import server/members
 import server/saved_state
 import server/saved_state_disk
 import ./accounts
+import ./downloads
 import ./factories
 import ./lines
 import ./replay
@@ -24,6 +25,7 @@ fn add_routes(edit router: http.Router<Text>) {
   lines.add_routes(edit router)
   station_keys.add_routes(edit router)
   stations.add_routes(edit router)
+  downloads.add_routes(edit router)
   router.background(() => replay.run())
   router.health("/healthz", () => true)
 }

@@ -44,12 +44,20 @@ pub data PlanChange { settings: Plan, first: Position, set_at: Moment, set_by: T
 
 pub type UnitKey = (Text, Int)  // the line's id, and the unit's position
 
-pub data UnitIndexes { serial: store.Index<(Text, Text)> }
+pub data UnitIndexes {
+  serial: store.Index<(Text, Text)>,
+  posted: store.Index<(Text, Moment)>,
+  switched: store.Index<(Text, Moment)>,  // like `posted`, for only the units that have a switch
+}
 
 pub UnitIndexes is store.Indexes<UnitKey, Unit> {
   fn add_keys(edit self, key: UnitKey, unit: Unit) {
     (line, _) = key
     @serial.add_unique((line, unit.serial))
+    @posted.add((line, unit.posted_at))
+    if unit.decision is some(decision) and not decision.switches.is_empty() {
+      @switched.add((line, unit.posted_at))
+    }
   }
 }
 

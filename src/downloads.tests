@@ -1,0 +1,110 @@
+import server/scenarios { becomes_true, move_clock, wait }
+import ./helpers { Plant, columns, give_role, plan, post_results, post_units, sign_up, with_server }
+
+with scenarios
+
+const switch_columns: List<Text> = ["serial", "from", "to", "reason", "applies_from_position"]
+
+test "an auditor downloads each decision, and each switch with its reason" {
+  with_server(() => {
+    (plant, auditor) = (Plant("ann", plan(1, 4, 1)), sign_up("bo"))
+    expect auditor.get("{plant.line}/decisions.csv").status() == 404
+    expect auditor.get("{plant.line}/switches.csv").status() == 404
+    _ = give_role(plant.engineer, plant.factory, "bo", "auditor")
+
+    // The defects at 3 and 5 weren't selected, so they don't count.
+    plant.produce("..xxx.x")
+    _ = post_units(plant.station, ["u8", "u9"])
+    decisions = auditor.get("{plant.line}/decisions.csv")
+    expect decisions.header("content-type") == sheets.content_type
+    expect columns(decisions, ["position", "serial", "mode", "decision", "result"]) == [
+      "1 u1 full pull conforming",
+      "2 u2 sampling pass conforming",
+      "3 u3 sampling pass defect",
+      "4 u4 sampling pull defect",
+      "5 u5 watch pass defect",
+      "6 u6 watch pass conforming",
+      "7 u7 watch pull defect",
+      "8 u8  pull ",
+      "9 u9  hold ",
+    ]
+    expect columns(auditor.get("{plant.line}/switches.csv"), switch_columns)
+      == ["u1 full fractional cleared 2", "u7 fractional full second_defect 8"]
+  })
+}
+
+test "a new plan is a switch only if the line was sampling" {
+  with_server(() => {
+    plant = Plant("ann", plan(2, 4, 1))
+    plant.produce(".")
+    _ = plant.engineer.put("{plant.line}/plan", plan(2, 5, 1))
+    plant.produce("..", first: 2)
+    _ = plant.engineer.put("{plant.line}/plan", plan(9, 5, 1))
+    _ = plant.engineer.put("{plant.line}/plan", plan(1, 5, 1))
+    plant.produce(".", first: 4)
+    expect columns(plant.engineer.get("{plant.line}/switches.csv"), switch_columns) == [
+      "u3 full fractional cleared 4",
+      "u4 fractional full plan_changed 4",
+      "u4 full fractional cleared 5",
+    ]
+  })
+}
+
+test "a period includes its start but not its end, even if the clock was set back" {
+  with_server(() => {
+    plant = Plant("ann", plan(2, 4, 1))
+    plant.produce(".")
+    move_clock(48h)
+    plant.produce(".", first: 2)
+    move_clock(-24h)
+    plant.produce(".", first: 3)
+
+    decisions = "{plant.line}/decisions.csv"
+    times = columns(plant.engineer.get(decisions), ["posted_at"])
+    for (query, serials) in [
+      ("from={times[1]}", "u3 u2"),
+      ("to={times[1]}", "u1"),
+      ("from={times[0]}&to={times[2]}", "u1 u3"),
+      ("from={times[0]}&to={times[0]}", ""),
+      ("from=1900-01-01T00:00:00Z&to=9999-01-01T00:00:00%2B02:00", "u1 u3 u2"),
+    ] {
+      expect columns(plant.engineer.get("{decisions}?{query}"), ["serial"]).join(" ") == serials
+    }
+
+    switches = "{plant.line}/switches.csv"
+    expect columns(plant.engineer.get("{switches}?from={times[2]}"), ["serial"]) == ["u2"]
+    expect columns(plant.engineer.get("{switches}?to={times[2]}"), ["serial"]) == []
+    expect plant.engineer.get("{decisions}?from={times[1]}&to={times[0]}").status() == 400
+    expect plant.engineer.get("{decisions}?from=yesterday").status() == 400
+  })
+}
+
+test "a serial can't run as a formula or lose its zeros" {
+  with_server(() => {
+    plant = Plant("ann")
+    _ = post_units(plant.station, ["=1+1", "007", "a,\"b\""])
+    expect columns(plant.engineer.get("{plant.line}/decisions.csv"), ["serial"])
+      == ["'=1+1", "'007", "a,\"b\""]
+  })
+}
+
+// Each run has a different fault inside `simulate`, such as a crash, a power loss or a full disk.
+test "whatever fails, what was acknowledged is kept and each switch is recorded once" {
+  with_server(() => {
+    plant = Plant("ann", plan(1, 1, 1))
+    serials: List<Text> = ["a", "b", "c"]
+    results: List<(Text, Bool)> = [("a", true), ("b", false), ("c", false)]
+    replies = simulate(() => {
+      sent = (post_units(plant.station, serials), post_results(plant.station, results))
+      wait(100ms)
+      sent
+    })
+
+    // The station only sends again what wasn't acknowledged.
+    if replies.0.end is not :status(200) { _ = post_units(plant.station, serials) }
+    if replies.1.end is not :status(204) { _ = post_results(plant.station, results) }
+    expect becomes_true(1m, () => plant.status().int_at("replayed") == 3)
+    expect columns(plant.engineer.get("{plant.line}/switches.csv"), switch_columns)
+      == ["a full fractional cleared 2", "c fractional full second_defect 4"]
+  })
+}

@@ -1,0 +1,32 @@
+// A span of time that an auditor asks about. A unit is in it if it was posted then.
+import error
+import server/store
+import ./production { Unit }
+import ./state { State, UnitKey }
+
+// It includes `from` but not `to`, so that consecutive periods share no units.
+pub data Period { from: Moment, to: Moment }
+
+// An end that's left out is as far away as a Moment can be.
+const farthest_second = 576_460_752_303
+
+pub fn Period.new(from: Moment?, to: Moment?) -> Period {
+  period = Period {
+    from: from else Moment.from_seconds(-farthest_second),
+    to: to else Moment.from_seconds(farthest_second),
+  }
+
+  error.check(period.from <= period.to, "The period ends before it starts.", code: "bad_period")
+  period
+}
+
+pub type UnitWalk = store.Iter<UnitKey, Unit, store.OnDisk, store.ByIndex<(Text, Moment)>>
+
+// These two go in order of time, which is the line's own order unless the clock was set back.
+pub fn Period.units(self, state: State, line: Str) -> UnitWalk {
+  state.units.all_by(it => it.posted).from((line, @from)).before((line, @to))
+}
+
+pub fn Period.units_with_switches(self, state: State, line: Str) -> UnitWalk {
+  state.units.all_by(it => it.switched).from((line, @from)).before((line, @to))
+}

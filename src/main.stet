@@ -15,6 +15,7 @@ import ./downloads
 import ./factories
 import ./lines
 import ./replay
+import ./reruns
 import ./state { database }
 import ./station_keys
 import ./stations
@@ -26,6 +27,7 @@ fn add_routes(edit router: http.Router<Text>) {
   station_keys.add_routes(edit router)
   stations.add_routes(edit router)
   downloads.add_routes(edit router)
+  reruns.add_routes(edit router)
   router.background(() => replay.run())
   router.health("/healthz", () => true)
 }

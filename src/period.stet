@@ -20,6 +20,8 @@ pub fn Period.new(from: Moment?, to: Moment?) -> Period {
   period
 }
 
+pub fn Period.has(self, unit: Unit) -> Bool { @from <= unit.posted_at < @to }
+
 pub type UnitWalk = store.Iter<UnitKey, Unit, store.OnDisk, store.ByIndex<(Text, Moment)>>
 
 // These two go in order of time, which is the line's own order unless the clock was set back.

@@ -89,13 +89,13 @@ pub fn Progress.replay(edit self, unit: Unit, now: Moment) -> Decision? {
 // What a station should do with a unit. `hold` means that it isn't known yet.
 pub type Advice = pull | pass | hold
 
+pub fn advice_for(is_selected: Bool) -> Advice {
+  if is_selected { :pull } else { :pass }
+}
+
 // `unit` is the one at this position, or none if that's still to be posted.
 pub fn Line.advice(self, position: Position, unit: Unit?) -> Advice {
   is_selected =
     unit?.decision?.is_selected else @progress.run_under(unit?.plan else @plan).foresee(position)
-  match is_selected {
-    some(true) => :pull
-    some(false) => :pass
-    none => :hold
-  }
+  if is_selected is some(known) { advice_for(known) } else { :hold }
 }

@@ -1,0 +1,137 @@
+// The routes that rerun a plan over a line's past units. A rerun saves nothing.
+import csv
+import error
+import server/exports
+import server/http { Request, SignedIn, Stream }
+import server/sheets
+import server/slots
+import server/verbs { Verbs }
+import ./access
+import ./comparison { Comparison, Outcome }
+import ./downloads
+import ./period { Period }
+import ./production { Decision, Line, Position, Unit }
+import ./sampling { Count, Plan, Run }
+import ./state { database }
+
+pub fn add_routes(edit router: http.Router<Text>) {
+  router.with(
+    http.Options { time_limit: 10m },
+    group => group.read("GET /lines/:id/rerun", compare),
+  )
+  router.with(exports.long, group => group.stream("GET /lines/:id/rerun.csv", send_sheet))
+}
+
+// Units are read a batch at a time, so a rerun's memory doesn't grow, and other work gets its
+// turns.
+const batch_size = 1_000
+const reruns_per_factory = slots.Limit { name: "reruns", max_per_key: 2 }
+
+data Wanted is http.Query {
+  clearance: Count,
+  one_in: Count,
+  watch_run: Count,
+  from: Moment?,
+  to: Moment?,
+}
+
+// Returns the first and last positions to rerun, or none if no unit in the period has been decided.
+// A rerun begins where the period's first plan did, even if that's before the period. Otherwise it
+// would be in full inspection when the line wasn't, and the same settings wouldn't repeat the
+// record.
+fn span_of(request: Request, id: Str, period: Period) -> (Position, Position)? {
+  var span: (Position, Position)? = none, cursor = ""
+  loop {
+    page = database.read(request, state => {
+      period.units(state, id).page(cursor, batch_size, ((_, position), unit) => {
+        (unit.plan.first, position, unit.decision is not none)
+      })
+    })
+
+    for (plan_start, position, is_decided) in page.items {
+      if not is_decided { continue }
+      (first, last) = span else (plan_start, position)
+      span = (min(first, plan_start), max(last, position))
+    }
+
+    cursor = page.next else return span
+  }
+}
+
+data Row { position: Position, unit: Unit, decision: Decision, outcome: Outcome }
+
+// Reruns the wanted plan, and passes on the rows that are in the wanted period, in batches.
+fn rerun(request: Request, id: Str, line: Line, wanted: Wanted, add: fn([Row]) fails error.Error) {
+  period = Period(wanted.from, wanted.to)
+  plan = Plan { clearance: wanted.clearance, one_in: wanted.one_in, watch_run: wanted.watch_run }
+  ran = slots.try_run(reruns_per_factory, line.factory, () => {
+    (first, last) = span_of(request, id, period) else return
+    var run = Run(plan, line.seed, first)
+    while run.next <= last {
+      units = database.read(request, state => {
+        state.units.all().from((id, run.next)).through((id, last)).limit(batch_size).values()
+      })
+
+      var rows = List<Row>()
+      for unit in units {
+        position = run.next
+        outcome = comparison.rerun_unit(edit run, unit)
+        decision = unit.decision else panic("units are decided in order")
+        if period.has(unit) { rows.push(Row { position, unit, decision, outcome }) }
+      }
+
+      add(rows)
+    }
+  })
+
+  if ran is none {
+    fail error.new(429, "The factory already has two reruns going.", code: "too_many_reruns")
+  }
+}
+
+fn compare(caller: SignedIn<Text>, request: Request, id: Str, wanted: Wanted) -> Comparison {
+  line = access.line(database.state(), caller, id, :read)
+  var totals = Comparison {}
+  rerun(request, id, line, wanted, rows => {
+    for row in rows { totals.add(row.unit, row.decision, row.outcome) }
+  })
+
+  totals
+}
+
+fn send_sheet(caller: SignedIn<Text>, edit out: Stream, request: Request, id: Str, wanted: Wanted) {
+  line = access.line(database.state(), caller, id, :read)
+  exports.send_with(
+    database.upload_folder().path,
+    caller.id,
+    exports.File { name: "rerun.csv", content_type: sheets.content_type },
+    spool => {
+      var sheet = downloads.new_sheet([
+        "result",
+        "recorded_mode",
+        "recorded_decision",
+        "rerun_mode",
+        "rerun_decision",
+        "rerun_switch",
+      ])
+      sheets.add(edit spool, edit sheet)
+      rerun(request, id, line, wanted, rows => {
+        for row in rows { write_row(edit sheet, row) }
+        sheets.add(edit spool, edit sheet)
+      })
+    },
+    () => access.may_still_read(caller, line),
+    edit out,
+  )
+}
+
+fn write_row(edit sheet: csv.Writer, row: Row) {
+  downloads.write_unit(edit sheet, row.position, row.unit, [
+    downloads.result_word(row.unit),
+    row.decision.mode.name,
+    production.advice_for(row.decision.is_selected).name,
+    row.outcome.mode.name,
+    production.advice_for(row.outcome.is_selected).name,
+    row.outcome.switch?.name else "",
+  ])
+}

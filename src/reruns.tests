@@ -1,0 +1,79 @@
+import json
+import server/scenarios { wait }
+import ./comparison { Tally }
+import ./helpers { Plant, columns, plan, post_results, post_units, sign_up, with_server }
+
+with scenarios
+
+test "a rerun compares another plan with the record, and changes nothing" {
+  with_server(() => {
+    plant = Plant("ann", plan(1, 4, 1))
+    query = "clearance=2&one_in=1&watch_run=3"
+    expect plant.engineer.get("{plant.line}/rerun?{query}").int_at("units") == 0
+
+    // The line selects 1, 4 and 7, and waits for 7. Nobody inspects 2 or 6.
+    _ = post_units(plant.station, List.filled_by(8, i => "u{i + 1}"))
+    _ = post_results(plant.station, [("u1", true), ("u3", false), ("u4", true), ("u5", false)])
+    wait(1s)
+    before = plant.engineer.get("{plant.line}/decisions.csv").body
+
+    sheet = plant.engineer.get("{plant.line}/rerun.csv?{query}")
+    expect columns(sheet, [
+      "serial", "result", "recorded_decision", "rerun_mode", "rerun_decision", "rerun_switch",
+    ])
+      == [
+        "u1 conforming pull full pull ",
+        "u2  pass full pull cleared",
+        "u3 defect pass sampling pull ",
+        "u4 conforming pull watch pull ",
+        "u5 defect pass watch pull second_defect",
+        "u6  pass full pull ",
+      ]
+
+    expect plant.engineer.get("{plant.line}/rerun?{query}").body == json.encode(Comparison {
+      units: 6,
+      recorded: Tally { selected: 2, defects_missed: 2, switches_to_fractional: 1 },
+      rerun: Tally {
+        selected: 6,
+        defects_found: 2,
+        switches_to_fractional: 1,
+        switches_to_full: 1,
+      },
+      different_decisions: 4,
+      assumed_conforming: 2,
+    })
+
+    expect plant.engineer.get("{plant.line}/decisions.csv").body == before
+  })
+}
+
+test "a plan's own settings repeat the record, for a period that starts partway through it" {
+  with_server(() => {
+    plant = Plant("ann", plan(9, 2, 1))
+    plant.produce("...")
+    _ = plant.engineer.put("{plant.line}/plan", plan(5, 4, 3))
+    pattern = "...........x.x......x.xx.".repeat(22)
+    plant.produce(pattern, first: 4)
+    from = Moment.from_ms(scenarios.checkpoint().at)
+    plant.produce(pattern, first: 554)
+
+    totals = plant.engineer.get("{plant.line}/rerun?clearance=5&one_in=4&watch_run=3&from={from}")
+    expect totals.int_at("units") == 550 and totals.int_at("different_decisions") == 0
+    expect totals.json_at("rerun") == totals.json_at("recorded")
+    expect totals.int_at("recorded.switches_to_full") > 0
+  })
+}
+
+test "a rerun needs a role in the factory, a valid plan and a valid period" {
+  with_server(() => {
+    (plant, stranger) = (Plant("ann"), sign_up("bo"))
+    for route in ["rerun", "rerun.csv"] {
+      path = "{plant.line}/{route}?clearance=1&watch_run=1"
+      expect stranger.get("{path}&one_in=1").status() == 404
+      expect plant.engineer.get("{path}&one_in=0").status() == 400
+
+      backward = "from=2027-01-02T00:00:00Z&to=2027-01-01T00:00:00Z"
+      expect plant.engineer.get("{path}&one_in=1&{backward}").status() == 400
+    }
+  })
+}

@@ -34,6 +34,7 @@ fn add_routes(edit router: http.Router<Text>) {
 
 fn sign_in(request: http.SignInRequest) -> auth.SignIn<Text> {
   members.identify_caller(request, database.members())
+    .limit_by_tenant(id => station_keys.tenant_of(id))
 }
 
 // HOSTS lists the names that the server answers to, and DATA is the folder for its data.

@@ -69,6 +69,9 @@ pub type State {
 
   pub lines: store.Table<Text, Line, store.InMemory, LineIndexes> = store.Table(),
 
+  // The factory that each station's key belongs to, by the key's id.
+  pub key_factories: store.Table<Text, Text> = store.Table(),
+
   // by line and plan number
   pub plans: store.Table<(Text, Int), PlanChange, store.OnDisk> = store.Table(),
 
@@ -98,7 +101,7 @@ pub State is saved_state.Stored {
 
   fn rules(before: State, after: State, edit tx: Tx) {
     // A new table won't compile until it's listed here.
-    State { factories: _, roles: _, lines: _, plans: _, units: _ } = after
+    State { factories: _, roles: _, lines: _, key_factories: _, plans: _, units: _ } = after
 
     guard_factories(before, after, edit tx)
     guard_roles(before, after, edit tx)

@@ -16,6 +16,13 @@ pub fn add_routes(edit router: http.Router<Text>) {
   router.write("DELETE /lines/:id/keys/:key", revoke)
 }
 
+// All of a factory's stations get one share of the server between them, however many lines it has.
+// This returns "" for a person, who gets a share of their own.
+pub fn tenant_of(caller_id: Str) -> Text {
+  key = caller_id.strip_prefix("key:") else return ""
+  database.state().key_factories.get(key) else ""  // It may have just been revoked.
+}
+
 data NewKey is Json { label: Name, password: account.Password? }
 
 // A key outlasts the session, so ten minutes after logging in this needs the password.
@@ -30,7 +37,8 @@ fn create(caller: SignedIn<Text>, request: Request, id: Str, new: NewKey) -> Res
     rights: :team(id),
     prefix: "station_",
     (state, _, key) => {
-      _ = access.line(state, caller, id, :manage)
+      line = access.line(state, caller, id, :manage)
+      state.key_factories.insert(key.id, line.factory)
       http.json_of(201, key)
     },
   )
@@ -47,6 +55,7 @@ fn revoke(caller: SignedIn<Text>, request: Request, id: Str, key: Str) -> Respon
   database.write(request, caller, (state, tx) => {
     _ = access.line(state, caller, id, :manage)
     api_keys.revoke(edit tx, :team(id), key)
+    state.key_factories.remove(key)
     http.empty(204)
   })
 }

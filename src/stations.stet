@@ -2,6 +2,7 @@
 import error
 import json { Json }
 import server/http { Request, Response, SignedIn }
+import server/slots
 import server/verbs { Verbs }
 import ./access
 import ./intake
@@ -46,6 +47,21 @@ fn view(line: Line, position: Position, unit: Unit?) -> UnitView {
 // Other writers wait while a batch is saved, so its size is limited.
 const max_batch = 1_000
 
+// The store saves changes in the order that they come, so a factory that uploads a backlog from
+// many lines would put all of those batches ahead of everyone else's. This lets only a batch's
+// worth through for each factory at a time, and gives the factories turns.
+fn in_turn(batch_size: Size, save: fn() -> Response fails error.Error) -> Response {
+  saved = slots.run_when_free_by_size(
+    "station posts",
+    batch_size + 1,
+    4 * max_batch,
+    20s,
+    max_per_tenant: max_batch + 1,
+    save,
+  )
+  saved else fail error.with_retry_after(error.unavailable("a post got no turn", code: "busy"), 5s)
+}
+
 type Serials = List<Serial> where it.size <= max_batch
 data NewUnits is Json { serials: Serials }
 
@@ -54,7 +70,7 @@ data PostedUnits is Json { units: List<UnitView>, repeated: List<Text> }
 
 fn add_units(caller: SignedIn<Text>, request: Request, new: NewUnits) -> Response {
   id = access.station_line(caller)
-  database.write(request, caller, (state, tx) => {
+  in_turn(new.serials.size, () => database.write(request, caller, (state, tx) => {
     var posted = PostedUnits { units: [], repeated: [] }
     for serial in new.serials {
       (position, is_new) = intake.add_unit(edit state, id, serial, tx.now)
@@ -64,7 +80,7 @@ fn add_units(caller: SignedIn<Text>, request: Request, new: NewUnits) -> Respons
     }
 
     http.json_of(200, posted)
-  })
+  }))
 }
 
 data WantedUnit is http.Query { serial: Serial }
@@ -105,7 +121,7 @@ data NewResults is Json { results: Results }
 
 fn add_results(caller: SignedIn<Text>, request: Request, new: NewResults) -> Response {
   id = access.station_line(caller)
-  database.write(request, caller, (state, tx) => {
+  in_turn(new.results.size, () => database.write(request, caller, (state, tx) => {
     for index, NewResult { serial, conforms } in new.results {
       intake.add_result(edit state, id, serial, Inspection { conforms, at: tx.now }) catch refusal {
         fail refused(refusal, index)
@@ -113,7 +129,7 @@ fn add_results(caller: SignedIn<Text>, request: Request, new: NewResults) -> Res
     }
 
     http.empty(204)
-  })
+  }))
 }
 
 fn refused(refusal: intake.Refusal, index: Int) -> error.Error {

@@ -1,6 +1,6 @@
 import tasks
-import server/scenarios { TestClient, kill, start, wait }
-import ./helpers { Plant, plan, post_results, post_units, with_server }
+import server/scenarios { TestClient, kill, set_disk_fault, start, wait }
+import ./helpers { Plant, add_line, add_station, plan, post_results, post_units, with_server }
 
 with scenarios
 
@@ -57,6 +57,26 @@ test "stations that post at once share out the positions, and only one result wi
 
     expect statuses.has(204) and statuses.has(409)
     expect station.get("/station").int_at("next_position") == 4
+  })
+}
+
+test "a small factory's post doesn't wait behind a busy factory's uploads" {
+  with_server(() => {
+    (busy, small) = (Plant("ann"), Plant("bo"))
+    lines = List.filled_by(4, _ => add_line(busy.engineer, busy.factory, plan(2, 4, 2)))
+    stations = lines.map(line => add_station(busy.engineer, line))
+    backlog: List<Text> = List.filled_by(501, i => "{i}")
+
+    set_disk_fault(:slow(100ms))
+    (uploads, saved_first) = tasks.all(
+      () => tasks.map(stations, station => post_units(station, backlog).status()),
+      () => {
+        wait(50ms)
+        expect post_units(small.station, ["a"]).status() == 200
+        busy.engineer.get("{busy.factory}/lines").body.count(`"posted":501`)
+      },
+    )
+    expect uploads.all(status => status == 200) and saved_first <= 2
   })
 }
 

@@ -1,10 +1,18 @@
 // Compares the decisions on record with those that another plan would have made.
 import json { Json }
 import ./production { Decision, Unit }
-import ./sampling { Mode, Reason, Run }
+import ./sampling { Mode, Plan, Reason, Run }
 
 // What a rerun does with one unit.
 pub data Outcome { mode: Mode, is_selected: Bool, switch: Reason? }
+
+// Returns the run to begin with at a unit that has this decision. It's as if the plan had been set
+// just then: the line's own settings carry on where it stood, and others begin with full
+// inspection.
+pub fn first_run(decision: Decision, plan: Plan) -> Run {
+  recorded = decision.run
+  if recorded.plan == plan { recorded } else { Run(plan, recorded.seed, recorded.next) }
+}
 
 // Moves the run past this unit. A rerun can select a unit that nobody inspected, and has no result
 // to wait for, so it takes that unit to conform.

@@ -61,7 +61,7 @@ fn send_decisions(caller: SignedIn<Text>, edit out: Stream, id: Str, wanted: Wan
 fn write_decision(edit sheet: csv.Writer, line: Line, position: Position, unit: Unit) {
   write_unit(edit sheet, position, unit, [
     "{unit.plan.number}",
-    unit.decision?.mode.name else "",
+    unit.decision?.run.mode.name else "",
     line.advice(position, unit).name,
     unit.decision.map(decision => "{decision.at}") else "",
     result_word(unit),

@@ -1,5 +1,5 @@
 // A production line, its plans and its units. Nothing here knows about the store or about HTTP.
-import ./sampling { Mode, Plan, Reason, Run, Seed }
+import ./sampling { Plan, Reason, Run, Seed }
 
 // What people call a factory, a line or a station.
 pub type Name = Text where 1 <= it.char_count() <= 100, not it.is_blank()
@@ -46,9 +46,10 @@ pub data Unit {
   decision: Decision? = none,  // none until the replay has passed this unit
 }
 
-// `mode` is the one that the unit was made under. A switch for a new plan comes before the unit,
-// and any other comes after it, so a unit can have two.
-pub data Decision { mode: Mode, is_selected: Bool, switches: List<Reason>, at: Moment }
+// `run` is where the plan stood when it reached the unit, so a rerun can begin at any unit. A
+// switch for a new plan comes before the unit, and any other comes after it, so a unit can have
+// two.
+pub data Decision { run: Run, is_selected: Bool, switches: List<Reason>, at: Moment }
 
 // How far a line's replay has got, and which plan it was following.
 pub data Progress { plan_number: Int, run: Run }
@@ -63,15 +64,15 @@ pub fn Progress.replay(edit self, unit: Unit, now: Moment) -> Decision? {
   // A selected unit is never taken to conform for want of a result.
   claim if result is some(decision) and decision.is_selected { unit.inspection is not none }
   claim if result is none { self == old self and unit.inspection is none }
-  claim if result is some(decision) and decision.mode is :full { decision.is_selected }
+  claim if result is some(decision) and decision.run.mode is :full { decision.is_selected }
 
   // Every switch is recorded with its reason.
   claim if result is some(decision) {
-    decision.switches.has(:cleared) == (decision.mode is :full and @run.mode is not :full)
+    decision.switches.has(:cleared) == (decision.run.mode is :full and @run.mode is not :full)
       and decision.switches.has(:second_defect)
-        == (decision.mode is not :full and @run.mode is :full)
+        == (decision.run.mode is not :full and @run.mode is :full)
       and decision.switches.has(:plan_changed)
-        == (old @run.mode is not :full and decision.mode is :full)
+        == (old @run.mode is not :full and decision.run.mode is :full)
   }
 
   run = @run_under(unit.plan)
@@ -83,7 +84,7 @@ pub fn Progress.replay(edit self, unit: Unit, now: Moment) -> Decision? {
   if run.switch_to(later) is some(reason) { switches.push(reason) }
 
   self = Progress { plan_number: unit.plan.number, run: later }
-  Decision { mode: run.mode, is_selected, switches, at: now }
+  Decision { run, is_selected, switches, at: now }
 }
 
 // What a station should do with a unit. `hold` means that it isn't known yet.

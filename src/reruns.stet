@@ -11,7 +11,7 @@ import ./comparison { Comparison, Outcome }
 import ./downloads
 import ./period { Period }
 import ./production { Decision, Line, Position, Unit }
-import ./sampling { Count, Plan, Run }
+import ./sampling { Count, Plan }
 import ./state { database }
 
 pub fn add_routes(edit router: http.Router<Text>) {
@@ -35,23 +35,21 @@ data Wanted is http.Query {
   to: Moment?,
 }
 
-// Returns the first and last positions to rerun, or none if no unit in the period has been decided.
-// A rerun begins where the period's first plan did, even if that's before the period. Otherwise it
-// would be in full inspection when the line wasn't, and the same settings wouldn't repeat the
-// record.
-fn span_of(request: Request, id: Str, period: Period) -> (Position, Position)? {
-  var span: (Position, Position)? = none, cursor = ""
+// Returns the decision of the period's first unit and the position of its last, or none if no unit
+// in it has been decided. This looks at them all, as they're out of order if the clock was set
+// back.
+fn span_of(request: Request, id: Str, period: Period) -> (Decision, Position)? {
+  var span: (Decision, Position)? = none, cursor = ""
   loop {
     page = database.read(request, state => {
-      period.units(state, id).page(cursor, batch_size, ((_, position), unit) => {
-        (unit.plan.first, position, unit.decision is not none)
-      })
+      period.units(state, id)
+        .page(cursor, batch_size, ((_, position), unit) => (position, unit.decision))
     })
 
-    for (plan_start, position, is_decided) in page.items {
-      if not is_decided { continue }
-      (first, last) = span else (plan_start, position)
-      span = (min(first, plan_start), max(last, position))
+    for (position, decided) in page.items {
+      decision = decided else continue
+      (first, last) = span else (decision, position)
+      span = (if position < first.run.next { decision } else { first }, max(last, position))
     }
 
     cursor = page.next else return span
@@ -66,7 +64,7 @@ fn rerun(request: Request, id: Str, line: Line, wanted: Wanted, add: fn([Row]) f
   plan = Plan { clearance: wanted.clearance, one_in: wanted.one_in, watch_run: wanted.watch_run }
   ran = slots.try_run(reruns_per_factory, line.factory, () => {
     (first, last) = span_of(request, id, period) else return
-    var run = Run(plan, line.seed, first)
+    var run = comparison.first_run(first, plan)
     while run.next <= last {
       units = database.read(request, state => {
         state.units.all().from((id, run.next)).through((id, last)).limit(batch_size).values()
@@ -128,7 +126,7 @@ fn send_sheet(caller: SignedIn<Text>, edit out: Stream, request: Request, id: St
 fn write_row(edit sheet: csv.Writer, row: Row) {
   downloads.write_unit(edit sheet, row.position, row.unit, [
     downloads.result_word(row.unit),
-    row.decision.mode.name,
+    row.decision.run.mode.name,
     production.advice_for(row.decision.is_selected).name,
     row.outcome.mode.name,
     production.advice_for(row.outcome.is_selected).name,

@@ -52,15 +52,20 @@ test "a plan's own settings repeat the record, for a period that starts partway 
     plant = Plant("ann", plan(9, 2, 1))
     plant.produce("...")
     _ = plant.engineer.put("{plant.line}/plan", plan(5, 4, 3))
-    pattern = "...........x.x......x.xx.".repeat(22)
-    plant.produce(pattern, first: 4)
+    pattern = "...........x.x......x.xx."
+    plant.produce(pattern + ".".repeat(25), first: 4)
     from = Moment.from_ms(scenarios.checkpoint().at)
-    plant.produce(pattern, first: 554)
+    for first in [54, 579] { plant.produce(pattern.repeat(21), first) }
 
     totals = plant.engineer.get("{plant.line}/rerun?clearance=5&one_in=4&watch_run=3&from={from}")
-    expect totals.int_at("units") == 550 and totals.int_at("different_decisions") == 0
+    expect totals.int_at("units") == 1_050 and totals.int_at("different_decisions") == 0
     expect totals.json_at("rerun") == totals.json_at("recorded")
     expect totals.int_at("recorded.switches_to_full") > 0
+
+    other =
+      plant.engineer.get("{plant.line}/rerun.csv?clearance=3&one_in=4&watch_run=3&from={from}")
+    expect columns(other, ["serial", "rerun_mode"])[..4]
+      == ["u54 full", "u55 full", "u56 full", "u57 sampling"]
   })
 }
 

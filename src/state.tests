@@ -6,7 +6,7 @@ const sample_plan = Plan { clearance: 2, one_in: 2, watch_run: 2 }
 const defect = production.Inspection { conforms: false, at: Moment.epoch() }
 
 const selected = production.Decision {
-  mode: :full,
+  run: sampling.Run(sample_plan, 7, 1),
   is_selected: true,
   switches: [],
   at: Moment.epoch(),

@@ -9,8 +9,11 @@ import ./period { Period }
 import ./production { Line, Position, Unit }
 import ./state { database }
 
+// A long period has millions of units, so it gets all the CPU time that a request can have.
+pub const long_period = http.Options { ..exports.long, cpu: 60s }
+
 pub fn add_routes(edit router: http.Router<Text>) {
-  router.with(exports.long, group => {
+  router.with(long_period, group => {
     group.stream("GET /lines/:id/decisions.csv", send_decisions)
     group.stream("GET /lines/:id/switches.csv", send_switches)
   })

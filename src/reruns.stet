@@ -15,11 +15,10 @@ import ./sampling { Count, Plan }
 import ./state { database }
 
 pub fn add_routes(edit router: http.Router<Text>) {
-  router.with(
-    http.Options { time_limit: 10m },
-    group => group.read("GET /lines/:id/rerun", compare),
-  )
-  router.with(exports.long, group => group.stream("GET /lines/:id/rerun.csv", send_sheet))
+  router.with(downloads.long_period, group => {
+    group.read("GET /lines/:id/rerun", compare)
+    group.stream("GET /lines/:id/rerun.csv", send_sheet)
+  })
 }
 
 // Units are read a batch at a time, so a rerun's memory doesn't grow, and other work gets its

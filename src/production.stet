@@ -63,8 +63,17 @@ pub fn Progress.run_under(self, plan: PlanVersion) -> Run {
 pub fn Progress.replay(edit self, unit: Unit, now: Moment) -> Decision? {
   // A selected unit is never taken to conform for want of a result.
   claim if result is some(decision) and decision.is_selected { unit.inspection is not none }
-  claim if result is none { self == old self and unit.inspection is none }
+  claim if result is none { self == old self }
   claim if result is some(decision) and decision.run.mode is :full { decision.is_selected }
+
+  // The decision is the plan's, and the plan goes on from the unit's own result.
+  spec start = (old self).run_under(unit.plan)
+  claim (result is none) == (start.selects(start.next) and unit.inspection is none)
+  claim if result is some(decision) {
+    decision.run == start and decision.is_selected == start.selects(start.next)
+  }
+
+  claim if result is not none { @run == start.after(unit.inspection?.conforms else false) }
 
   // Every switch is recorded with its reason.
   claim if result is some(decision) {

@@ -35,7 +35,7 @@ fn view(id: Str, line: Line) -> LineView {
   LineView {
     id,
     name: line.name,
-    seed: line.seed,
+    seed: line.seed(),
     plan: line.plan.settings,
     plan_number: line.plan.number,
     mode: line.progress.run_under(line.plan).mode.name,

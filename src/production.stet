@@ -13,7 +13,6 @@ pub data PlanVersion { number: Int, settings: Plan, first: Position }
 pub data Line {
   factory: Text,
   name: Name,
-  seed: Seed,
   plan: PlanVersion,            // the one for units that are posted from now on
   next_position: Position = 1,  // of the next unit that's posted
   progress: Progress,
@@ -24,8 +23,10 @@ pub data Line {
 pub fn Line.new(factory: Str, name: Name, seed: Seed, settings: Plan) -> Line {
   plan = PlanVersion { number: 1, settings, first: 1 }
   progress = Progress { plan_number: plan.number, run: Run(settings, seed, plan.first) }
-  Line { factory, name, seed, plan, progress }
+  Line { factory, name, plan, progress }
 }
+
+pub fn Line.seed(self) -> Seed { @progress.run.seed }
 
 // Returns false if the line already has these settings, so that a retry doesn't start it again.
 pub fn Line.set_plan(edit self, settings: Plan) -> Bool {

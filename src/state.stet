@@ -153,7 +153,7 @@ fn guard_roles(before: State, after: State, edit tx: Tx) {
 
 fn guard_lines(before: State, after: State, edit tx: Tx) {
   is_kept = after.lines.all_changes(before.lines, (_, was, line) => {
-    was is none or (was?.factory == line?.factory and was?.seed == line?.seed)
+    was is none or (was?.factory == line?.factory and was?.seed() == line?.seed())
   })
 
   tx.guard_rule("a line keeps its factory and its seed", is_kept)

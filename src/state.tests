@@ -67,7 +67,11 @@ test "a factory has at most 10,000 people" {
 
 test "a line keeps its factory and its seed" {
   expect not is_allowed("ann", state => state.lines.remove("press"))
-  expect not is_allowed("ann", state => _ = state.lines.update("press", line => line.seed = 8))
+  expect not is_allowed(
+    "ann",
+    state => _ =
+      state.lines.update("press", line => line.progress.run = sampling.Run(sample_plan, 8, 1)),
+  )
   expect not is_allowed("ann", state => _ = state.lines.update("press", line => line.factory = "x"))
 }
 

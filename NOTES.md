@@ -26,3 +26,30 @@
    saved, through crashes and retries.
 6. A busy factory's backlog doesn't hold up a small one.
 7. Nobody sees or changes another factory's data, and only engineers change plans.
+
+## Other rules
+- A plan's three counts are each from 1 to 1,000,000, so the fraction is always one in some number.
+- Blocks count from the first unit after the line clears. A second defect or a new plan ends a block
+  early, and a new plan may do so before that block's selected unit.
+- Setting the plan that a line already has changes nothing. A different one may change what was
+  foreseen for units that haven't been posted, so the reply to a unit's post is what counts.
+- A `plan_changed` switch is recorded once the new plan's first unit has its result.
+- A line's seed is random unless one is given, and never changes.
+- A serial names one unit on its line. Posting it again adds nothing, and the reply lists it under
+  `repeated`, so a reworked unit needs a new serial.
+- A result is final: a different one gets 409. A batch is saved whole or not at all.
+- A unit's time is when the server received it. A period includes `from` but not `to`, and a switch
+  is in the period of the unit that it goes with.
+- A rerun covers the period's units that have been replayed, as if its plan had been set at the first
+  of them. So the line's own settings carry on from where it stood and repeat the record until its
+  next change of plan, and other settings begin with full inspection.
+- A factory may have two reruns going at once, and a third gets 429. A download or a rerun may use a
+  minute of CPU time, which is about 10 million units. A longer period has to be asked for in parts.
+- A factory's posts take turns with other factories'. One that waits 20 seconds gets 503, and can be
+  sent again.
+- An engineer may give a role to any account, without asking it. A factory always keeps an engineer.
+- A station's key works until it's revoked, even after the engineer who made it has left. Making one
+  needs the password, unless the engineer logged in during the last ten minutes.
+- Factories, lines, units and accounts can't be deleted.
+- Limits: 1,000 units or results in a post, 100 bytes in a serial, 100 characters in a name, 100 keys
+  for a line, 1,000 lines and 10,000 people in a factory, and 20 factories created by one account.

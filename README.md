@@ -1,4 +1,100 @@
 # Continuous inspection
 
-An HTTP service that runs continuous sampling plans for factories' production lines. SPEC.md
-describes it, and NOTES.md has its rules.
+An HTTP service that runs continuous sampling plans (CSP-2) for factories' production lines.
+Engineers set a plan for each line, stations post units and results and learn which units to pull,
+and auditors download the record or rerun it under other settings. SPEC.md is the brief, and
+NOTES.md has the rules and what was decided where the brief is silent.
+
+## Running it
+
+    stet build && tmp/main
+
+It listens on `HOST`:`PORT` (127.0.0.1:8080), and keeps its data in the folder `DATA` (data/). Anyone
+who can reach it may sign up, and a line may store any number of units, so watch the disk.
+
+This sets up a line that clears after 2 good units, and then inspects 1 in 4:
+
+```sh
+api=http://127.0.0.1:8080
+field() { python3 -c "import json, sys; print(json.load(sys.stdin)['$1'])"; }
+
+ann="Authorization: Bearer $(curl -s $api/join --json '{"name": "ann", "password": "a long password"}' | field token)"
+factory=$(curl -s $api/factories -H "$ann" --json '{"name": "Acme"}' | field id)
+line=$(curl -s $api/factories/$factory/lines -H "$ann" \
+  --json '{"name": "Press", "plan": {"clearance": 2, "one_in": 4, "watch_run": 3}}' | field id)
+station="Authorization: Bearer $(curl -s $api/lines/$line/keys -H "$ann" --json '{"label": "Gauge"}' | field key)"
+
+curl $api/station/units -H "$station" --json '{"serials": ["A1", "A2"]}'
+curl $api/station/results -H "$station" \
+  --json '{"results": [{"serial": "A1", "conforms": true}, {"serial": "A2", "conforms": true}]}'
+sleep 1
+curl $api/station/selections -H "$station"
+
+curl $api/lines/$line/switches.csv -H "$ann"
+curl "$api/lines/$line/rerun?clearance=1&one_in=10&watch_run=3" -H "$ann"
+```
+
+## Routes
+
+People get a bearer token from `POST /join` or `POST /login`, which take `{name, password}`, and end
+it with `POST /logout`. Whoever creates a factory is its first engineer. Engineers may do all of the
+following in their factory, and auditors may read.
+
+| Route | Body or query | What it does |
+|-|-|-|
+| `POST`, `GET /factories` | `{name}` | Creates a factory, or lists yours |
+| `POST`, `GET /factories/:id/people` | `{name, role}` | Makes an account an `engineer` or an `auditor`, or lists them |
+| `DELETE /factories/:id/people/:member` | | Removes someone. Anyone may remove themselves |
+| `POST`, `GET /factories/:id/lines` | `{name, plan, seed?}` | Creates a line, or lists them |
+| `GET /lines/:id` | | Shows its plan, seed, mode, progress and the unit that it's `waiting_for` |
+| `PUT /lines/:id/plan` | `{clearance, one_in, watch_run}` | Sets the plan, from the next unit on |
+| `GET /lines/:id/plans` | | Lists its plans, and who set each |
+| `POST`, `GET /lines/:id/keys` | `{label, password?}` | Creates a station's key, which is shown once, or lists them |
+| `DELETE /lines/:id/keys/:key` | | Revokes a key |
+| `GET /lines/:id/decisions.csv` | `from?`, `to?` | Each unit's decision and result |
+| `GET /lines/:id/switches.csv` | `from?`, `to?` | Each switch, and its reason: `cleared`, `second_defect` or `plan_changed` |
+| `GET /lines/:id/rerun` | `clearance`, `one_in`, `watch_run`, `from?`, `to?` | Totals for these settings, beside the record's |
+| `GET /lines/:id/rerun.csv` | the same | The same comparison, unit by unit |
+
+Times look like `2027-01-07T08:00:00Z`. Lists other than keys come in pages: pass `limit`, and the
+last page's `next` as `cursor`.
+
+A station sends its key as a bearer token, and the key says which line it's on.
+
+| Route | Body or query | What it does |
+|-|-|-|
+| `GET /station` | | Shows the line, and the position that its next unit will get |
+| `POST /station/units` | `{serials}` | Adds units in the order they were made, and returns their decisions |
+| `POST /station/results` | `{results: [{serial, conforms}]}` | Records results, in any order |
+| `GET /station/units` | `serial` | Shows one unit's decision |
+| `GET /station/selections` | `from?`, `limit?` | Lists decisions from a position on, including those of coming units that are already known. By default it starts where the replay has got to |
+
+A decision is `pull`, `pass` or `hold`. `hold` means that it depends on a result that's missing or
+hasn't been replayed yet, so ask again. Both posts are safe to repeat.
+
+## What's proved
+
+These are proved of the code that decides a line's next unit, for every plan, seed and result:
+- During full inspection every unit is selected, and sampling begins exactly when the last
+  `clearance` units of that inspection all conform.
+- While sampling, each block has exactly one unit selected, and a watch run doesn't move the blocks.
+- Under one plan, full inspection resumes exactly when a selected unit is a defect and there was
+  another among the `watch_run` units selected before it since the line cleared. A watch run lasts
+  exactly that long.
+- Once a unit's decision is foreseen, no result can change it.
+- A selected unit is never decided without its result, and a decision lists each switch that goes
+  with it, and the reason.
+
+It's also proved that the permission check passes only someone who has a role in the line's factory,
+and for a change, only an engineer.
+
+**Checked on every write:** saved units, results, decisions and past plans never change, a line
+keeps its seed, and only an engineer sets a plan or gives a role.
+
+**Only tested:** that the job feeds each unit to that code once and in order, through crashes, power
+failures and a full disk; that what stations are told matches the record across changes of plan; that
+each route makes its permission check; that the choice within a block is even; fair turns between
+factories; the downloads; and reruns.
+
+On a four-core machine it took in and replayed about 10,000 units a second with their results, and
+a download or rerun of 3 million units took 11 to 14 seconds.

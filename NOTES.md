@@ -43,8 +43,10 @@
 - A rerun covers the period's units that have been replayed, as if its plan had been set at the first
   of them. So the line's own settings carry on from where it stood and repeat the record until its
   next change of plan, and other settings begin with full inspection.
-- A factory may have two reruns going at once, and a third gets 429. A download or a rerun may use a
-  minute of CPU time, which is about 10 million units. A longer period has to be asked for in parts.
+- A factory may have two reruns going at once, and a third gets 429. A rerun of more than some 30
+  million units, or a sheet of more than about a million switches, runs into the server's limits on a
+  request, and has to be asked for in shorter periods.
+- A long sheet of decisions is read as it's sent, so its later rows may include newer results.
 - A factory's posts take turns with other factories'. One that waits 20 seconds gets 503, and can be
   sent again.
 - An engineer may give a role to any account, without asking it. A factory always keeps an engineer.

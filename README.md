@@ -97,4 +97,4 @@ each route makes its permission check; that the choice within a block is even; f
 factories; the downloads; and reruns.
 
 On a four-core machine it took in and replayed about 10,000 units a second with their results, and
-a download or rerun of 3 million units took 11 to 14 seconds.
+a download or rerun of 3 million units took up to 15 seconds.

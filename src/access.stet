@@ -47,11 +47,6 @@ pub fn line(state: State, caller: SignedIn<Text>, id: Str, action: Action) -> Li
   found
 }
 
-// A download asks this as it goes, so that it ends if the caller loses their role.
-pub fn may_still_read(caller: SignedIn<Text>, of_line: Line) -> Bool {
-  database.state().roles.get((of_line.factory, caller.id)) is some(role) and may(role, :read)
-}
-
 // Returns the id of the line whose station is calling, which is the only line that it may use.
 pub fn station_line(caller: SignedIn<Text>) -> Text {
   api_keys.team_of(database.members(), caller) else fail error.new(401)

@@ -1,7 +1,7 @@
 // The spreadsheets of a line's decisions and switches.
 import csv
-import server/exports
-import server/http { SignedIn, Stream }
+import error
+import server/http { BodyWriter, Request, Response, SignedIn, Stream }
 import server/sheets
 import server/verbs { Verbs }
 import ./access
@@ -9,17 +9,28 @@ import ./period { Period }
 import ./production { Line, Position, Unit }
 import ./state { database }
 
-// A long period has millions of units, so it gets all the CPU time that a request can have.
-pub const long_period = http.Options { ..exports.long, cpu: 60s }
-
 pub fn add_routes(edit router: http.Router<Text>) {
-  router.with(long_period, group => {
-    group.stream("GET /lines/:id/decisions.csv", send_decisions)
-    group.stream("GET /lines/:id/switches.csv", send_switches)
+  router.stream("GET /lines/:id/decisions.csv", send_decisions)
+  router.with(http.Options { time_limit: 10m }, group => {
+    group.read("GET /lines/:id/switches.csv", download_switches)
   })
 }
 
+// Units are read a batch at a time, so memory doesn't grow with the period, and other work gets its
+// turns. Each read checks the caller's role again, so that a download ends if they lose it.
+pub const batch_size = 1_000
+
 data WantedPeriod is http.Query { from: Moment?, to: Moment? }
+
+// Sends a sheet that may have millions of rows. `fill` calls `flush` after each batch of them.
+pub fn stream_sheet(edit out: Stream, name: Str, fill: fn(edit BodyWriter) fails error.Error) {
+  out.send_with(http.bytes(200, sheets.content_type, []).as_attachment(name), body => {
+    body.add("\u{feff}")  // Excel needs this mark to read the text as UTF-8.
+    fill(edit body)
+  })
+}
+
+pub fn flush(edit sheet: csv.Writer, edit body: BodyWriter) { body.add(sheet.take_text()) }
 
 // Every sheet begins with these columns, which say what unit a row is about.
 pub fn new_sheet(more_columns: List<Text>) -> csv.Writer {
@@ -42,22 +53,29 @@ pub fn result_word(unit: Unit) -> Str {
   }
 }
 
-fn send_decisions(caller: SignedIn<Text>, edit out: Stream, id: Str, wanted: WantedPeriod) {
-  snapshot = database.state()
-  line = access.line(snapshot, caller, id, :read)
+fn send_decisions(
+  caller: SignedIn<Text>,
+  edit out: Stream,
+  request: Request,
+  id: Str,
+  wanted: WantedPeriod,
+) {
   period = Period(wanted.from, wanted.to)
-  sheets.send(
-    database.upload_folder().path,
-    caller.id,
-    exports.File { name: "decisions.csv" },
-    new_sheet(["plan_number", "mode", "decision", "decided_at", "result", "inspected_at"]),
-    snapshot,
-    (state, rows) => rows.of(period.units(state, id), ((_, position), unit, sheet) => {
-      write_decision(edit sheet, line, position, unit)
-    }),
-    () => access.may_still_read(caller, line),
-    edit out,
-  )
+  stream_sheet(edit out, "decisions.csv", body => {
+    var sheet =
+      new_sheet(["plan_number", "mode", "decision", "decided_at", "result", "inspected_at"])
+    var cursor = ""
+    loop {
+      (line, page) = database.read(request, state => {
+        readable = access.line(state, caller, id, :read)
+        (readable, period.units(state, id).page(cursor, batch_size, (key, unit) => (key, unit)))
+      })
+
+      for ((_, position), unit) in page.items { write_decision(edit sheet, line, position, unit) }
+      flush(edit sheet, edit body)
+      cursor = page.next else break
+    }
+  })
 }
 
 // A unit that the replay hasn't passed has no mode or time yet, but shows what stations are told.
@@ -72,23 +90,25 @@ fn write_decision(edit sheet: csv.Writer, line: Line, position: Position, unit: 
   ])
 }
 
-fn send_switches(caller: SignedIn<Text>, edit out: Stream, id: Str, wanted: WantedPeriod) {
-  snapshot = database.state()
-  line = access.line(snapshot, caller, id, :read)
+// Switches are few beside units, so their sheet is made in memory.
+fn download_switches(
+  caller: SignedIn<Text>,
+  request: Request,
+  id: Str,
+  wanted: WantedPeriod,
+) -> Response {
   period = Period(wanted.from, wanted.to)
-  sheets.send(
-    database.upload_folder().path,
-    caller.id,
-    exports.File { name: "switches.csv" },
-    new_sheet(["plan_number", "from", "to", "reason", "applies_from_position", "decided_at"]),
-    snapshot,
-    (state, rows) => rows.of(
-      period.units_with_switches(state, id),
-      ((_, position), unit, sheet) => { write_switches(edit sheet, position, unit) },
-    ),
-    () => access.may_still_read(caller, line),
-    edit out,
-  )
+  database.read(request, state => {
+    _ = access.line(state, caller, id, :read)
+    var sheet =
+      new_sheet(["plan_number", "from", "to", "reason", "applies_from_position", "decided_at"])
+    for row in period.units_with_switches(state, id) {
+      (_, position) = row.key()
+      write_switches(edit sheet, position, row.value())
+    }
+
+    sheets.download("switches.csv", sheet)
+  })
 }
 
 fn write_switches(edit sheet: csv.Writer, position: Position, unit: Unit) {

@@ -1,29 +1,28 @@
 // The routes that rerun a plan over a line's past units. A rerun saves nothing.
 import csv
 import error
-import server/exports
 import server/http { Request, SignedIn, Stream }
-import server/sheets
 import server/slots
 import server/verbs { Verbs }
 import ./access
 import ./comparison { Comparison, Outcome }
-import ./downloads
+import ./downloads { batch_size }
 import ./period { Period }
-import ./production { Decision, Line, Position, Unit }
+import ./production { Decision, Position, Unit }
 import ./sampling { Count, Plan }
 import ./state { database }
 
 pub fn add_routes(edit router: http.Router<Text>) {
-  router.with(downloads.long_period, group => {
-    group.read("GET /lines/:id/rerun", compare)
+  // A long period has millions of units, which the default limits on a request would cut short.
+  router.with(http.Options { cpu: 60s }, group => {
     group.stream("GET /lines/:id/rerun.csv", send_sheet)
+    group.with(
+      http.Options { time_limit: 10m },
+      timed => timed.read("GET /lines/:id/rerun", compare),
+    )
   })
 }
 
-// Units are read a batch at a time, so a rerun's memory doesn't grow, and other work gets its
-// turns.
-const batch_size = 1_000
 const reruns_per_factory = slots.Limit { name: "reruns", max_per_key: 2 }
 
 data Wanted is http.Query {
@@ -58,7 +57,14 @@ fn span_of(request: Request, id: Str, period: Period) -> (Decision, Position)? {
 data Row { position: Position, unit: Unit, decision: Decision, outcome: Outcome }
 
 // Reruns the wanted plan, and passes on the rows that are in the wanted period, in batches.
-fn rerun(request: Request, id: Str, line: Line, wanted: Wanted, add: fn([Row]) fails error.Error) {
+fn rerun(
+  caller: SignedIn<Text>,
+  request: Request,
+  id: Str,
+  wanted: Wanted,
+  add: fn([Row]) fails error.Error,
+) {
+  line = access.line(database.state(), caller, id, :read)
   period = Period(wanted.from, wanted.to)
   plan = Plan { clearance: wanted.clearance, one_in: wanted.one_in, watch_run: wanted.watch_run }
   ran = slots.try_run(reruns_per_factory, line.factory, () => {
@@ -66,6 +72,7 @@ fn rerun(request: Request, id: Str, line: Line, wanted: Wanted, add: fn([Row]) f
     var run = comparison.first_run(first, plan)
     while run.next <= last {
       units = database.read(request, state => {
+        _ = access.line(state, caller, id, :read)
         state.units.all().from((id, run.next)).through((id, last)).limit(batch_size).values()
       })
 
@@ -87,9 +94,8 @@ fn rerun(request: Request, id: Str, line: Line, wanted: Wanted, add: fn([Row]) f
 }
 
 fn compare(caller: SignedIn<Text>, request: Request, id: Str, wanted: Wanted) -> Comparison {
-  line = access.line(database.state(), caller, id, :read)
   var totals = Comparison {}
-  rerun(request, id, line, wanted, rows => {
+  rerun(caller, request, id, wanted, rows => {
     for row in rows { totals.add(row.unit, row.decision, row.outcome) }
   })
 
@@ -97,29 +103,21 @@ fn compare(caller: SignedIn<Text>, request: Request, id: Str, wanted: Wanted) ->
 }
 
 fn send_sheet(caller: SignedIn<Text>, edit out: Stream, request: Request, id: Str, wanted: Wanted) {
-  line = access.line(database.state(), caller, id, :read)
-  exports.send_with(
-    database.upload_folder().path,
-    caller.id,
-    exports.File { name: "rerun.csv", content_type: sheets.content_type },
-    spool => {
-      var sheet = downloads.new_sheet([
-        "result",
-        "recorded_mode",
-        "recorded_decision",
-        "rerun_mode",
-        "rerun_decision",
-        "rerun_switch",
-      ])
-      sheets.add(edit spool, edit sheet)
-      rerun(request, id, line, wanted, rows => {
-        for row in rows { write_row(edit sheet, row) }
-        sheets.add(edit spool, edit sheet)
-      })
-    },
-    () => access.may_still_read(caller, line),
-    edit out,
-  )
+  downloads.stream_sheet(edit out, "rerun.csv", body => {
+    var sheet = downloads.new_sheet([
+      "result",
+      "recorded_mode",
+      "recorded_decision",
+      "rerun_mode",
+      "rerun_decision",
+      "rerun_switch",
+    ])
+    downloads.flush(edit sheet, edit body)
+    rerun(caller, request, id, wanted, rows => {
+      for row in rows { write_row(edit sheet, row) }
+      downloads.flush(edit sheet, edit body)
+    })
+  })
 }
 
 fn write_row(edit sheet: csv.Writer, row: Row) {

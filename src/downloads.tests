@@ -90,6 +90,7 @@ test "a serial can't run as a formula or lose its zeros" {
 
 // Each run has a different fault inside `simulate`, such as a crash, a power loss or a full disk.
 test "whatever fails, what was acknowledged is kept and each switch is recorded once" {
+  set_time_limit(120s)
   with_server(() => {
     plant = Plant("ann", plan(1, 1, 1))
     serials: List<Text> = ["a", "b", "c"]

@@ -87,3 +87,22 @@ test "a small factory's line goes ahead of a busy factory's backlog" {
     expect becomes_true(1m, () => replayed_lines(busy) == 40)
   })
 }
+
+test "one line's long backlog is worked off in short turns, with a small factory's in between" {
+  with_server(() => {
+    (busy, small) = (Plant("ann"), Plant("bo"))
+    backlog: List<Text> = List.filled_by(1_000, i => "u{i + 1}")
+    _ = post_units(busy.station, backlog)
+    _ = post_results(busy.station, backlog[1..].map(serial => (serial, true)))
+    _ = post_units(small.station, ["a"])
+    wait(1s)
+
+    // The first unit's result releases the whole backlog.
+    set_disk_fault(:slow(100ms))
+    _ = post_results(busy.station, [("u1", true)])
+    _ = post_results(small.station, [("a", true)])
+    while small.status().int_at("replayed") == 0 { wait(20ms) }
+    expect 0 < busy.status().int_at("replayed") < 1_000
+    expect becomes_true(1m, () => busy.status().int_at("replayed") == 1_000)
+  })
+}

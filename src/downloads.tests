@@ -1,4 +1,4 @@
-import server/scenarios { becomes_true, move_clock, wait }
+import server/scenarios { becomes_true, move_clock, wait, write_bytes_until }
 import ./helpers { Plant, columns, give_role, plan, post_results, post_units, sign_up, with_server }
 
 with scenarios
@@ -47,6 +47,54 @@ test "a new plan is a switch only if the line was sampling" {
       "u4 fractional full plan_changed 4",
       "u4 full fractional cleared 5",
     ]
+  })
+}
+
+test "each row names the plan that its unit was posted under" {
+  with_server(() => {
+    plant = Plant("ann", plan(1, 4, 1))
+    plant.produce(".")
+    _ = plant.engineer.put("{plant.line}/plan", plan(1, 5, 1))
+    plant.produce(".", first: 2)
+    _ = post_units(plant.station, ["u3"])
+    _ = plant.engineer.put("{plant.line}/plan", plan(1, 6, 1))
+
+    wanted: List<Text> = ["serial", "plan_number"]
+    expect columns(plant.engineer.get("{plant.line}/decisions.csv"), wanted)
+      == ["u1 1", "u2 2", "u3 2"]
+    expect columns(plant.engineer.get("{plant.line}/switches.csv"), wanted)
+      == ["u1 1", "u2 2", "u2 2"]
+  })
+}
+
+test "a long sheet breaks off if its reader is removed from the factory" {
+  sheet = each("decisions.csv", "rerun.csv?clearance=1&one_in=2&watch_run=1")
+  is_removed = each(true, false)
+  with_server(() => {
+    (plant, auditor) = (Plant("ann"), sign_up("bo"))
+    auditor_id = give_role(plant.engineer, plant.factory, "bo", "auditor").text_at("id")
+
+    // With long serials the first batch overfills the connection, so the server waits for its
+    // reader.
+    serials: List<Text> = List.filled_by(batch_size, i => "{i}".pad_end(100, '-'))
+    _ = post_units(plant.station, serials)
+    _ = post_results(plant.station, serials.map(serial => (serial, true)))
+    plant.produce(".", first: batch_size + 1)
+
+    headers = auditor.headers.map(((name, value)) => "{name}: {value}\r\n").join("")
+    request = "GET {plant.line}/{sheet} HTTP/1.1\r\nhost: localhost\r\n{headers}\r\n"
+    _ = write_bytes_until("download", request, 0s, _ => true)  // This reads nothing yet.
+    wait(1s)
+    if is_removed {
+      expect plant.engineer.delete("{plant.factory}/people/{auditor_id}").status() == 204
+    }
+
+    rest = write_bytes_until("download", "", 5s, _ => false)
+    expect rest.body.contains(serials[batch_size - 1])
+    expect rest.body.contains("u{batch_size + 1}") == not is_removed
+
+    // Only a whole sheet has the last chunk, so one that broke off can't be taken for the record.
+    expect rest.body.ends_with("\r\n0\r\n\r\n") == not is_removed
   })
 }
 

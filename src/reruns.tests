@@ -1,5 +1,5 @@
 import json
-import server/scenarios { wait }
+import server/scenarios { move_clock, wait }
 import ./comparison { Tally }
 import ./helpers { Plant, columns, plan, post_results, post_units, sign_up, with_server }
 
@@ -80,5 +80,42 @@ test "a rerun needs a role in the factory, a valid plan and a valid period" {
       backward = "from=2027-01-02T00:00:00Z&to=2027-01-01T00:00:00Z"
       expect plant.engineer.get("{path}&one_in=1&{backward}").status() == 400
     }
+  })
+}
+
+test "a rerun counts only the period's units, even if the clock was set back" {
+  with_server(() => {
+    plant = Plant("ann", plan(9, 4, 1))
+    plant.produce(".")
+    move_clock(48h)
+    plant.produce("x", first: 2)
+    move_clock(-24h)
+    plant.produce("..", first: 3)
+    times = columns(plant.engineer.get("{plant.line}/decisions.csv"), ["posted_at"])
+    query = "clearance=2&one_in=1&watch_run=1"
+
+    // Unit 2 is outside the period, but its defect still comes between the others on the line.
+    early = "{query}&to={times[3]}"
+    expect columns(plant.engineer.get("{plant.line}/rerun.csv?{early}"), ["serial", "rerun_switch"])
+      == ["u1 ", "u3 ", "u4 cleared"]
+
+    totals = plant.engineer.get("{plant.line}/rerun?{early}")
+    expect totals.int_at("units") == 3 and totals.int_at("rerun.defects_found") == 0
+
+    // This period's first unit on the line is its last in time.
+    late = plant.engineer.get("{plant.line}/rerun.csv?{query}&from={times[1]}")
+    expect columns(late, ["serial"]) == ["u2", "u3", "u4"]
+  })
+}
+
+test "the record's totals count a change of plan as a switch to full inspection" {
+  with_server(() => {
+    plant = Plant("ann", plan(1, 4, 1))
+    plant.produce(".")
+    _ = plant.engineer.put("{plant.line}/plan", plan(5, 4, 1))
+    plant.produce(".", first: 2)
+    totals = plant.engineer.get("{plant.line}/rerun?clearance=1&one_in=4&watch_run=1")
+    expect totals.int_at("recorded.switches_to_fractional") == 1
+    expect totals.int_at("recorded.switches_to_full") == 1
   })
 }

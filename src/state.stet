@@ -106,6 +106,7 @@ pub State is saved_state.Stored {
     guard_factories(before, after, edit tx)
     guard_roles(before, after, edit tx)
     guard_lines(before, after, edit tx)
+    guard_progress(before, after, edit tx)
     guard_units(before, after, edit tx)
   }
 }
@@ -176,6 +177,30 @@ fn guard_lines(before: State, after: State, edit tx: Tx) {
   tx.guard_rule("the quota of lines", within_quota, message: "A factory can have 1,000 lines.")
 }
 
+// These are the positions of a line's first unit that's undecided, and its first that's still to be
+// posted. Both are 1 for a line that doesn't exist yet.
+fn State.undecided(self, id: Str) -> Int { @lines.read(id, line => line.progress.run.next) else 1 }
+fn State.unposted(self, id: Str) -> Int { @lines.read(id, line => line.next_position) else 1 }
+
+fn guard_progress(before: State, after: State, edit tx: Tx) {
+  goes_forward = after.lines.all_changes(before.lines, (id, was, changed) => {
+    is_unmoved = was is none or was?.progress == changed?.progress
+    before.unposted(id) <= after.unposted(id)
+      and (before.undecided(id) < after.undecided(id) or is_unmoved)
+  })
+
+  tx.guard_rule("a line and its replay only go forward", goes_forward)
+
+  skips_none = after.lines.all_changes(before.lines, (id, _, _) => {
+    every position in before.unposted(id)..after.unposted(id) { after.units.has((id, position)) }
+      and every position in before.undecided(id)..after.undecided(id) {
+        after.units.get((id, position))?.decision is not none
+      }
+  })
+
+  tx.guard_rule("a line skips no position, and its replay skips no decision", skips_none)
+}
+
 fn guard_units(before: State, after: State, edit tx: Tx) {
   is_kept = after.units.all_changes(before.units, (_, was, changed) => {
     earlier = was else return true
@@ -188,4 +213,20 @@ fn guard_units(before: State, after: State, edit tx: Tx) {
   })
 
   tx.guard_rule("what's on record about a unit never changes", is_kept)
+
+  is_at_end = after.units.all_changes(before.units, ((id, position), was, changed) => {
+    was is not none
+      or (before.unposted(id) <= position < after.unposted(id)
+        and changed?.plan == after.lines.get(id)?.plan)
+  })
+
+  tx.guard_rule("a unit joins the end of its line, under the line's plan", is_at_end)
+
+  is_in_turn = after.units.all_changes(before.units, ((id, position), was, changed) => {
+    decision = changed?.decision else return true
+    was?.decision is not none
+      or (before.undecided(id) <= position < after.undecided(id) and decision.run.next == position)
+  })
+
+  tx.guard_rule("a unit is decided as the replay passes its position", is_in_turn)
 }

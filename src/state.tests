@@ -5,11 +5,22 @@ const sample_plan = Plan { clearance: 2, one_in: 2, watch_run: 2 }
 
 const defect = production.Inspection { conforms: false, at: Moment.epoch() }
 
-const selected = production.Decision {
-  run: sampling.Run(sample_plan, 7, 1),
-  is_selected: true,
-  switches: [],
-  at: Moment.epoch(),
+fn run_at(position: Int) -> sampling.Run { sampling.Run(sample_plan, 7, position) }
+
+fn selected_at(position: Int) -> production.Decision {
+  production.Decision { run: run_at(position), is_selected: true, switches: [], at: Moment.epoch() }
+}
+
+fn move_replay(edit state: State, position: Int) {
+  _ = state.lines.update("press", line => line.progress.run = run_at(position))
+}
+
+fn move_end(edit state: State, position: Int) {
+  _ = state.lines.update("press", line => line.next_position = position)
+}
+
+fn new_unit(state: State, serial: Str) -> Unit {
+  Unit { serial, posted_at: Moment.epoch(), plan: state.line("press").plan }
 }
 
 fn add_line(edit state: State, id: Str) {
@@ -22,25 +33,33 @@ fn add_plan(edit state: State, line: Str, number: Int, set_by: Str = "ann") {
   state.plans.put((line, number), change)
 }
 
+// The line has three units. The first has been decided, and the others have no result.
 fn sample_state() -> State {
   var state = State {}
   state.factories.insert("acme", Factory { name: "Acme", number: 1, founder: "ann" })
   state.roles.insert(("acme", "ann"), :engineer)
   state.roles.insert(("acme", "audrey"), :auditor)
   add_line(edit state, "press")
-  unit = Unit { serial: "a", posted_at: Moment.epoch(), plan: state.line("press").plan }
-  state.units.insert(("press", 1), Unit { ..unit, inspection: defect, decision: selected })
+  unit = new_unit(state, "a")
+  state.units.insert(("press", 1), Unit { ..unit, inspection: defect, decision: selected_at(1) })
   state.units.insert(("press", 2), Unit { ..unit, serial: "b" })
+  state.units.insert(("press", 3), Unit { ..unit, serial: "c" })
+  move_end(edit state, 4)
+  move_replay(edit state, 2)
   state
 }
 
-// Returns whether the rules let `user_id` make this edit to the sample state.
-fn is_allowed(user_id: Str, make_edit: fn(edit State)) -> Bool {
+// Returns the rule that stops `user_id` from making this edit to the sample state, or "".
+fn broken_rule(user_id: Str, make_edit: fn(edit State)) -> Text {
   before = sample_state()
   var after = copy before, tx = saved_state.fake_tx(user_id, Moment.epoch())
   make_edit(edit after)
   saved_state.run_rules(before, after, edit tx)
-  tx.broken_rule is none
+  tx.broken_rule?.text() else ""
+}
+
+fn is_allowed(user_id: Str, make_edit: fn(edit State)) -> Bool {
+  broken_rule(user_id, make_edit) == ""
 }
 
 test "a factory is never changed or removed" {
@@ -65,14 +84,15 @@ test "a factory has at most 10,000 people" {
   })
 }
 
+fn editing_line(user_id: Str, make_edit: fn(edit Line)) -> Text {
+  broken_rule(user_id, state => _ = state.lines.update("press", make_edit))
+}
+
 test "a line keeps its factory and its seed" {
-  expect not is_allowed("ann", state => state.lines.remove("press"))
-  expect not is_allowed(
-    "ann",
-    state => _ =
-      state.lines.update("press", line => line.progress.run = sampling.Run(sample_plan, 8, 1)),
-  )
-  expect not is_allowed("ann", state => _ = state.lines.update("press", line => line.factory = "x"))
+  rule = "a line keeps its factory and its seed"
+  expect broken_rule("ann", state => state.lines.remove("press")) == rule
+  expect editing_line("ann", line => line.progress.run = sampling.Run(sample_plan, 8, 2)) == rule
+  expect editing_line("ann", line => line.factory = "x") == rule
 }
 
 test "only an engineer sets a plan, it's recorded, and the record stays" {
@@ -102,12 +122,62 @@ test "what's on record about a unit never changes" {
   })
 
   expect not may_edit_unit(1, unit => unit.inspection = none)
-  expect may_edit_unit(2, unit => unit.decision = selected)
   expect not may_edit_unit(1, unit => unit.decision = production.Decision {
-    ..selected,
+    ..selected_at(1),
     is_selected: false,
   })
 
-  expect not may_edit_unit(2, unit => unit.serial = "c")
+  expect not may_edit_unit(2, unit => unit.serial = "z")
   expect not is_allowed("", state => state.units.remove(("press", 2)))
+}
+
+test "a line and its replay only go forward" {
+  rule = "a line and its replay only go forward"
+  expect broken_rule("", state => move_replay(edit state, 1)) == rule
+  expect broken_rule("", state => move_end(edit state, 3)) == rule
+
+  // The replay's counts can't change while it stands still, either.
+  expect editing_line("", line => line.progress.run = run_at(1).after(true)) == rule
+}
+
+// Saves a unit at this position of a line, and moves the sample line's end to `end`.
+fn posting(position: Int, end: Int, line: Str = "press", plan_number: Int = 1) -> Text {
+  broken_rule("", state => {
+    var unit = new_unit(state, "new")
+    unit.plan.number = plan_number
+    state.units.insert((line, position), unit)
+    move_end(edit state, end)
+  })
+}
+
+// Saves a unit's decision, made by a run at `run_position`, and moves the replay to `next`.
+fn deciding(position: Int, run_position: Int, next: Int) -> Text {
+  broken_rule("", state => {
+    _ = state.units.update(("press", position), unit => unit.decision = selected_at(run_position))
+    move_replay(edit state, next)
+  })
+}
+
+test "a line skips no position, and its replay skips no decision" {
+  rule = "a line skips no position, and its replay skips no decision"
+  expect broken_rule("", state => move_end(edit state, 5)) == rule
+  expect posting(each(4, 5), end: 6) == rule
+  expect broken_rule("", state => move_replay(edit state, each(3, 99))) == rule
+  position = each(2, 3)
+  expect deciding(position, position, next: 4) == rule
+}
+
+test "a unit joins the end of its line, under the line's plan" {
+  rule = "a unit joins the end of its line, under the line's plan"
+  expect posting(4, end: 5) == ""
+  expect posting(each(0, 4, 9), end: 4) == rule
+  expect posting(1, end: 4, line: "missing") == rule
+  expect posting(4, end: 5, plan_number: 2) == rule
+}
+
+test "a unit is decided as the replay passes its position" {
+  rule = "a unit is decided as the replay passes its position"
+  expect deciding(2, 2, next: 3) == ""
+  expect deciding(2, 2, next: 2) == rule
+  expect deciding(2, each(1, 3), next: 3) == rule
 }

@@ -1,5 +1,7 @@
 // Who may do what. Handlers get a factory's rows through these functions, and don't test the caller
 // themselves. A stranger gets 404, as if the factory didn't exist.
+//
+// `user` is the caller's id. In a change, pass `tx.user_id`, which is who `State.rules` is about.
 import error
 import server/api_keys
 import server/http { SignedIn }
@@ -15,35 +17,28 @@ table may(role: Role, action: Action) -> Bool {
 }
 
 // Returns the caller's role, or fails unless it lets them do this in the factory.
-pub fn permit(
-  state: State,
-  caller: SignedIn<Text>,
-  factory: Str,
-  action: Action,
-) -> ignorable Role {
-  claim if succeeds { state.roles.row((factory, caller.id)) == result }
+pub fn permit(state: State, user: Str, factory: Str, action: Action) -> ignorable Role {
+  claim if succeeds { state.roles.row((factory, user)) == result }
   claim if succeeds and action is :manage { result is :engineer }
 
-  role = error.found(state.roles.get((factory, caller.id)))
+  role = error.found(state.roles.get((factory, user)))
   if not may(role, action) { fail error.forbidden(code: "engineers_only") }
   role
 }
 
 // Anyone may leave a factory, but only an engineer may remove someone else.
-pub fn permit_removal(state: State, caller: SignedIn<Text>, factory: Str, member: Str) {
-  permit(state, caller, factory, if member == caller.id { :read } else { :manage })
+pub fn permit_removal(state: State, user: Str, factory: Str, member: Str) {
+  permit(state, user, factory, if member == user { :read } else { :manage })
 }
 
 // Returns the line, or fails unless the caller may do this in its factory.
-pub fn line(state: State, caller: SignedIn<Text>, id: Str, action: Action) -> Line {
+pub fn line(state: State, user: Str, id: Str, action: Action) -> Line {
   claim if succeeds { state.lines.row(id) == result }
-  claim if succeeds { state.roles.row((result.factory, caller.id)) is not none }
-  claim if succeeds and action is :manage {
-    state.roles.row((result.factory, caller.id)) == :engineer
-  }
+  claim if succeeds { state.roles.row((result.factory, user)) is not none }
+  claim if succeeds and action is :manage { state.roles.row((result.factory, user)) == :engineer }
 
   found = error.found(state.lines.get(id))
-  permit(state, caller, found.factory, action)
+  permit(state, user, found.factory, action)
   found
 }
 

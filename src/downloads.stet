@@ -67,7 +67,7 @@ fn send_decisions(
     var cursor = ""
     loop {
       (line, page) = database.read(request, state => {
-        readable = access.line(state, caller, id, :read)
+        readable = access.line(state, caller.id, id, :read)
         (readable, period.units(state, id).page(cursor, batch_size, (key, unit) => (key, unit)))
       })
 
@@ -99,7 +99,7 @@ fn download_switches(
 ) -> Response {
   period = Period(wanted.from, wanted.to)
   database.read(request, state => {
-    _ = access.line(state, caller, id, :read)
+    _ = access.line(state, caller.id, id, :read)
     var sheet =
       new_sheet(["plan_number", "from", "to", "reason", "applies_from_position", "decided_at"])
     for row in period.units_with_switches(state, id) {

@@ -44,7 +44,7 @@ data Person is Json { id: Text, name: Text, role: Role }
 // Adds the member who has this name to the factory, or changes their role there.
 fn set_role(caller: SignedIn<Text>, request: Request, factory: Str, new: NewRole) -> Response {
   database.write(request, caller, (state, tx) => {
-    access.permit(state, caller, factory, :manage)
+    access.permit(state, tx.user_id, factory, :manage)
     member = tx.members.by_name(new.name) else fail error.new(404, code: "unknown_member")
     state.roles.put((factory, member.id), new.role)
     http.json_of(200, Person { id: member.id, name: member.name, role: new.role })
@@ -58,7 +58,7 @@ fn list_people(
   wanted: paging.Wanted,
 ) -> Page<Person> {
   page = database.read(request, state => {
-    access.permit(state, caller, factory, :read)
+    access.permit(state, caller.id, factory, :read)
     state.roles.all()
       .under(factory)
       .page(wanted.cursor, wanted.limit, ((_, id), role) => (id, role))
@@ -75,7 +75,7 @@ fn list_people(
 
 fn remove_person(caller: SignedIn<Text>, request: Request, factory: Str, member: Str) -> Response {
   database.write(request, caller, (state, tx) => {
-    access.permit_removal(state, caller, factory, member)
+    access.permit_removal(state, tx.user_id, factory, member)
     _ = error.found(state.roles.get((factory, member)))
     state.roles.remove((factory, member))
     tx.withhold_stored_responses(member)

@@ -45,9 +45,8 @@ fn view(id: Str, line: Line) -> LineView {
   }
 }
 
-// Saves a line whose plan is new, along with who set that plan.
-fn save_with_new_plan(edit state: State, tx: Tx, id: Str, line: Line) {
-  state.lines.put(id, line)
+// Adds a line's new plan to its history, along with who set it.
+fn record_plan(edit state: State, tx: Tx, id: Str, line: Line) {
   state.plans.insert((id, line.plan.number), PlanChange {
     settings: line.plan.settings,
     first: line.plan.first,
@@ -60,10 +59,11 @@ data NewLine is Json { name: Name, plan: Plan, seed: Seed? }
 
 fn create(caller: SignedIn<Text>, request: Request, factory: Str, new: NewLine) -> Response {
   database.write(request, caller, (state, tx) => {
-    access.permit(state, caller, factory, :manage)
+    access.permit(state, tx.user_id, factory, :manage)
     id = tx.new_id()
     line = Line(factory, new.name, new.seed else Random.below(sampling.seed_count), new.plan)
-    save_with_new_plan(edit state, tx, id, line)
+    state.lines.insert(id, line)
+    record_plan(edit state, tx, id, line)
     Created(view(id, line)).respond()
   })
 }
@@ -75,20 +75,24 @@ fn list(
   wanted: paging.Wanted,
 ) -> Page<LineView> {
   database.read(request, state => {
-    access.permit(state, caller, factory, :read)
+    access.permit(state, caller.id, factory, :read)
     lines = state.lines.all_with_key(it => it.factory, factory)
     paging.reply(lines.page(wanted.cursor, wanted.limit, (id, line) => view(id, line)))
   })
 }
 
 fn show(caller: SignedIn<Text>, request: Request, id: Str) -> LineView {
-  database.read(request, state => view(id, access.line(state, caller, id, :read)))
+  database.read(request, state => view(id, access.line(state, caller.id, id, :read)))
 }
 
 fn set_plan(caller: SignedIn<Text>, request: Request, id: Str, settings: Plan) -> Response {
   database.write(request, caller, (state, tx) => {
-    var line = access.line(state, caller, id, :manage)
-    if line.set_plan(settings) { save_with_new_plan(edit state, tx, id, line) }
+    var line = access.line(state, tx.user_id, id, :manage)
+    if line.set_plan(settings) {
+      state.lines.put(id, line)
+      record_plan(edit state, tx, id, line)
+    }
+
     http.json_of(200, view(id, line))
   })
 }
@@ -102,7 +106,7 @@ fn list_plans(
   wanted: paging.Wanted,
 ) -> Page<PlanView> {
   database.read(request, state => {
-    _ = access.line(state, caller, id, :read)
+    _ = access.line(state, caller.id, id, :read)
     changes = state.plans.all().under(id)
     paging.reply(changes.page(wanted.cursor, wanted.limit, ((_, number), change) => {
       PlanChange { settings, first, set_at, set_by } = change

@@ -65,6 +65,7 @@ pub fn Progress.replay(edit self, unit: Unit, now: Moment) -> Decision? {
   // A selected unit is never taken to conform for want of a result.
   claim if result is some(decision) and decision.is_selected { unit.inspection is not none }
   claim if result is none { self == old self }
+  claim @run.seed == old @run.seed
   claim if result is some(decision) and decision.run.mode is :full { decision.is_selected }
 
   // The decision is the plan's, and the plan goes on from the unit's own result.

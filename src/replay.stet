@@ -23,7 +23,10 @@ pub fn replay_units(edit state: State, id: Str, now: Moment, limit: Int) {
   var line = state.line(id)
   batch = state.units.all().under(id).from((id, line.progress.run.next)).limit(limit).to_list()
   line.waiting_for = none
+  spec seed = line.seed()
   for (key, unit) in batch {
+    invariant line.seed() == seed
+
     decision = line.progress.replay(unit, now) else {
       line.waiting_for = unit.serial
       break

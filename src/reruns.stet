@@ -64,7 +64,7 @@ fn rerun(
   wanted: Wanted,
   add: fn([Row]) fails error.Error,
 ) {
-  line = access.line(database.state(), caller, id, :read)
+  line = access.line(database.state(), caller.id, id, :read)
   period = Period(wanted.from, wanted.to)
   plan = Plan { clearance: wanted.clearance, one_in: wanted.one_in, watch_run: wanted.watch_run }
   ran = slots.try_run(reruns_per_factory, line.factory, () => {
@@ -72,7 +72,7 @@ fn rerun(
     var run = comparison.first_run(first, plan)
     while run.next <= last {
       units = database.read(request, state => {
-        _ = access.line(state, caller, id, :read)
+        _ = access.line(state, caller.id, id, :read)
         state.units.all().from((id, run.next)).through((id, last)).limit(batch_size).values()
       })
 

@@ -99,15 +99,52 @@ pub const database = saved_state.Database<State>.new()
 pub State is saved_state.Stored {
   keeps_members = true
 
+  // Each rule guards every write. Those with a `proved require` are also proved for every route and
+  // job.
   fn rules(before: State, after: State, edit tx: Tx) {
     // A new table won't compile until it's listed here.
-    State { factories: _, roles: _, lines: _, key_factories: _, plans: _, units: _ } = after
+    State { factories, roles: _, lines: _, key_factories: _, plans, units: _ } = after
 
-    guard_factories(before, after, edit tx)
-    guard_roles(before, after, edit tx)
-    guard_lines(before, after, edit tx)
-    guard_progress(before, after, edit tx)
-    guard_units(before, after, edit tx)
+    factories_stay = tx.keeps_rule(
+      "a factory is never changed or removed",
+      factories.all_old_rows(before.factories, _ => false),
+    )
+    proved require factories_stay
+
+    roles_are_by_engineers = tx.keeps_rule(
+      "only an engineer gives or takes a role",
+      may_set_roles(before, after, tx.user_id),
+    )
+    proved require roles_are_by_engineers
+
+    lines_stay = tx.keeps_rule("a line keeps its factory and its seed", keeps_lines(before, after))
+    proved require lines_stay
+
+    plans_are_by_engineers = tx.keeps_rule(
+      "only an engineer sets a plan, and it's recorded",
+      may_set_plans(before, after, tx.user_id),
+    )
+    proved require plans_are_by_engineers
+
+    plans_stay =
+      tx.keeps_rule("past plans never change", plans.all_old_rows(before.plans, _ => false))
+    proved require plans_stay
+
+    tx.guard_rule("what's on record about a unit never changes", keeps_units(before, after))
+    tx.guard_rule("a line and its replay only go forward", goes_forward(before, after))
+    tx.guard_rule(
+      "a line skips no position, and its replay skips no decision",
+      skips_nothing(before, after),
+    )
+    tx.guard_rule(
+      "a unit joins the end of its line, under the line's plan",
+      adds_units_at_end(before, after),
+    )
+    tx.guard_rule(
+      "a unit is decided as the replay passes its position",
+      decides_in_turn(before, after),
+    )
+    guard_limits(before, after, edit tx)
   }
 }
 
@@ -115,26 +152,83 @@ fn State.is_engineer(self, member: Str, factory: Str) -> Bool {
   @roles.get((factory, member)) == some(:engineer)
 }
 
-fn guard_factories(before: State, after: State, edit tx: Tx) {
-  is_kept = after.factories.all_old_rows(before.factories, _ => false)
-  tx.guard_rule("a factory is never changed or removed", is_kept)
-
-  within_quota = after.factories.all_new_values(
-    before.factories,
-    factory => factory.founder,
-    founder => after.factories.count_by(it => it.founder, founder) <= 20,
-  )
-  tx.guard_rule("the quota of factories", within_quota, message: "You can create 20 factories.")
+fn may_set_roles(before: State, after: State, user: Str) -> Bool {
+  after.roles.all_changes(before.roles, ((factory, member), _, role) => {
+    is_founding_or_leaving = not before.factories.has(factory) or role is none
+    before.is_engineer(user, factory) or (member == user and is_founding_or_leaving)
+  })
 }
 
-fn guard_roles(before: State, after: State, edit tx: Tx) {
-  is_allowed = after.roles.all_changes(before.roles, ((factory, member), _, role) => {
-    is_founding_or_leaving = not before.factories.has(factory) or role is none
-    before.is_engineer(tx.user_id, factory) or (member == tx.user_id and is_founding_or_leaving)
+fn keeps_lines(before: State, after: State) -> Bool {
+  after.lines.all_changes(before.lines, (_, was, line) => {
+    was is none or (was?.factory == line?.factory and was?.seed() == line?.seed())
   })
+}
 
-  tx.guard_rule("only an engineer gives or takes a role", is_allowed)
+fn may_set_plans(before: State, after: State, user: Str) -> Bool {
+  after.lines.all_changes(before.lines, (id, was, changed) => {
+    line = changed else return true
+    if was?.plan == some(line.plan) { return true }
+    record = after.plans.get((id, line.plan.number)) else return false
+    before.is_engineer(user, line.factory)
+      and record.set_by == user
+      and record.settings == line.plan.settings
+      and record.first == line.plan.first
+  })
+}
 
+fn keeps_units(before: State, after: State) -> Bool {
+  after.units.all_changes(before.units, (_, was, changed) => {
+    earlier = was else return true
+    unit = changed else return false
+    unit == Unit {
+      ..earlier,
+      inspection: earlier.inspection else unit.inspection,
+      decision: earlier.decision else unit.decision,
+    }
+  })
+}
+
+// These are the positions of a line's first unit that's undecided, and its first that's still to be
+// posted. Both are 1 for a line that doesn't exist yet.
+fn State.undecided(self, id: Str) -> Int { @lines.read(id, line => line.progress.run.next) else 1 }
+fn State.unposted(self, id: Str) -> Int { @lines.read(id, line => line.next_position) else 1 }
+
+fn goes_forward(before: State, after: State) -> Bool {
+  after.lines.all_changes(before.lines, (id, was, changed) => {
+    is_unmoved = was is none or was?.progress == changed?.progress
+    before.unposted(id) <= after.unposted(id)
+      and (before.undecided(id) < after.undecided(id) or is_unmoved)
+  })
+}
+
+fn skips_nothing(before: State, after: State) -> Bool {
+  after.lines.all_changes(before.lines, (id, _, _) => {
+    every position in before.unposted(id)..after.unposted(id) { after.units.has((id, position)) }
+      and every position in before.undecided(id)..after.undecided(id) {
+        after.units.get((id, position))?.decision is not none
+      }
+  })
+}
+
+fn adds_units_at_end(before: State, after: State) -> Bool {
+  after.units.all_changes(before.units, ((id, position), was, changed) => {
+    was is not none
+      or (before.unposted(id) <= position < after.unposted(id)
+        and changed?.plan == after.lines.get(id)?.plan)
+  })
+}
+
+fn decides_in_turn(before: State, after: State) -> Bool {
+  after.units.all_changes(before.units, ((id, position), was, changed) => {
+    decision = changed?.decision else return true
+    was?.decision is not none
+      or (before.undecided(id) <= position < after.undecided(id) and decision.run.next == position)
+  })
+}
+
+// An honest request can break these, and then gets 409 with the message.
+fn guard_limits(before: State, after: State, edit tx: Tx) {
   has_engineer = after.roles.all_changes(before.roles, ((factory, _), _, _) => {
     after.roles.count_by(it => it.engineer_of, factory) > 0
   })
@@ -145,88 +239,23 @@ fn guard_roles(before: State, after: State, edit tx: Tx) {
     message: "A factory needs an engineer.",
   )
 
-  within_quota = after.roles.all_changes(before.roles, ((factory, _), _, _) => {
+  few_factories = after.factories.all_new_values(
+    before.factories,
+    factory => factory.founder,
+    founder => after.factories.count_by(it => it.founder, founder) <= 20,
+  )
+  tx.guard_rule("the quota of factories", few_factories, message: "You can create 20 factories.")
+
+  few_people = after.roles.all_changes(before.roles, ((factory, _), _, _) => {
     after.roles.count_under(factory) <= 10_000
   })
 
-  tx.guard_rule("the quota of people", within_quota, message: "A factory can have 10,000 people.")
-}
+  tx.guard_rule("the quota of people", few_people, message: "A factory can have 10,000 people.")
 
-fn guard_lines(before: State, after: State, edit tx: Tx) {
-  is_kept = after.lines.all_changes(before.lines, (_, was, line) => {
-    was is none or (was?.factory == line?.factory and was?.seed() == line?.seed())
-  })
-
-  tx.guard_rule("a line keeps its factory and its seed", is_kept)
-
-  is_by_engineer = after.lines.all_changes(before.lines, (id, was, changed) => {
-    line = changed else return true
-    was?.plan == some(line.plan)
-      or (before.is_engineer(tx.user_id, line.factory) and after.plans.has((id, line.plan.number)))
-  })
-
-  tx.guard_rule("only an engineer sets a plan, and it's recorded", is_by_engineer)
-
-  tx.guard_rule("past plans never change", after.plans.all_old_rows(before.plans, _ => false))
-
-  within_quota = after.lines.all_new_values(
+  few_lines = after.lines.all_new_values(
     before.lines,
     line => line.factory,
     factory => after.lines.count_by(it => it.factory, factory) <= 1_000,
   )
-  tx.guard_rule("the quota of lines", within_quota, message: "A factory can have 1,000 lines.")
-}
-
-// These are the positions of a line's first unit that's undecided, and its first that's still to be
-// posted. Both are 1 for a line that doesn't exist yet.
-fn State.undecided(self, id: Str) -> Int { @lines.read(id, line => line.progress.run.next) else 1 }
-fn State.unposted(self, id: Str) -> Int { @lines.read(id, line => line.next_position) else 1 }
-
-fn guard_progress(before: State, after: State, edit tx: Tx) {
-  goes_forward = after.lines.all_changes(before.lines, (id, was, changed) => {
-    is_unmoved = was is none or was?.progress == changed?.progress
-    before.unposted(id) <= after.unposted(id)
-      and (before.undecided(id) < after.undecided(id) or is_unmoved)
-  })
-
-  tx.guard_rule("a line and its replay only go forward", goes_forward)
-
-  skips_none = after.lines.all_changes(before.lines, (id, _, _) => {
-    every position in before.unposted(id)..after.unposted(id) { after.units.has((id, position)) }
-      and every position in before.undecided(id)..after.undecided(id) {
-        after.units.get((id, position))?.decision is not none
-      }
-  })
-
-  tx.guard_rule("a line skips no position, and its replay skips no decision", skips_none)
-}
-
-fn guard_units(before: State, after: State, edit tx: Tx) {
-  is_kept = after.units.all_changes(before.units, (_, was, changed) => {
-    earlier = was else return true
-    unit = changed else return false
-    unit == Unit {
-      ..earlier,
-      inspection: earlier.inspection else unit.inspection,
-      decision: earlier.decision else unit.decision,
-    }
-  })
-
-  tx.guard_rule("what's on record about a unit never changes", is_kept)
-
-  is_at_end = after.units.all_changes(before.units, ((id, position), was, changed) => {
-    was is not none
-      or (before.unposted(id) <= position < after.unposted(id)
-        and changed?.plan == after.lines.get(id)?.plan)
-  })
-
-  tx.guard_rule("a unit joins the end of its line, under the line's plan", is_at_end)
-
-  is_in_turn = after.units.all_changes(before.units, ((id, position), was, changed) => {
-    decision = changed?.decision else return true
-    was?.decision is not none
-      or (before.undecided(id) <= position < after.undecided(id) and decision.run.next == position)
-  })
-
-  tx.guard_rule("a unit is decided as the replay passes its position", is_in_turn)
+  tx.guard_rule("the quota of lines", few_lines, message: "A factory can have 1,000 lines.")
 }

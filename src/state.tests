@@ -25,12 +25,13 @@ fn new_unit(state: State, serial: Str) -> Unit {
 
 fn add_line(edit state: State, id: Str) {
   state.lines.insert(id, Line("acme", "Press", 7, sample_plan))
-  add_plan(edit state, id, 1)
+  add_plan(edit state, id)
 }
 
-fn add_plan(edit state: State, line: Str, number: Int, set_by: Str = "ann") {
-  change = PlanChange { settings: sample_plan, first: 1, set_at: Moment.epoch(), set_by }
-  state.plans.put((line, number), change)
+// Records the line's present plan.
+fn add_plan(edit state: State, id: Str, set_by: Str = "ann") {
+  production.PlanVersion { number, settings, first } = state.line(id).plan
+  state.plans.put((id, number), PlanChange { settings, first, set_at: Moment.epoch(), set_by })
 }
 
 // The line has three units. The first has been decided, and the others have no result.
@@ -95,14 +96,33 @@ test "a line keeps its factory and its seed" {
   expect editing_line("ann", line => line.factory = "x") == rule
 }
 
+fn change_plan(edit state: State) {
+  _ = state.lines.update("press", line => _ = line.set_plan(Plan { ..sample_plan, one_in: 9 }))
+}
+
 test "only an engineer sets a plan, it's recorded, and the record stays" {
   (user, is_recorded) = (each("ann", "audrey", ""), each(true, false))
   expect (user == "ann" and is_recorded) == is_allowed(user, state => {
-    _ = state.lines.update("press", line => _ = line.set_plan(Plan { ..sample_plan, one_in: 9 }))
-    if is_recorded { add_plan(edit state, "press", 2) }
+    change_plan(edit state)
+    if is_recorded { add_plan(edit state, "press", set_by: user) }
   })
 
-  expect not is_allowed("ann", state => add_plan(edit state, "press", 1, set_by: "bo"))
+  expect not is_allowed("ann", state => add_plan(edit state, "press", set_by: "bo"))
+}
+
+fn may_record_plan(make_edit: fn(edit PlanChange)) -> Bool {
+  is_allowed("ann", state => {
+    change_plan(edit state)
+    add_plan(edit state, "press")
+    _ = state.plans.update(("press", 2), make_edit)
+  })
+}
+
+test "a plan's record has its settings, its first unit and who set it" {
+  expect may_record_plan(_ => {})
+  expect not may_record_plan(record => record.settings = sample_plan)
+  expect not may_record_plan(record => record.first = 1)
+  expect not may_record_plan(record => record.set_by = "bo")
 }
 
 test "a factory has at most 1,000 lines" {

@@ -36,8 +36,8 @@ fn create(caller: SignedIn<Text>, request: Request, id: Str, new: NewKey) -> Res
     password_grace: 10m,
     rights: :team(id),
     prefix: "station_",
-    (state, _, key) => {
-      line = access.line(state, caller, id, :manage)
+    (state, tx, key) => {
+      line = access.line(state, tx.user_id, id, :manage)
       state.key_factories.insert(key.id, line.factory)
       http.json_of(201, key)
     },
@@ -47,13 +47,13 @@ fn create(caller: SignedIn<Text>, request: Request, id: Str, new: NewKey) -> Res
 data Keys is Json { items: List<api_keys.Key> }
 
 fn list(caller: SignedIn<Text>, request: Request, id: Str) -> Keys {
-  _ = database.read(request, state => access.line(state, caller, id, :read))
+  _ = database.read(request, state => access.line(state, caller.id, id, :read))
   Keys { items: api_keys.list(database.members(), :team(id)) }
 }
 
 fn revoke(caller: SignedIn<Text>, request: Request, id: Str, key: Str) -> Response {
   database.write(request, caller, (state, tx) => {
-    _ = access.line(state, caller, id, :manage)
+    _ = access.line(state, tx.user_id, id, :manage)
     api_keys.revoke(edit tx, :team(id), key)
     state.key_factories.remove(key)
     http.empty(204)

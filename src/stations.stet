@@ -72,7 +72,10 @@ fn add_units(caller: SignedIn<Text>, request: Request, new: NewUnits) -> Respons
   id = access.station_line(caller)
   in_turn(new.serials.size, () => database.write(request, caller, (state, tx) => {
     var posted = PostedUnits { units: [], repeated: [] }
+    spec before = state
     for serial in new.serials {
+      invariant every line: Text { state.lines.row(line)?.plan == before.lines.row(line)?.plan }
+
       (position, is_new) = intake.add_unit(edit state, id, serial, tx.now)
       unit = state.units.get((id, position)) else panic("the unit was just saved")
       posted.units.push(view(state.line(id), position, unit))
@@ -122,7 +125,10 @@ data NewResults is Json { results: Results }
 fn add_results(caller: SignedIn<Text>, request: Request, new: NewResults) -> Response {
   id = access.station_line(caller)
   in_turn(new.results.size, () => database.write(request, caller, (state, tx) => {
+    spec before = state
     for index, NewResult { serial, conforms } in new.results {
+      invariant every line: Text { state.lines.row(line)?.plan == before.lines.row(line)?.plan }
+
       intake.add_result(edit state, id, serial, Inspection { conforms, at: tx.now }) catch refusal {
         fail refused(refusal, index)
       }

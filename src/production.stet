@@ -52,6 +52,24 @@ pub data Unit {
 // two.
 pub data Decision { run: Run, is_selected: Bool, switches: List<Reason>, at: Moment }
 
+// Where the plan stood after this unit, or none if the unit hasn't been decided.
+pub spec fn Unit.run_after(self) -> Run? {
+  decision = @decision else return none
+  conforms = not decision.is_selected or @inspection?.conforms == true
+  if decision.run.after(conforms) returns _ { decision.run.after(conforms) } else { none }
+}
+
+// Whether the unit's decision is the one that its saved run gives, with a result if it was
+// selected.
+pub spec fn Unit.is_decided_by_its_run(self) -> Bool {
+  decision = @decision else return false
+  run = decision.run
+  @run_after() is not none
+    and run.selects(run.next) returns _
+    and decision.is_selected == run.selects(run.next)
+    and (not decision.is_selected or @inspection is not none)
+}
+
 // How far a line's replay has got, and which plan it was following.
 pub data Progress { plan_number: Int, run: Run }
 
@@ -76,6 +94,12 @@ pub fn Progress.replay(edit self, unit: Unit, now: Moment) -> Decision? {
   }
 
   claim if result is not none { @run == start.after(unit.inspection?.conforms else false) }
+  claim if result is some(decision) {
+    decided = Unit { ..unit, decision }
+    decided.is_decided_by_its_run()
+      and decided.run_after() == @run
+      and @plan_number == unit.plan.number
+  }
 
   // Every switch is recorded with its reason.
   claim if result is some(decision) {

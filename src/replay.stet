@@ -9,7 +9,7 @@ import tasks
 import server/rules
 import server/store
 import server/work_queue
-import ./production { Unit }
+import ./production { Line, Unit }
 import ./state { database, State }
 
 // A turn holds up every other writer, so it's kept to a few milliseconds.
@@ -20,13 +20,23 @@ const retry_delay = 1s
 
 // Decides up to `limit` of the line's units, and stops early at one that's waiting for its result.
 pub fn replay_units(edit state: State, id: Str, now: Moment, limit: Int) {
-  var line = state.line(id)
-  batch = state.units.all().under(id).from((id, line.progress.run.next)).limit(limit).to_list()
-  line.waiting_for = none
-  spec seed = line.seed()
-  for (key, unit) in batch {
-    invariant line.seed() == seed
+  claim if old state.is_valid() { state.is_valid() }
 
+  var line = state.line(id)
+  line.waiting_for = none
+  spec start = line
+  for _ in 0..limit {
+    invariant identical(line, Line { ..start, progress: line.progress })
+    invariant line.seed() == start.seed()
+    invariant if old state.is_valid() { state.holds_record(id, line) }
+    invariant every other: Text, position: Int {
+      if other != id {
+        state.units.row((other, position)) == (old state).units.row((other, position))
+      }
+    }
+
+    key = (id, line.progress.run.next)
+    unit = state.units.get(key) else break
     decision = line.progress.replay(unit, now) else {
       line.waiting_for = unit.serial
       break

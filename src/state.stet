@@ -1,8 +1,10 @@
 // The stored data, and the rules that every change to it has to follow.
+part proofs/record
+
 import server/saved_state { Tx }
 import server/store
-import ./production { Line, Name, Position, Unit }
-import ./sampling { Plan }
+import ./production { Line, Name, PlanVersion, Position, Unit }
+import ./sampling { Plan, Run }
 
 // `number` identifies the factory when the server shares out its background work.
 pub data Factory { name: Name, number: Int, founder: Text }
@@ -90,7 +92,10 @@ pub fn State.line(self, id: Str) -> Line { @lines.get(id) else panic("a line is 
 
 // Returns the line's unit that has this serial, and its position.
 pub fn State.unit(self, line: Str, serial: Str) -> (Position, Unit)? {
-  ((_, position), unit) = try @units.find(it => it.serial, (line, serial))
+  claim if result is some((position, unit)) { @units.row((line, position)) == unit }
+
+  ((found_line, position), unit) = try @units.find(it => it.serial, (line, serial))
+  if found_line != line { panic("a serial is indexed under its own line") }
   (position, unit)
 }
 
@@ -145,6 +150,11 @@ pub State is saved_state.Stored {
       decides_in_turn(before, after),
     )
     guard_limits(before, after, edit tx)
+
+    // Only a test of the rules skips their proofs.
+    if not tx.skips_proof {
+      proved require if before.is_valid() { after.is_valid() }
+    }
   }
 }
 

@@ -1,0 +1,75 @@
+// What's true of the saved record at all times. A new server starts out valid, and `State.rules`
+// shows that every route and job keeps it so.
+part of state
+
+pub spec fn State.is_valid(self) -> Bool {
+  every id: Text {
+    if @lines.row(id) is some(line) {
+      @holds_record(id, line)
+    } else {
+      every position: Int { @units.row((id, position)) is none }
+    }
+  }
+}
+
+pub proof fn a_new_state_is_valid() { claim State {}.is_valid() }
+
+// Whether the line's units are those that it has counted, and its plans have been run over them.
+pub spec fn State.holds_record(self, id: Str, line: Line) -> Bool {
+  line.progress.run.next <= line.next_position
+    and line.plan.first <= line.next_position
+    and is_ahead(line, line.plan)
+    and every position: Int {
+      (@units.row((id, position)) is not none) == (1 <= position < line.next_position)
+    }
+    and every position: Int {
+      if @units.row((id, position)) is some(unit) { is_in_place(line, position, unit) }
+    }
+    and every position: Int, later: Int {
+      if position < later
+          and @units.row((id, position)) is some(unit)
+          and @units.row((id, later)) is some(later_unit) {
+        comes_before(position, unit, later_unit.plan)
+          and (later != position + 1 or follows(unit, later, later_unit))
+      }
+    }
+}
+
+// Whether the replay will start this plan afresh at its first unit, or is partway through it.
+spec fn is_ahead(line: Line, plan: PlanVersion) -> Bool {
+  run = line.progress.run_under(plan)
+  plan.number >= line.progress.plan_number
+    and if plan.first >= line.progress.run.next {
+      run == Run(plan.settings, line.seed(), plan.first)
+    } else {
+      plan.number == line.progress.plan_number and run.plan == plan.settings
+    }
+}
+
+// Whether a unit is under `plan` if that had begun, and otherwise under an older one.
+spec fn comes_before(position: Int, unit: Unit, plan: PlanVersion) -> Bool {
+  if plan.first <= position { unit.plan == plan } else { unit.plan.number < plan.number }
+}
+
+spec fn is_in_place(line: Line, position: Int, unit: Unit) -> Bool {
+  next = line.progress.run.next
+  unit.plan.first <= position
+    and comes_before(position, unit, line.plan)
+    and if unit.decision is some(decision) {
+      position < next
+        and decision.run.next == position
+        and decision.run.plan == unit.plan.settings
+        and (position != unit.plan.first
+          or decision.run == Run(unit.plan.settings, line.seed(), unit.plan.first))
+        and unit.is_decided_by_its_run()
+        and (position + 1 != next or unit.run_after() == line.progress.run)
+    } else {
+      position >= next and is_ahead(line, unit.plan)
+    }
+}
+
+// Whether the next unit's decision, if it has one, goes on from where this unit left the plan.
+spec fn follows(unit: Unit, position: Int, next_unit: Unit) -> Bool {
+  decision = next_unit.decision else return true
+  position == next_unit.plan.first or unit.run_after() == decision.run
+}

@@ -8,7 +8,7 @@ pub type Refusal = unknown_serial | different_result
 // Adds a unit to the end of the line, unless the line already has one with this serial. Returns the
 // unit's position, and whether it's new.
 pub fn add_unit(edit state: State, line_id: Str, serial: Serial, now: Moment) -> (Position, Bool) {
-  claim if old state.is_valid() { state.is_valid() }
+  claim if old state.is_valid() { state.is_valid() and state.adds_to(old state) }
 
   if state.unit(line_id, serial) is some((position, _)) { return (position, false) }
 
@@ -23,7 +23,7 @@ pub fn add_unit(edit state: State, line_id: Str, serial: Serial, now: Moment) ->
 
 // Any unit may have a result, because a station can inspect one before its decision is known.
 pub fn add_result(edit state: State, line_id: Str, serial: Serial, inspection: Inspection) {
-  claim if old state.is_valid() { state.is_valid() }
+  claim if old state.is_valid() { state.is_valid() and state.adds_to(old state) }
 
   (position, unit) = state.unit(line_id, serial) else fail Refusal.unknown_serial
   if unit.inspection is some(earlier) {

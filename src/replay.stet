@@ -10,7 +10,7 @@ import server/rules
 import server/store
 import server/work_queue
 import ./production { Line, Unit }
-import ./state { database, State }
+import ./state { database, has_moved_on, State }
 
 // A turn holds up every other writer, so it's kept to a few milliseconds.
 const units_per_turn = 200
@@ -20,7 +20,7 @@ const retry_delay = 1s
 
 // Decides up to `limit` of the line's units, and stops early at one that's waiting for its result.
 pub fn replay_units(edit state: State, id: Str, now: Moment, limit: Int) {
-  claim if old state.is_valid() { state.is_valid() }
+  claim if old state.is_valid() { state.is_valid() and state.adds_to(old state) }
 
   var line = state.line(id)
   line.waiting_for = none
@@ -28,6 +28,10 @@ pub fn replay_units(edit state: State, id: Str, now: Moment, limit: Int) {
   for _ in 0..limit {
     invariant identical(line, Line { ..start, progress: line.progress })
     invariant line.seed() == start.seed()
+    invariant if old state.is_valid() {
+      has_moved_on(start, line) and state.keeps_units_of(old state)
+    }
+
     invariant if old state.is_valid() { state.holds_record(id, line) }
     invariant every other: Text, position: Int {
       if other != id {

@@ -135,26 +135,33 @@ pub State is saved_state.Stored {
       tx.keeps_rule("past plans never change", plans.all_old_rows(before.plans, _ => false))
     proved require plans_stay
 
-    tx.guard_rule("what's on record about a unit never changes", keeps_units(before, after))
-    tx.guard_rule("a line and its replay only go forward", goes_forward(before, after))
-    tx.guard_rule(
-      "a line skips no position, and its replay skips no decision",
-      skips_nothing(before, after),
-    )
-    tx.guard_rule(
-      "a unit joins the end of its line, under the line's plan",
-      adds_units_at_end(before, after),
-    )
-    tx.guard_rule(
-      "a unit is decided as the replay passes its position",
-      decides_in_turn(before, after),
-    )
-    guard_limits(before, after, edit tx)
+    units_stay = keeps_units(before, after)
+    tx.guard_rule("what's on record about a unit never changes", units_stay)
 
-    // Only a test of the rules skips their proofs.
+    is_forward = goes_forward(before, after)
+    tx.guard_rule("a line and its replay only go forward", is_forward)
+
+    has_no_gaps = skips_nothing(before, after)
+    tx.guard_rule("a line skips no position, and its replay skips no decision", has_no_gaps)
+
+    is_at_end = adds_units_at_end(before, after)
+    tx.guard_rule("a unit joins the end of its line, under the line's plan", is_at_end)
+
+    is_in_turn = decides_in_turn(before, after)
+    tx.guard_rule("a unit is decided as the replay passes its position", is_in_turn)
+
+    // Those five are proved from a valid state, which every change leaves. Only a test of the rules
+    // skips their proofs.
     if not tx.skips_proof {
       proved require if before.is_valid() { after.is_valid() }
+      proved require if before.is_valid() { units_stay }
+      proved require if before.is_valid() { is_forward }
+      proved require if before.is_valid() { has_no_gaps }
+      proved require if before.is_valid() { is_at_end }
+      proved require if before.is_valid() { is_in_turn }
     }
+
+    guard_limits(before, after, edit tx)
   }
 }
 

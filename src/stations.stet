@@ -74,7 +74,7 @@ fn add_units(caller: SignedIn<Text>, request: Request, new: NewUnits) -> Respons
     var posted = PostedUnits { units: [], repeated: [] }
     spec before = state
     for serial in new.serials {
-      invariant if before.is_valid() { state.is_valid() }
+      invariant if before.is_valid() { state.is_valid() and state.adds_to(before) }
       invariant every line: Text { state.lines.row(line)?.plan == before.lines.row(line)?.plan }
 
       (position, is_new) = intake.add_unit(edit state, id, serial, tx.now)
@@ -128,7 +128,7 @@ fn add_results(caller: SignedIn<Text>, request: Request, new: NewResults) -> Res
   in_turn(new.results.size, () => database.write(request, caller, (state, tx) => {
     spec before = state
     for index, NewResult { serial, conforms } in new.results {
-      invariant if before.is_valid() { state.is_valid() }
+      invariant if before.is_valid() { state.is_valid() and state.adds_to(before) }
       invariant every line: Text { state.lines.row(line)?.plan == before.lines.row(line)?.plan }
 
       intake.add_result(edit state, id, serial, Inspection { conforms, at: tx.now }) catch refusal {

@@ -73,3 +73,36 @@ spec fn follows(unit: Unit, position: Int, next_unit: Unit) -> Bool {
   decision = next_unit.decision else return true
   position == next_unit.plan.first or unit.run_after() == decision.run
 }
+
+// Whether this state only has more units, results and decisions than `earlier`. It holds across any
+// number of posts and turns, so a loop of them can keep it.
+pub spec fn State.adds_to(self, earlier: State) -> Bool {
+  every id: Text {
+    if earlier.lines.row(id) is some(was) {
+      @lines.row(id) is some(line) and has_moved_on(was, line)
+    } else {
+      @lines.row(id) is none
+    }
+  } and @keeps_units_of(earlier)
+}
+
+pub spec fn has_moved_on(was: Line, line: Line) -> Bool {
+  line.factory == was.factory
+    and line.seed() == was.seed()
+    and line.plan == was.plan
+    and line.next_position >= was.next_position
+    and (line.progress.run.next > was.progress.run.next or line.progress == was.progress)
+}
+
+pub spec fn State.keeps_units_of(self, earlier: State) -> Bool {
+  every id: Text, position: Int {
+    if earlier.units.row((id, position)) is some(was) {
+      @units.row((id, position)) is some(unit)
+        and unit.serial == was.serial
+        and unit.posted_at == was.posted_at
+        and unit.plan == was.plan
+        and (was.inspection is none or unit.inspection == was.inspection)
+        and (was.decision is none or unit.decision == was.decision)
+    }
+  }
+}

@@ -101,6 +101,16 @@ pub fn Progress.replay(edit self, unit: Unit, now: Moment) -> Decision? {
       and @plan_number == unit.plan.number
   }
 
+  // What was foreseen of this unit is its decision, and what was foreseen of later ones stands.
+  claim if result is some(decision) { start.foreseen(start.next) == decision.is_selected }
+  claim if result is not none {
+    every position: Int {
+      if position > start.next and start.foreseen(position) is some(is_selected) {
+        @run.foreseen(position) == is_selected
+      }
+    }
+  }
+
   // Every switch is recorded with its reason.
   claim if result is some(decision) {
     decision.switches.has(:cleared) == (decision.run.mode is :full and @run.mode is not :full)
@@ -112,7 +122,9 @@ pub fn Progress.replay(edit self, unit: Unit, now: Moment) -> Decision? {
 
   run = @run_under(unit.plan)
   is_selected = run.selects(run.next)
-  later = run.after(if is_selected { (try unit.inspection).conforms } else { true })
+  conforms = not is_selected or (try unit.inspection).conforms
+  later = run.after(conforms)
+  proof sampling.a_step_keeps_what_was_foreseen(run, conforms)
 
   var switches = List<Reason>()
   if unit.plan.number != @plan_number and @run.mode is not :full { switches.push(:plan_changed) }
@@ -129,8 +141,16 @@ pub fn advice_for(is_selected: Bool) -> Advice {
   if is_selected { :pull } else { :pass }
 }
 
+// Whether a unit is selected, if that's on record or no result can change it.
+pub spec fn Line.settled(self, position: Int, unit: Unit?) -> Bool? {
+  unit?.decision?.is_selected else @progress.run_under(unit?.plan else @plan).foreseen(position)
+}
+
 // `unit` is the one at this position, or none if that's still to be posted.
 pub fn Line.advice(self, position: Position, unit: Unit?) -> Advice {
+  claim (result is :pull) == (@settled(position, unit) == true)
+  claim (result is :pass) == (@settled(position, unit) == false)
+
   is_selected =
     unit?.decision?.is_selected else @progress.run_under(unit?.plan else @plan).foresee(position)
   if is_selected is some(known) { advice_for(known) } else { :hold }

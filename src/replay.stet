@@ -9,7 +9,7 @@ import tasks
 import server/rules
 import server/store
 import server/work_queue
-import ./production { Line, Unit }
+import ./production { Line, Position, Unit }
 import ./state { database, has_moved_on, State }
 
 // A turn holds up every other writer, so it's kept to a few milliseconds.
@@ -36,6 +36,14 @@ pub fn replay_units(edit state: State, id: Str, now: Moment, limit: Int) {
     invariant every other: Text, position: Int {
       if other != id {
         state.units.row((other, position)) == (old state).units.row((other, position))
+      }
+    }
+
+    invariant if old state.is_valid() {
+      every position: Position {
+        if (old state).settled(id, position) is some(is_selected) {
+          line.settled(position, state.units.row((id, position))) == is_selected
+        }
       }
     }
 

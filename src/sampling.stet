@@ -97,6 +97,7 @@ fn Run.earliest_switch(self) -> Int {
 // Returns whether a coming unit will be selected, or none if that depends on results before it.
 pub fn Run.foresee(self, position: Int) -> Bool? {
   require position >= @next
+  claim result == @foreseen(position)
 
   if position <= @earliest_switch() { @selects(position) } else { none }
 }

@@ -159,6 +159,9 @@ pub State is saved_state.Stored {
       proved require if before.is_valid() { has_no_gaps }
       proved require if before.is_valid() { is_at_end }
       proved require if before.is_valid() { is_in_turn }
+
+      // This one is only proved, since a guard would have to read every undecided unit.
+      proved require if before.is_valid() { after.keeps_word_of(before) }
     }
 
     guard_limits(before, after, edit tx)

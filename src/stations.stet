@@ -8,7 +8,7 @@ import ./access
 import ./intake
 import ./paging { PageSize }
 import ./production { Advice, Inspection, Line, Position, Serial, Unit }
-import ./state { database }
+import ./state { database, State }
 
 pub fn add_routes(edit router: http.Router<Text>) {
   options = http.Options { caller_kinds: ["team_key"], max_body: 1 << 20 }
@@ -44,6 +44,15 @@ fn view(line: Line, position: Position, unit: Unit?) -> UnitView {
   }
 }
 
+// Whether a station is told what's settled about this unit. `State.rules` proves that that stands.
+spec fn UnitView.is_true_of(self, state: State, id: Str) -> Bool {
+  @position >= 1 and match @decision {
+    :pull => state.settled(id, @position) == true
+    :pass => state.settled(id, @position) == false
+    :hold => true
+  }
+}
+
 // Other writers wait while a batch is saved, so its size is limited.
 const max_batch = 1_000
 
@@ -71,52 +80,89 @@ data PostedUnits is Json { units: List<UnitView>, repeated: List<Text> }
 fn add_units(caller: SignedIn<Text>, request: Request, new: NewUnits) -> Response {
   id = access.station_line(caller)
   in_turn(new.serials.size, () => database.write(request, caller, (state, tx) => {
-    var posted = PostedUnits { units: [], repeated: [] }
-    spec before = state
-    for serial in new.serials {
-      invariant if before.is_valid() { state.is_valid() and state.adds_to(before) }
-      invariant every line: Text { state.lines.row(line)?.plan == before.lines.row(line)?.plan }
+    http.json_of(200, save_units(edit state, id, new.serials, tx.now))
+  }))
+}
 
-      (position, is_new) = intake.add_unit(edit state, id, serial, tx.now)
-      unit = state.units.get((id, position)) else panic("the unit was just saved")
-      posted.units.push(view(state.line(id), position, unit))
-      if not is_new { posted.repeated.push(serial) }
+fn save_units(edit state: State, id: Str, serials: [Serial], now: Moment) -> PostedUnits {
+  claim every line: Text {
+    state.lines.row(line)?.plan == (old state).lines.row(line)?.plan
+  }
+
+  claim if old state.is_valid() { state.is_valid() and state.adds_to(old state) }
+  claim if old state.is_valid() {
+    every told in result.units { told.is_true_of(state, id) }
+  }
+
+  var posted = PostedUnits { units: [], repeated: [] }
+  for serial in serials {
+    invariant if old state.is_valid() { state.is_valid() and state.adds_to(old state) }
+    invariant if old state.is_valid() {
+      every told in posted.units { told.is_true_of(state, id) }
     }
 
-    http.json_of(200, posted)
-  }))
+    invariant every line: Text {
+      state.lines.row(line)?.plan == (old state).lines.row(line)?.plan
+    }
+
+    (position, is_new) = intake.add_unit(edit state, id, serial, now)
+    unit = state.units.get((id, position)) else panic("the unit was just saved")
+    posted.units.push(view(state.line(id), position, unit))
+    if not is_new { posted.repeated.push(serial) }
+  }
+
+  posted
 }
 
 data WantedUnit is http.Query { serial: Serial }
 
 fn show_unit(caller: SignedIn<Text>, request: Request, wanted: WantedUnit) -> UnitView {
   id = access.station_line(caller)
-  database.read(request, state => {
-    (position, unit) = error.found(state.unit(id, wanted.serial))
-    view(state.line(id), position, unit)
-  })
+  database.read(request, state => find_unit(state, id, wanted.serial))
+}
+
+fn find_unit(state: State, id: Str, serial: Str) -> UnitView {
+  claim if succeeds { result.is_true_of(state, id) }
+
+  (position, unit) = error.found(state.unit(id, serial))
+  view(state.line(id), position, unit)
 }
 
 data WantedUnits is http.Query { from: Position?, limit: PageSize = 100 }
 data Selections is Json { units: List<UnitView> }
 
-// Lists units in order, by default from the first that the replay hasn't passed. The list goes on
-// into those that are still to be posted, for as long as their decisions are known.
 fn list_selections(caller: SignedIn<Text>, request: Request, wanted: WantedUnits) -> Selections {
   id = access.station_line(caller)
-  database.read(request, state => {
-    line = state.line(id)
-    from = wanted.from else line.progress.run.next
-    posted = state.units.all().under(id).from((id, from)).limit(wanted.limit).to_list()
-    var units = posted.map((((_, position), unit)) => view(line, position, unit))
-    while units.size < wanted.limit {
-      coming = view(line, from + units.size, none)
-      if coming.decision is :hold { break }
-      units.push(coming)
+  database.read(request, state => Selections { units: selections_of(state, id, wanted) })
+}
+
+// Lists units in order, by default from the first that the replay hasn't passed. The list goes on
+// into those that are still to be posted, for as long as their decisions are known.
+fn selections_of(state: State, id: Str, wanted: WantedUnits) -> List<UnitView> {
+  claim if state.is_valid() {
+    every told in result { told.is_true_of(state, id) }
+  }
+
+  line = state.line(id)
+  from = wanted.from else line.progress.run.next
+  posted = state.units.all().under(id).from((id, from)).limit(wanted.limit).to_list()
+  prove every ((line_id, position), unit) in posted {
+    line_id == id and state.units.row((id, position)) == unit
+  }
+
+  var units = posted.map((((_, position), unit)) => view(line, position, unit))
+  first_coming = max(from, line.next_position)
+  for ahead in 0..wanted.limit - posted.size {
+    invariant if state.is_valid() {
+      every told in units { told.is_true_of(state, id) }
     }
 
-    Selections { units }
-  })
+    coming = view(line, first_coming + ahead, none)
+    if coming.decision is :hold { break }
+    units.push(coming)
+  }
+
+  units
 }
 
 data NewResult { serial: Serial, conforms: Bool }

@@ -74,6 +74,25 @@ spec fn follows(unit: Unit, position: Int, next_unit: Unit) -> Bool {
   position == next_unit.plan.first or unit.run_after() == decision.run
 }
 
+// Whether a unit is selected, if that's on record or no result can change it. This is what stations
+// are told.
+pub spec fn State.settled(self, id: Str, position: Int) -> Bool? {
+  line = @lines.row(id) else return none
+  line.settled(position, @units.row((id, position)))
+}
+
+// Whether each `pull` and `pass` that a station could be told in `earlier` still stands. Only a new
+// plan may change one, and only for a unit that hasn't been posted.
+spec fn State.keeps_word_of(self, earlier: State) -> Bool {
+  every id: Text, position: Position {
+    if earlier.settled(id, position) is some(is_selected) {
+      is_posted = earlier.units.row((id, position)) is not none
+      has_new_plan = @lines.row(id)?.plan != earlier.lines.row(id)?.plan
+      @settled(id, position) == is_selected or (has_new_plan and not is_posted)
+    }
+  }
+}
+
 // Whether this state only has more units, results and decisions than `earlier`. It holds across any
 // number of posts and turns, so a loop of them can keep it.
 pub spec fn State.adds_to(self, earlier: State) -> Bool {

@@ -102,7 +102,7 @@ pub fn Progress.replay(edit self, unit: Unit, now: Moment) -> Decision? {
   }
 
   // What was foreseen of this unit is its decision, and what was foreseen of later ones stands.
-  claim if result is some(decision) { start.foreseen(start.next) == decision.is_selected }
+  claim start.foreseen(start.next) == (result?.is_selected else true)
   claim if result is not none {
     every position: Int {
       if position > start.next and start.foreseen(position) is some(is_selected) {
@@ -122,6 +122,7 @@ pub fn Progress.replay(edit self, unit: Unit, now: Moment) -> Decision? {
 
   run = @run_under(unit.plan)
   is_selected = run.selects(run.next)
+  proof sampling.a_step_keeps_what_was_foreseen(run, true)
   conforms = not is_selected or (try unit.inspection).conforms
   later = run.after(conforms)
   proof sampling.a_step_keeps_what_was_foreseen(run, conforms)

@@ -22,10 +22,19 @@ const retry_delay = 1s
 pub fn replay_units(edit state: State, id: Str, now: Moment, limit: Int) {
   claim if old state.is_valid() { state.is_valid() and state.adds_to(old state) }
 
+  // A turn keeps to its limit, and falls short of it only if there's nothing more that it can do.
+  claim if old state.is_valid() and limit >= 0 {
+    (old state).lines.row(id) is some(was)
+      and state.lines.row(id) is some(line)
+      and line.progress.run.next <= was.progress.run.next + limit
+      and (line.progress.run.next == was.progress.run.next + limit or not line.needs_replay)
+  }
+
   var line = state.line(id)
   line.waiting_for = none
   spec start = line
-  for _ in 0..limit {
+  for done in 0..limit {
+    invariant if old state.is_valid() { line.progress.run.next == start.progress.run.next + done }
     invariant identical(line, Line { ..start, progress: line.progress })
     invariant line.seed() == start.seed()
     invariant if old state.is_valid() {

@@ -5,7 +5,7 @@ part of state
 pub spec fn State.is_valid(self) -> Bool {
   every id: Text {
     if @lines.row(id) is some(line) {
-      @holds_record(id, line)
+      @holds_record(id, line) and (line.needs_replay or @is_at_rest(id, line))
     } else {
       every position: Int { @units.row((id, position)) is none }
     }
@@ -33,6 +33,13 @@ pub spec fn State.holds_record(self, id: Str, line: Line) -> Bool {
           and (later != position + 1 or follows(unit, later, later_unit))
       }
     }
+}
+
+// Whether the replay can't get further: no unit is left, or the next is selected and has no result.
+pub spec fn State.is_at_rest(self, id: Str, line: Line) -> Bool {
+  next = line.progress.run.next
+  unit = @units.row((id, next)) else return true
+  unit.inspection is none and line.settled(next, unit) == true
 }
 
 // Whether the replay will start this plan afresh at its first unit, or is partway through it.

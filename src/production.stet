@@ -59,15 +59,17 @@ pub spec fn Unit.run_after(self) -> Run? {
   if decision.run.after(conforms) returns _ { decision.run.after(conforms) } else { none }
 }
 
-// Whether the unit's decision is the one that its saved run gives, with a result if it was
-// selected.
+// Whether the unit's decision and switches are those that its saved run gives, and it has a result
+// if it was selected.
 pub spec fn Unit.is_decided_by_its_run(self) -> Bool {
-  decision = @decision else return false
-  run = decision.run
-  @run_after() is not none
-    and run.selects(run.next) returns _
-    and decision.is_selected == run.selects(run.next)
-    and (not decision.is_selected or @inspection is not none)
+  Decision { run, is_selected, switches, .. } = @decision else return false
+  later = @run_after() else return false
+  run.selects(run.next) returns _
+    and is_selected == run.selects(run.next)
+    and (not is_selected or @inspection is not none)
+    and switches.has(:cleared) == (run.switch_to(later) == :cleared)
+    and switches.has(:second_defect) == (run.switch_to(later) == :second_defect)
+    and every reason: Reason { switches.count_of(reason) <= 1 }
 }
 
 // How far a line's replay has got, and which plan it was following.

@@ -18,6 +18,7 @@ pub proof fn a_new_state_is_valid() { claim State {}.is_valid() }
 pub spec fn State.holds_record(self, id: Str, line: Line) -> Bool {
   line.progress.run.next <= line.next_position
     and line.plan.first <= line.next_position
+    and (line.progress.run.next != 1 or line.progress.run.mode is :full)
     and is_ahead(line, line.plan)
     and every position: Int {
       (@units.row((id, position)) is not none) == (1 <= position < line.next_position)
@@ -69,16 +70,23 @@ spec fn is_in_place(line: Line, position: Int, unit: Unit) -> Bool {
         and (position != unit.plan.first
           or decision.run == Run(unit.plan.settings, line.seed(), unit.plan.first))
         and unit.is_decided_by_its_run()
-        and (position + 1 != next or unit.run_after() == line.progress.run)
+        and (position != 1 or not decision.switches.has(:plan_changed))
+        and (position + 1 != next
+          or (unit.run_after() == line.progress.run
+            and unit.plan.number == line.progress.plan_number))
     } else {
       position >= next and is_ahead(line, unit.plan)
     }
 }
 
-// Whether the next unit's decision, if it has one, goes on from where this unit left the plan.
+// Whether the next unit's decision, if it has one, goes on from where this unit left the plan, or
+// else begins a new plan and records the switch if the line was sampling.
 spec fn follows(unit: Unit, position: Int, next_unit: Unit) -> Bool {
   decision = next_unit.decision else return true
-  position == next_unit.plan.first or unit.run_after() == decision.run
+  run = unit.run_after() else return false
+  is_new_plan = position == next_unit.plan.first
+  (is_new_plan or decision.run == run)
+    and decision.switches.has(:plan_changed) == (is_new_plan and run.mode is not :full)
 }
 
 // Whether a unit is selected, if that's on record or no result can change it. This is what stations

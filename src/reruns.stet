@@ -1,4 +1,6 @@
 // The routes that rerun a plan over a line's past units. A rerun saves nothing.
+part proofs/repetition
+
 import csv
 import error
 import server/http { Request, SignedIn, Stream }
@@ -9,8 +11,8 @@ import ./comparison { Comparison, Outcome }
 import ./downloads { batch_size }
 import ./period { Period }
 import ./production { Decision, Position, Unit }
-import ./sampling { Count, Plan }
-import ./state { database }
+import ./sampling { Count, Plan, Run }
+import ./state { database, State }
 
 pub fn add_routes(edit router: http.Router<Text>) {
   // A long period has millions of units, which the default limits on a request would cut short.
@@ -56,6 +58,50 @@ fn span_of(request: Request, id: Str, period: Period) -> (Decision, Position)? {
 
 data Row { position: Position, unit: Unit, decision: Decision, outcome: Outcome }
 
+// A rerun can take minutes, so each batch checks that its reader still has a role.
+fn read_batch(state: State, user: Str, id: Str, first: Int, last: Int) -> List<Unit> {
+  claim if succeeds {
+    state.lines.row(id) is some(line) and state.roles.row((line.factory, user)) is not none
+  }
+
+  _ = access.line(state, user, id, :read)
+  state.units.all().from((id, first)).through((id, last)).limit(batch_size).values()
+}
+
+// Moves the run past these units, and returns the rows of those in the period. The others are there
+// if the clock was set back, and still count toward switches.
+fn rerun_batch(edit run: Run, units: [Unit], period: Period) -> List<Row> {
+  claim result.map(row => row.unit)
+    == units.filter(unit => period.from <= unit.posted_at < period.to)
+  claim every row in result { row.unit.decision == row.decision }
+  claim run.next == old run.next + units.size
+  claim if goes_on_from(old run, units) {
+    every row in result {
+      row.outcome.repeats(row.decision) and row.position == row.decision.run.next
+    } and (units.is_empty() or units[units.size - 1].run_after() == run)
+  }
+
+  var rows = List<Row>()
+  for done, unit in units {
+    invariant rows.map(row => row.unit)
+      == units[..done].filter(each => period.from <= each.posted_at < period.to)
+    invariant every row in rows { row.unit.decision == row.decision }
+    invariant run.next == old run.next + done
+    invariant if goes_on_from(old run, units) {
+      every row in rows {
+        row.outcome.repeats(row.decision) and row.position == row.decision.run.next
+      } and if done == 0 { run == old run } else { units[done - 1].run_after() == run }
+    }
+
+    position = run.next
+    outcome = comparison.rerun_unit(edit run, unit)
+    decision = unit.decision else panic("units are decided in order")
+    if period.has(unit) { rows.push(Row { position, unit, decision, outcome }) }
+  }
+
+  rows
+}
+
 // Reruns the wanted plan, and passes on the rows that are in the wanted period, in batches.
 fn rerun(
   caller: SignedIn<Text>,
@@ -71,20 +117,8 @@ fn rerun(
     (first, last) = span_of(request, id, period) else return
     var run = comparison.first_run(first, plan)
     while run.next <= last {
-      units = database.read(request, state => {
-        _ = access.line(state, caller.id, id, :read)
-        state.units.all().from((id, run.next)).through((id, last)).limit(batch_size).values()
-      })
-
-      var rows = List<Row>()
-      for unit in units {
-        position = run.next
-        outcome = comparison.rerun_unit(edit run, unit)
-        decision = unit.decision else panic("units are decided in order")
-        if period.has(unit) { rows.push(Row { position, unit, decision, outcome }) }
-      }
-
-      add(rows)
+      units = database.read(request, state => read_batch(state, caller.id, id, run.next, last))
+      add(rerun_batch(edit run, units, period))
     }
   })
 

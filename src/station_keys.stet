@@ -27,6 +27,9 @@ data NewKey is Json { label: Name, password: account.Password? }
 
 // A key outlasts the session, so ten minutes after logging in this needs the password.
 fn create(caller: SignedIn<Text>, request: Request, id: Str, new: NewKey) -> Response {
+  // The library counts the line's keys before it runs the check below, so without this one a
+  // stranger could tell that a line is full.
+  _ = access.line(database.state(), caller.id, id, :manage)
   api_keys.create(
     request,
     caller,

@@ -35,3 +35,16 @@ test "only an engineer makes a key, and an old session needs the password" {
     expect ann.post(keys, `{"label":"Gauge","password":"ann password"}`).status() == 201
   })
 }
+
+test "a line has at most 100 keys, and a stranger can't tell when it's full" {
+  with_server(() => {
+    (ann, bo) = (sign_up("ann"), sign_up("bo"))
+    keys = "{add_line(ann, add_factory(ann, "Acme"), plan(2, 2, 2))}/keys"
+    refusal = bo.post(keys, `{"label":"Gauge"}`)
+    for _ in 0..100 { expect ann.post(keys, `{"label":"Gauge"}`).status() == 201 }
+    expect ann.post(keys, `{"label":"Gauge"}`).status() == 409
+
+    when_full = bo.post(keys, `{"label":"Gauge"}`)
+    expect when_full.status() == 404 and when_full.body == refusal.body
+  })
+}

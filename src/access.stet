@@ -2,6 +2,8 @@
 // themselves. A stranger gets 404, as if the factory didn't exist.
 //
 // `user` is the caller's id. In a change, pass `tx.user_id`, which is who `State.rules` is about.
+part proofs/secrecy
+
 import error
 import server/api_keys
 import server/http { SignedIn }
@@ -21,6 +23,12 @@ pub fn permit(state: State, user: Str, factory: Str, action: Action) -> ignorabl
   claim if succeeds { state.roles.row((factory, user)) == result }
   claim if succeeds and action is :manage { result is :engineer }
 
+  // An engineer is never refused, and an auditor may always read.
+  claim if state.roles.row((factory, user)) is some(held)
+      and (held is :engineer or action is :read) {
+    succeeds
+  }
+
   role = error.found(state.roles.get((factory, user)))
   if not may(role, action) { fail error.forbidden(code: "engineers_only") }
   role
@@ -36,6 +44,12 @@ pub fn line(state: State, user: Str, id: Str, action: Action) -> Line {
   claim if succeeds { state.lines.row(id) == result }
   claim if succeeds { state.roles.row((result.factory, user)) is not none }
   claim if succeeds and action is :manage { state.roles.row((result.factory, user)) == :engineer }
+
+  claim if state.lines.row(id) is some(wanted)
+      and state.roles.row((wanted.factory, user)) is some(held)
+      and (held is :engineer or action is :read) {
+    succeeds
+  }
 
   found = error.found(state.lines.get(id))
   permit(state, user, found.factory, action)

@@ -1,9 +1,10 @@
 // These tests find each route by themselves, including any that's added later.
 import server/access_test { Customer }
 import server/request_search
-import server/scenarios
+import server/scenarios { TestClient, anonymous }
+import server/two_worlds
 import ./helpers {
-  add_factory, add_line, add_station, give_role, plan, post_results, post_units, sign_up,
+  Plant, add_factory, add_line, add_station, give_role, plan, post_results, post_units, sign_up,
   with_server,
 }
 
@@ -38,4 +39,50 @@ test "each route keeps factories apart" {
 
 test "no sequence of requests breaks a rule" (seed: request_search.Seed) {
   request_search.run(with_server, seed, set_up_customer)
+}
+
+test "another factory can't tell that a line exists, even given its id" {
+  set_time_limit(5m)
+  two_worlds.run(with_server, worlds => {
+    (ann, bo) = (Plant("ann"), Plant("bo"))
+    created = worlds.secretly(
+      owner: ann.engineer,
+      outsiders: [bo.engineer, bo.station, anonymous()],
+      () => {
+        ann.engineer.post("{ann.factory}/lines", "\{\"name\":\"Lathe\",\"plan\":{plan(3, 2, 2)}\}")
+      },
+    )
+
+    try_removing_engineer(bo.engineer, ann)
+    worlds.also_get(reruns_of("/lines/{created.text_at("id")}"))
+  })
+}
+
+test "another factory can't tell what a line has made, or how it turned out" {
+  set_time_limit(5m)
+  two_worlds.run(with_server, worlds => {
+    (ann, bo) = (Plant("ann", plan(1, 1, 1)), Plant("bo", plan(1, 1, 1)))
+    bo.produce(".")
+    _ = worlds.secretly(
+      owner: ann.engineer,
+      outsiders: [bo.engineer, bo.station, anonymous()],
+      () => {
+        ann.produce(".xx")
+        ann.engineer.put("{ann.line}/plan", plan(2, 3, 4))
+      },
+    )
+
+    try_removing_engineer(bo.engineer, ann)
+    worlds.also_get(reruns_of(ann.line) + reruns_of(bo.line) + ["/station/units?serial=u2"])
+  })
+}
+
+// `two_worlds` can't make up the requests in these two helpers by itself.
+fn try_removing_engineer(outsider: TestClient, plant: Plant) {
+  people = "{plant.factory}/people"
+  _ = outsider.delete("{people}/{plant.engineer.get(people).text_at("items.0.id")}")
+}
+
+fn reruns_of(line: Str) -> List<Text> {
+  ["rerun", "rerun.csv"].map(route => "{line}/{route}?clearance=1&one_in=1&watch_run=1")
 }

@@ -99,6 +99,11 @@ pub fn State.unit(self, line: Str, serial: Str) -> (Position, Unit)? {
   (position, unit)
 }
 
+// Returns none for a person, or for a key that has been revoked.
+pub fn State.factory_of_station(self, caller_id: Str) -> Text? {
+  @key_factories.get(try caller_id.strip_prefix("key:"))
+}
+
 pub const database = saved_state.Database<State>.new()
 
 pub State is saved_state.Stored {
@@ -164,6 +169,10 @@ pub State is saved_state.Stored {
       proved require if before.is_valid() { after.keeps_word_of(before) }
     }
 
+    // Which line a key is for is known only to the library, so this can't be proved.
+    is_by_station = may_post(before, after, tx.user_id)
+    tx.guard_rule("only a factory's own stations post its units and results", is_by_station)
+
     guard_limits(before, after, edit tx)
   }
 }
@@ -194,6 +203,14 @@ fn may_set_plans(before: State, after: State, user: Str) -> Bool {
       and record.set_by == user
       and record.settings == line.plan.settings
       and record.first == line.plan.first
+  })
+}
+
+fn may_post(before: State, after: State, user: Str) -> Bool {
+  factory = before.factory_of_station(user)
+  after.units.all_changes(before.units, ((id, _), was, unit) => {
+    is_posted = was is none or was?.inspection != unit?.inspection
+    not is_posted or after.lines.read(id, line => some(line.factory) == factory) == some(true)
   })
 }
 

@@ -40,6 +40,8 @@ fn sample_state() -> State {
   state.factories.insert("acme", Factory { name: "Acme", number: 1, founder: "ann" })
   state.roles.insert(("acme", "ann"), :engineer)
   state.roles.insert(("acme", "audrey"), :auditor)
+  state.key_factories.insert("gauge", "acme")
+  state.key_factories.insert("foreign", "other")
   add_line(edit state, "press")
   unit = new_unit(state, "a")
   state.units.insert(("press", 1), Unit { ..unit, inspection: defect, decision: selected_at(1) })
@@ -131,7 +133,7 @@ test "a factory has at most 1,000 lines" {
 }
 
 fn may_edit_unit(position: Int, make_edit: fn(edit Unit)) -> Bool {
-  is_allowed("", state => _ = state.units.update(("press", position), make_edit))
+  is_allowed("key:gauge", state => _ = state.units.update(("press", position), make_edit))
 }
 
 test "what's on record about a unit never changes" {
@@ -161,8 +163,14 @@ test "a line and its replay only go forward" {
 }
 
 // Saves a unit at this position of a line, and moves the sample line's end to `end`.
-fn posting(position: Int, end: Int, line: Str = "press", plan_number: Int = 1) -> Text {
-  broken_rule("", state => {
+fn posting(
+  position: Int,
+  end: Int,
+  line: Str = "press",
+  plan_number: Int = 1,
+  user: Str = "key:gauge",
+) -> Text {
+  broken_rule(user, state => {
     var unit = new_unit(state, "new")
     unit.plan.number = plan_number
     state.units.insert((line, position), unit)
@@ -200,4 +208,13 @@ test "a unit is decided as the replay passes its position" {
   expect deciding(2, 2, next: 3) == ""
   expect deciding(2, 2, next: 2) == rule
   expect deciding(2, each(1, 3), next: 3) == rule
+}
+
+test "only a factory's own stations post its units and results" {
+  rule = "only a factory's own stations post its units and results"
+  user = each("key:foreign", "key:revoked", "gauge", "ann", "")
+  expect posting(4, end: 5, user: user) == rule
+  expect broken_rule(user, state => {
+    _ = state.units.update(("press", 2), unit => unit.inspection = defect)
+  }) == rule
 }

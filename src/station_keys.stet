@@ -18,10 +18,7 @@ pub fn add_routes(edit router: http.Router<Text>) {
 
 // All of a factory's stations get one share of the server between them, however many lines it has.
 // This returns "" for a person, who gets a share of their own.
-pub fn tenant_of(caller_id: Str) -> Text {
-  key = caller_id.strip_prefix("key:") else return ""
-  database.state().key_factories.get(key) else ""  // It may have just been revoked.
-}
+pub fn tenant_of(caller_id: Str) -> Text { database.state().factory_of_station(caller_id) else "" }
 
 data NewKey is Json { label: Name, password: account.Password? }
 

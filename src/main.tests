@@ -45,15 +45,12 @@ test "another factory can't tell that a line exists, even given its id" {
   set_time_limit(5m)
   two_worlds.run(with_server, worlds => {
     (ann, bo) = (Plant("ann"), Plant("bo"))
-    created = worlds.secretly(
-      owner: ann.engineer,
-      outsiders: [bo.engineer, bo.station, anonymous()],
-      () => {
-        ann.engineer.post("{ann.factory}/lines", "\{\"name\":\"Lathe\",\"plan\":{plan(3, 2, 2)}\}")
-      },
-    )
+    outsiders = [bo.engineer, bo.station, anonymous()]
+    created = worlds.secretly(owner: ann.engineer, outsiders: outsiders, () => {
+      ann.engineer.post("{ann.factory}/lines", "\{\"name\":\"Lathe\",\"plan\":{plan(3, 2, 2)}\}")
+    })
 
-    try_removing_engineer(bo.engineer, ann)
+    try_removing_engineer(outsiders, ann)
     worlds.also_get(reruns_of("/lines/{created.text_at("id")}"))
   })
 }
@@ -62,25 +59,23 @@ test "another factory can't tell what a line has made, or how it turned out" {
   set_time_limit(5m)
   two_worlds.run(with_server, worlds => {
     (ann, bo) = (Plant("ann", plan(1, 1, 1)), Plant("bo", plan(1, 1, 1)))
+    outsiders = [bo.engineer, bo.station, anonymous()]
     bo.produce(".")
-    _ = worlds.secretly(
-      owner: ann.engineer,
-      outsiders: [bo.engineer, bo.station, anonymous()],
-      () => {
-        ann.produce(".xx")
-        ann.engineer.put("{ann.line}/plan", plan(2, 3, 4))
-      },
-    )
+    _ = worlds.secretly(owner: ann.engineer, outsiders: outsiders, () => {
+      ann.produce(".xx")
+      ann.engineer.put("{ann.line}/plan", plan(2, 3, 4))
+    })
 
-    try_removing_engineer(bo.engineer, ann)
+    try_removing_engineer(outsiders, ann)
     worlds.also_get(reruns_of(ann.line) + reruns_of(bo.line) + ["/station/units?serial=u2"])
   })
 }
 
 // `two_worlds` can't make up the requests in these two helpers by itself.
-fn try_removing_engineer(outsider: TestClient, plant: Plant) {
+fn try_removing_engineer(outsiders: [TestClient], plant: Plant) {
   people = "{plant.factory}/people"
-  _ = outsider.delete("{people}/{plant.engineer.get(people).text_at("items.0.id")}")
+  engineer_id = plant.engineer.get(people).text_at("items.0.id")
+  for outsider in outsiders { _ = outsider.delete("{people}/{engineer_id}") }
 }
 
 fn reruns_of(line: Str) -> List<Text> {

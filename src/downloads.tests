@@ -1,5 +1,7 @@
 import server/scenarios { becomes_true, move_clock, wait, write_bytes_until }
-import ./helpers { Plant, columns, give_role, plan, post_results, post_units, sign_up, with_server }
+import ./helpers {
+  Plant, columns, give_role, plan, post_results, post_units, sign_up, start_download, with_server,
+}
 
 with scenarios
 
@@ -67,24 +69,38 @@ test "each row names the plan that its unit was posted under" {
   })
 }
 
+test "the sheets say when a unit was posted, inspected and decided" {
+  with_server(() => {
+    // Unit 2 has its result a day after it's posted, and is decided a day later, after unit 1.
+    plant = Plant("ann", plan(2, 4, 1))
+    _ = post_units(plant.station, ["u1", "u2"])
+    for serial in ["u2", "u1"] {
+      move_clock(24h)
+      _ = post_results(plant.station, [(serial, true)])
+    }
+
+    wait(1s)
+    decisions = plant.engineer.get("{plant.line}/decisions.csv")
+    expect columns(decisions, ["posted_at"])[1].starts_with("2027-03-01T")
+    expect columns(decisions, ["inspected_at"])[1].starts_with("2027-03-02T")
+    expect columns(decisions, ["decided_at"])[1].starts_with("2027-03-03T")
+
+    times: List<Text> = ["posted_at", "decided_at"]
+    expect columns(plant.engineer.get("{plant.line}/switches.csv"), times)
+      == columns(decisions, times)[1..]
+  })
+}
+
 test "a long sheet breaks off if its reader is removed from the factory" {
   sheet = each("decisions.csv", "rerun.csv?clearance=1&one_in=2&watch_run=1")
   is_removed = each(true, false)
   with_server(() => {
     (plant, auditor) = (Plant("ann"), sign_up("bo"))
     auditor_id = give_role(plant.engineer, plant.factory, "bo", "auditor").text_at("id")
-
-    // With long serials the first batch overfills the connection, so the server waits for its
-    // reader.
-    serials: List<Text> = List.filled_by(batch_size, i => "{i}".pad_end(100, '-'))
-    _ = post_units(plant.station, serials)
-    _ = post_results(plant.station, serials.map(serial => (serial, true)))
+    serials = plant.produce_batch()
     plant.produce(".", first: batch_size + 1)
 
-    headers = auditor.headers.map(((name, value)) => "{name}: {value}\r\n").join("")
-    request = "GET {plant.line}/{sheet} HTTP/1.1\r\nhost: localhost\r\n{headers}\r\n"
-    _ = write_bytes_until("download", request, 0s, _ => true)  // This reads nothing yet.
-    wait(1s)
+    start_download("download", auditor, "{plant.line}/{sheet}")
     if is_removed {
       expect plant.engineer.delete("{plant.factory}/people/{auditor_id}").status() == 204
     }

@@ -36,6 +36,31 @@ test "an auditor reads, a stranger sees nothing, and a removed person becomes a 
   })
 }
 
+test "an auditor may leave, but can't remove anyone else" {
+  with_server(() => {
+    (ann, bo, _) = (sign_up("ann"), sign_up("bo"), sign_up("cy"))
+    factory = add_factory(ann, "Acme")
+    ids = ["bo", "cy"].map(name => give_role(ann, factory, name, "auditor").text_at("id"))
+    expect bo.delete("{factory}/people/{ids[1]}").status() == 403
+    expect bo.delete("{factory}/people/{ids[0]}").status() == 204
+    expect ann.get("{factory}/people").int_at("items.size") == 2
+  })
+}
+
+test "someone who was removed can't get an old reply by repeating its request" {
+  with_server(() => {
+    (ann, bo, _) = (sign_up("ann"), sign_up("bo"), sign_up("cy"))
+    factory = add_factory(ann, "Acme")
+    bo_id = give_role(ann, factory, "bo", "engineer").text_at("id")
+    repeater = bo.with_header("idempotency-key", "0123456789abcdef")
+    cy_id = give_role(repeater, factory, "cy", "auditor").text_at("id")
+    expect give_role(repeater, factory, "cy", "auditor").contains(cy_id)
+
+    _ = ann.delete("{factory}/people/{bo_id}")
+    expect not give_role(repeater, factory, "cy", "auditor").contains(cy_id)
+  })
+}
+
 test "when the last two engineers step down at once, one has to stay" {
   with_server(() => {
     names: List<Text> = ["ann", "bo"]

@@ -2,7 +2,8 @@
 // clock.
 import csv
 import json
-import server/scenarios { Reply, TestClient, anonymous, as_user, wait }
+import server/scenarios { Reply, TestClient, anonymous, as_user, wait, write_bytes_until }
+import ./downloads
 import ./main
 
 pub fn with_server(scenario: fn()) { scenarios.run(main.main, scenario) }
@@ -72,6 +73,24 @@ pub fn Plant.produce(self, results: Str, first: Int = 1) {
   units = List.filled_by(results.size, i => ("u{first + i}", results[i] == '.'))
   expect post_units(@station, units.map(unit => unit.0)).status() == 200
   expect post_results(@station, units).status() == 204
+  wait(1s)
+}
+
+// Makes a sheet's first batch of units. Their long serials overfill a connection, so the server
+// stops after that batch until it has been read.
+pub fn Plant.produce_batch(self) -> List<Text> {
+  serials: List<Text> = List.filled_by(downloads.batch_size, i => "{i}".pad_end(100, '-'))
+  expect post_units(@station, serials).status() == 200
+  expect post_results(@station, serials.map(serial => (serial, true))).status() == 204
+  wait(1s)
+  serials
+}
+
+// Asks for a sheet on a connection with this name, and reads none of it.
+pub fn start_download(connection: Str, reader: TestClient, path: Str) {
+  headers = reader.headers.map(((name, value)) => "{name}: {value}\r\n").join("")
+  request = "GET {path} HTTP/1.1\r\nhost: localhost\r\n{headers}\r\n"
+  _ = write_bytes_until(connection, request, 0s, _ => true)
   wait(1s)
 }
 

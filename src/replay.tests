@@ -28,6 +28,7 @@ test "results count in the order that their units were made" {
     _ = post_results(plant.station, [("c", true), ("b", true)])
     wait(1s)
     expect plant.status().text_at("waiting_for") == "a" and plant.status().int_at("replayed") == 0
+    expect plant.status().int_at("posted") == 3
 
     _ = post_results(plant.station, [("a", false)])
     wait(1s)
@@ -64,6 +65,29 @@ test "a turn that fails is tried again, and so is one that a power failure cuts 
   })
 }
 
+test "a backlog that a full disk stops is finished once there's room, with no further post" {
+  with_server(() => {
+    plant = Plant("ann")
+    hold_backlog(plant)
+    set_disk_fault(:slow(100ms))
+    _ = post_results(plant.station, [("u1", true)])
+    set_disk_fault(:full)
+    wait(5s)
+    expect plant.status().int_at("replayed") < 1_000
+
+    set_disk_fault(:ok)
+    expect becomes_true(1m, () => plant.status().int_at("replayed") == 1_000)
+  })
+}
+
+// Posts 1,000 units, and every result but the first, which will release them all.
+fn hold_backlog(plant: Plant) {
+  backlog: List<Text> = List.filled_by(1_000, i => "u{i + 1}")
+  _ = post_units(plant.station, backlog)
+  _ = post_results(plant.station, backlog[1..].map(serial => (serial, true)))
+  wait(1s)
+}
+
 fn replayed_lines(plant: Plant) -> Int {
   plant.engineer.get("{plant.factory}/lines").body.count(`"replayed":1`)
 }
@@ -91,13 +115,9 @@ test "a small factory's line goes ahead of a busy factory's backlog" {
 test "one line's long backlog is worked off in short turns, with a small factory's in between" {
   with_server(() => {
     (busy, small) = (Plant("ann"), Plant("bo"))
-    backlog: List<Text> = List.filled_by(1_000, i => "u{i + 1}")
-    _ = post_units(busy.station, backlog)
-    _ = post_results(busy.station, backlog[1..].map(serial => (serial, true)))
     _ = post_units(small.station, ["a"])
-    wait(1s)
+    hold_backlog(busy)
 
-    // The first unit's result releases the whole backlog.
     set_disk_fault(:slow(100ms))
     _ = post_results(busy.station, [("u1", true)])
     _ = post_results(small.station, [("a", true)])

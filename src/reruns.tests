@@ -1,7 +1,9 @@
 import json
-import server/scenarios { move_clock, wait }
+import server/scenarios { close, move_clock, wait }
 import ./comparison { Tally }
-import ./helpers { Plant, columns, plan, post_results, post_units, sign_up, with_server }
+import ./helpers {
+  Plant, add_line, columns, plan, post_results, post_units, sign_up, start_download, with_server,
+}
 
 with scenarios
 
@@ -29,6 +31,8 @@ test "a rerun compares another plan with the record, and changes nothing" {
         "u5 defect pass watch pull second_defect",
         "u6  pass full pull ",
       ]
+    expect columns(sheet, ["recorded_mode"]).join(" ")
+      == "full sampling sampling sampling sampling sampling"
 
     expect plant.engineer.get("{plant.line}/rerun?{query}").body == json.encode(Comparison {
       units: 6,
@@ -117,5 +121,26 @@ test "the record's totals count a change of plan as a switch to full inspection"
     totals = plant.engineer.get("{plant.line}/rerun?clearance=1&one_in=4&watch_run=1")
     expect totals.int_at("recorded.switches_to_fractional") == 1
     expect totals.int_at("recorded.switches_to_full") == 1
+  })
+}
+
+test "a factory may have two reruns going, whatever other factories have" {
+  with_server(() => {
+    (busy, small) = (Plant("ann"), Plant("bo"))
+    _ = busy.produce_batch()
+    query = "clearance=1&one_in=2&watch_run=1"
+    other_line = add_line(busy.engineer, busy.factory, plan(2, 4, 2))
+    for connection in ["first", "second"] {
+      expect busy.engineer.get("{other_line}/rerun?{query}").status() == 200
+      start_download(connection, busy.engineer, "{busy.line}/rerun.csv?{query}")
+    }
+
+    expect busy.engineer.get("{other_line}/rerun?{query}").status() == 429
+    expect small.engineer.get("{small.line}/rerun?{query}").status() == 200
+
+    // A reader who hangs up gives their place back.
+    close("first")
+    wait(1s)
+    expect busy.engineer.get("{other_line}/rerun?{query}").status() == 200
   })
 }

@@ -124,5 +124,6 @@ test "a new plan applies from the next unit that's posted" {
     _ = plant.engineer.put("{plant.line}/plan", plan(2, 4, 1))
     expect selections(plant.station, "?from=3") == "3:pass 4:pull 5:pass 6:pull 7:pull"
     expect plant.status().text_at("mode") == "full"
+    expect plant.engineer.get("{plant.line}/plans").int_at("items.1.first_position") == 6
   })
 }

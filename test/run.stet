@@ -73,7 +73,7 @@ fn check_downloads(engineer: web.Client, line: Str) {
   }
 }
 
-// Reruns take no time in a simulation, so only here can they overlap.
+// A rerun's totals take no time in a simulation, so only here can those overlap.
 fn check_reruns(engineer: web.Client, line: Str) {
   path: Url = "/lines/{line}/rerun?clearance=50&one_in=10&watch_run=20"
   expected = Comparison { units: unit_count, different_decisions: 0 }

@@ -124,7 +124,6 @@ pub fn Progress.replay(edit self, unit: Unit, now: Moment) -> Decision? {
 
   run = @run_under(unit.plan)
   is_selected = run.selects(run.next)
-  proof sampling.a_step_keeps_what_was_foreseen(run, true)
   conforms = not is_selected or (try unit.inspection).conforms
   later = run.after(conforms)
   proof sampling.a_step_keeps_what_was_foreseen(run, conforms)

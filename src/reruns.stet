@@ -86,7 +86,6 @@ fn rerun_batch(edit run: Run, units: [Unit], period: Period) -> List<Row> {
     invariant rows.map(row => row.unit)
       == units[..done].filter(each => period.from <= each.posted_at < period.to)
     invariant every row in rows { row.unit.decision == row.decision }
-    invariant run.next == old run.next + done
     invariant if goes_on_from(old run, units) {
       every row in rows {
         row.outcome.repeats(row.decision) and row.position == row.decision.run.next

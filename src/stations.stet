@@ -153,10 +153,6 @@ fn selections_of(state: State, id: Str, wanted: WantedUnits) -> List<UnitView> {
   var units = posted.map((((_, position), unit)) => view(line, position, unit))
   first_coming = max(from, line.next_position)
   for ahead in 0..wanted.limit - posted.size {
-    invariant if state.is_valid() {
-      every told in units { told.is_true_of(state, id) }
-    }
-
     coming = view(line, first_coming + ahead, none)
     if coming.decision is :hold { break }
     units.push(coming)

@@ -34,26 +34,23 @@ pub fn replay_units(edit state: State, id: Str, now: Moment, limit: Int) {
   line.waiting_for = none
   spec start = line
   for done in 0..limit {
-    invariant if old state.is_valid() { line.progress.run.next == start.progress.run.next + done }
+    // The line is only saved at the end, so these are about `line` and not the state's copy of it.
     invariant identical(line, Line { ..start, progress: line.progress })
     invariant line.seed() == start.seed()
-    invariant if old state.is_valid() {
-      has_moved_on(start, line) and state.keeps_units_of(old state)
-    }
-
-    invariant if old state.is_valid() { state.holds_record(id, line) }
     invariant every other: Text, position: Int {
-      if other != id {
-        state.units.row((other, position)) == (old state).units.row((other, position))
-      }
+      other == id or state.units.row((other, position)) == (old state).units.row((other, position))
     }
 
     invariant if old state.is_valid() {
-      every position: Position {
-        if (old state).settled(id, position) is some(is_selected) {
-          line.settled(position, state.units.row((id, position))) == is_selected
+      line.progress.run.next == start.progress.run.next + done
+        and has_moved_on(start, line)
+        and state.holds_record(id, line)
+        and state.keeps_units_of(old state)
+        and every position: Position {
+          if (old state).settled(id, position) is some(is_selected) {
+            line.settled(position, state.units.row((id, position))) == is_selected
+          }
         }
-      }
     }
 
     key = (id, line.progress.run.next)

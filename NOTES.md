@@ -25,7 +25,8 @@
 5. The record is never lost or rewritten: every unit, result, decision and switch stays as it was
    saved, through crashes and retries.
 6. A busy factory's backlog doesn't hold up a small one.
-7. Nobody sees or changes another factory's data, and only engineers change plans.
+7. Nobody sees or changes another factory's data, and only engineers change plans. Only a factory's
+   own stations post its units and results.
 
 ## Other rules
 - A plan's three counts are each from 1 to 1,000,000, so the fraction is always one in some number.
@@ -43,6 +44,9 @@
 - A rerun covers the period's units that have been replayed, as if its plan had been set at the first
   of them. So the line's own settings carry on from where it stood and repeat the record until its
   next change of plan, and other settings begin with full inspection.
+- If the clock was set back, units from outside a period may lie between its first and its last. A
+  rerun leaves them out of its rows and totals, but their results still count toward its switches.
+- A sheet of decisions or a rerun breaks off at its next batch if its reader is removed.
 - A factory may have two reruns going at once, and a third gets 429. A rerun of more than some 30
   million units, or a sheet of more than about a million switches, runs into the server's limits on a
   request, and has to be asked for in shorter periods.

@@ -85,16 +85,44 @@ These are proved of the code that decides a line's next unit, for every plan, se
 - A selected unit is never decided without its result, and a decision lists each switch that goes
   with it, and the reason.
 
-It's also proved that the permission check passes only someone who has a role in the line's factory,
-and for a change, only an engineer.
+These are proved of the saved data, for every route and job, including any that's added later:
+- A line's units have the positions from 1 on, with no gaps. Its decisions and switches are what that
+  code gives when it's run over them once, in order, and begun afresh at each new plan's first unit.
+- Saved units, results, decisions and past plans never change. A line keeps its factory and its seed,
+  and its replay never goes backward.
+- Once a unit's decision is settled, it stands, and is the one that goes on record. Only a new plan
+  can change it, and only for a unit that hasn't been posted.
+- A line that the replay could take further is always marked as needing a turn.
+- Only an engineer of the factory sets a plan or gives a role, apart from a founder's own. Each plan
+  is recorded with who set it.
 
-**Checked on every write:** saved units, results, decisions and past plans never change, a line
-keeps its seed, and only an engineer sets a plan or gives a role.
+And these are proved of single functions:
+- The three replies that give a station decisions say `pull` or `pass` only if that's settled.
+- A turn decides no more units than the limit that it's given, and fewer only if it can't go on.
+- A rerun with a line's own settings repeats each decision, each clearing and each reversion until
+  the line's next change of plan, if it's given the saved units in order. Of the units that it's
+  given, it reports just those in the period, and each adds the right amounts to its totals. A batch
+  is only read for someone who still has a role.
+- The permission check passes an engineer of the factory, an auditor who only reads, and nobody else.
+  Its refusal tells a stranger nothing, not even whether the factory or line exists.
 
-**Only tested:** that the job feeds each unit to that code once and in order, through crashes, power
-failures and a full disk; that what stations are told matches the record across changes of plan; that
-each route makes its permission check; that the choice within a block is even; fair turns between
-factories; the downloads; and reruns.
+**Where the proofs stop.** They take the store's word for what it saves and reads, and say nothing of
+a call that panics, which saves nothing. Those about saved data start from an empty server, so they
+don't cover files that were edited by hand. They don't show that a post is accepted, or that what's
+saved is what was posted, and they end before a reply becomes JSON or CSV.
+
+**Checked on every write, but not proved:** only a factory's own stations post its units and results,
+a factory keeps an engineer, and the quotas. The proved rules about positions, about what never
+changes and about engineers are checked on every write too.
+
+**Only tested:**
+- that posts are saved as they were sent, and survive crashes, power failures and a full disk
+- that a marked line gets its turn, that turns are short, and that factories take fair turns
+- how far ahead of the next unit a decision is known, and that the choice within a block is even
+- that each route makes its permission check, and that no reply to another factory depends on a
+  line's existence, units or plans. Timing isn't tested
+- the sheets, finding a period's units, handing them to a rerun in order, and handing each of its
+  rows to the totals
 
 On a four-core machine it took in and replayed about 10,000 units a second with their results, and
 a download or rerun of 3 million units took up to 15 seconds.

@@ -1,4 +1,5 @@
 import json
+import tasks
 import server/scenarios { close, move_clock, wait }
 import ./comparison { Tally }
 import ./helpers {
@@ -142,5 +143,29 @@ test "a factory may have two reruns going, whatever other factories have" {
     close("first")
     wait(1s)
     expect busy.engineer.get("{other_line}/rerun?{query}").status() == 200
+  })
+}
+
+test "a rerun begins at the period's first unit, even if the replay passes that meanwhile" {
+  set_time_limit(120s)
+  with_server(() => {
+    // By time, unit 1 is in the period's first batch and unit 2 is in its second. So one turn of
+    // the replay between those two reads is enough to decide both.
+    plant = Plant("ann")
+    _ = post_units(plant.station, ["u1"])
+    move_clock(48h)
+    plant.produce(".", first: 2)
+    move_clock(-24h)
+    plant.produce(".".repeat(batch_size), first: 3)
+
+    (sheet, _) = simulate(
+      only: [],
+      () => tasks.all(
+        () => plant.engineer.get("{plant.line}/rerun.csv?clearance=2&one_in=4&watch_run=2"),
+        () => post_results(plant.station, [("u1", true)]),
+      ),
+    )
+    positions = columns(sheet, ["position"])
+    expect positions == List.filled_by(positions.size, i => "{i + 1}")
   })
 }

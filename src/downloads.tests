@@ -1,4 +1,5 @@
-import server/scenarios { becomes_true, move_clock, wait, write_bytes_until }
+import tasks
+import server/scenarios { Reply, becomes_true, move_clock, wait, write_bytes_until }
 import ./helpers {
   Plant, columns, give_role, plan, post_results, post_units, sign_up, start_download, with_server,
 }
@@ -171,5 +172,67 @@ test "whatever fails, what was acknowledged is kept and each switch is recorded 
     expect becomes_true(1m, () => plant.status().int_at("replayed") == 3)
     expect columns(plant.engineer.get("{plant.line}/switches.csv"), switch_columns)
       == ["a full fractional cleared 2", "c fractional full second_defect 4"]
+  })
+}
+
+// Posts more than a batch of units that have a switch, if the plan's counts are all 1.
+fn produce_many_switches(plant: Plant, first: Int) {
+  half = ".xx".repeat(batch_size / 4 + 1)
+  for start in [first, first + half.size] { plant.produce(half, start) }
+}
+
+// Returns each row of a sheet, with its unit's position.
+fn rows_of(sheet: Reply) -> List<(Int, Text)> {
+  expect sheet.status() == 200
+  sheet.body.lines()[1..].map(row => (row.cut(',').0.to_int() else panic("no position"), "{row}"))
+}
+
+// Asks for the decisions, the switches, a rerun's sheet and its totals, all at once.
+fn download_all(plant: Plant) -> List<Reply> {
+  query = "clearance=1&one_in=1&watch_run=1"
+  routes: List<Text> = ["decisions.csv", "switches.csv", "rerun.csv?{query}", "rerun?{query}"]
+  tasks.map(routes, route => plant.engineer.get("{plant.line}/{route}"))
+}
+
+test "a download that overlaps the replay has all of the record up to some unit, and no more" {
+  set_time_limit(5m)
+  is_held_at_start = each(true, false)
+  (held_shift, next_shift) = (each(-24h, 24h), each(-24h, 24h))
+  with_server(() => {
+    // One unit holds up the replay, before or after a long stretch. The clock may put it and the
+    // two that follow it at either end of the period, which is the order that batches are read in.
+    plant = Plant("ann", plan(1, 1, 1))
+    if not is_held_at_start { produce_many_switches(plant, 1) }
+    held = plant.status().int_at("posted") + 1
+    move_clock(held_shift)
+    _ = post_units(plant.station, ["held"])
+    move_clock(next_shift - held_shift)
+    plant.produce("xx", first: held + 1)
+    move_clock(-next_shift)
+    if is_held_at_start { produce_many_switches(plant, held + 3) }
+
+    (early, _) = simulate(
+      only: [],
+      () => tasks.all(
+        () => download_all(plant),
+        () => post_results(plant.station, [("held", true)]),
+      ),
+    )
+    wait(1s)
+    whole = download_all(plant)
+
+    // Decisions are listed whether or not the replay has passed them.
+    expect columns(early[0], ["position"]) == columns(whole[0], ["position"])
+    for sheet in 1..=2 {
+      rows = rows_of(early[sheet])
+      last = max(rows.map(row => row.0).max() else 0, held - 1)
+      expect rows == rows_of(whole[sheet]).filter(row => row.0 <= last)
+    }
+
+    // The units go ".xx" over and over, so their count says what the totals have to be.
+    units = early[3].int_at("units")
+    expect units >= held - 1
+    expect early[3].int_at("rerun.switches_to_fractional") == units.ceil_div(3)
+    expect early[3].int_at("rerun.switches_to_full") == units / 3
   })
 }

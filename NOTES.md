@@ -41,9 +41,9 @@
 - A result is final: a different one gets 409. A batch is saved whole or not at all.
 - A unit's time is when the server received it. A period includes `from` but not `to`, and a switch
   is in the period of the unit that it goes with.
-- A rerun covers the period's units that have been replayed, as if its plan had been set at the first
-  of them. So the line's own settings carry on from where it stood and repeat the record until its
-  next change of plan, and other settings begin with full inspection.
+- A rerun covers the period's units that had been replayed when it began, as if its plan had been set
+  at the first of them. So the line's own settings carry on from where it stood and repeat the record
+  until its next change of plan, and other settings begin with full inspection.
 - If the clock was set back, units from outside a period may lie between its first and its last. A
   rerun leaves them out of its rows and totals, but their results still count toward its switches.
 - A sheet of decisions or a rerun breaks off at its next batch if its reader is removed.

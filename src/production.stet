@@ -28,6 +28,8 @@ pub fn Line.new(factory: Str, name: Name, seed: Seed, settings: Plan) -> Line {
 
 pub fn Line.seed(self) -> Seed { @progress.run.seed }
 
+pub fn Line.has_replayed(self, position: Int) -> Bool { position < @progress.run.next }
+
 // Returns false if the line already has these settings, so that a retry doesn't start it again.
 pub fn Line.set_plan(edit self, settings: Plan) -> Bool {
   if settings == @plan.settings { return false }

@@ -10,7 +10,7 @@ import ./access
 import ./comparison { Comparison, Outcome }
 import ./downloads { batch_size }
 import ./period { Period }
-import ./production { Decision, Position, Unit }
+import ./production { Decision, Line, Position, Unit }
 import ./sampling { Count, Plan, Run }
 import ./state { database, State }
 
@@ -35,10 +35,11 @@ data Wanted is http.Query {
   to: Moment?,
 }
 
-// Returns the decision of the period's first unit and the position of its last, or none if no unit
-// in it has been decided. This looks at them all, as they're out of order if the clock was set
-// back.
-fn span_of(request: Request, id: Str, period: Period) -> (Decision, Position)? {
+// Of the period's units that `line` had replayed, returns the decision of the first and the
+// position of the last, or none if there are none. The replay goes on between batches, so it could
+// overtake a search for any unit that has a decision. This looks at them all, as they're out of
+// order if the clock was set back.
+fn span_of(request: Request, id: Str, line: Line, period: Period) -> (Decision, Position)? {
   var span: (Decision, Position)? = none, cursor = ""
   loop {
     page = database.read(request, state => {
@@ -47,7 +48,8 @@ fn span_of(request: Request, id: Str, period: Period) -> (Decision, Position)? {
     })
 
     for (position, decided) in page.items {
-      decision = decided else continue
+      if not line.has_replayed(position) { continue }
+      decision = decided else panic("units are decided in order")
       (first, last) = span else (decision, position)
       span = (if position < first.run.next { decision } else { first }, max(last, position))
     }
@@ -113,7 +115,7 @@ fn rerun(
   period = Period(wanted.from, wanted.to)
   plan = Plan { clearance: wanted.clearance, one_in: wanted.one_in, watch_run: wanted.watch_run }
   ran = slots.try_run(reruns_per_factory, line.factory, () => {
-    (first, last) = span_of(request, id, period) else return
+    (first, last) = span_of(request, id, line, period) else return
     var run = comparison.first_run(first, plan)
     while run.next <= last {
       units = database.read(request, state => read_batch(state, caller.id, id, run.next, last))

@@ -2,60 +2,30 @@
 // kill while it has a backlog, and then every download.
 import exec
 import json { Json }
-import settings
 import tasks
 import unix
 import web
+import ./server { batch_size, Inspected, Plant }
 
-const batch_size = 1_000
 const unit_count = 50_000
 
-data Joined is Json { token: Text }
-data Created is Json { id: Text }
-data Key is Json { key: Text }
-data Status is Json { replayed: Int }
-data Inspected is Json { serial: Text, conforms: Bool }
 data Comparison is Json { units: Int, different_decisions: Int }
-
-// Starts the server, and waits until it says that it's ready.
-fn start() -> exec.Child {
-  program = settings.program("PROGRAM") else panic("PROGRAM isn't set")
-  options = exec.Start { output: :pipe, error: :inherit, overrides: exec.any_environment() }
-  :started(server) = exec.start(program, options) else panic("the server didn't start")
-  if Exec.stream(server, :output)?.next() is none { panic("the server didn't start") }
-  server
-}
-
-fn signed_in(url: Url, take token: Text) -> web.Client {
-  web.Client { site: web.site(url), auth: web.bearer_from_secret(token, url), timeout: 2m }
-}
 
 fn serial(position: Int) -> Text { position.zero_pad(100) }
 
-fn post_results(station: web.Client, take positions: List<Int>) {
-  results = positions.map(at => Inspected { serial: serial(at), conforms: at % 97 != 0 })
-  _ = station.post("/station/results", :json(json.object().put("results", results).finish()))
+fn post_results(plant: Plant, take positions: List<Int>) {
+  plant.post_results(positions.map(at => Inspected { serial: serial(at), conforms: at % 97 != 0 }))
 }
 
 // The first unit's result comes last, so that the whole stream is a backlog when this returns.
-fn post_backlog(station: web.Client) {
+fn post_backlog(plant: Plant) {
   for first in 1..=unit_count by batch_size {
     positions: List<Int> = List.filled_by(batch_size, i => first + i)
-    serials = positions.map(at => serial(at))
-    _ = station.post("/station/units", :json(json.object().put("serials", serials).finish()))
-    post_results(station, positions.filter(at => at != 1))
+    plant.post_units(positions.map(at => serial(at)))
+    post_results(plant, positions.filter(at => at != 1))
   }
 
-  post_results(station, [1])
-}
-
-fn wait_for_replay(engineer: web.Client, line: Str) {
-  for _ in 0..1_200 {
-    if engineer.get_json<Status>("/lines/{line}").replayed == unit_count { return }
-    _ = tasks.sleep(100ms)
-  }
-
-  panic("the replay didn't finish")
+  post_results(plant, [1])
 }
 
 fn row_count(engineer: web.Client, path: Url) -> Int { engineer.get(path).text().count("\n") - 1 }
@@ -86,25 +56,18 @@ fn check_reruns(engineer: web.Client, line: Str) {
 }
 
 fn main() {
-  url = settings.url("URL") else panic("URL isn't set")
-  var server = start()
-  guest = web.Client { site: web.site(url) }
-  joined = guest.post_json<Joined>("/join", `{"name":"ann","password":"a long password"}`)
-  engineer = signed_in(url, joined.token)
-  factory = engineer.post_json<Created>("/factories", `{"name":"Acme"}`).id
-  new_line = `{"name":"Press","seed":7,"plan":{"clearance":50,"one_in":10,"watch_run":20}}`
-  line = engineer.post_json<Created>("/factories/{factory}/lines", new_line).id
-  key = engineer.post_json<Key>("/lines/{line}/keys", `{"label":"Gauge"}`).key
-  post_backlog(signed_in(url, key))
+  var running = server.start()
+  plant = Plant(clearance: 50, one_in: 10, watch_run: 20)
+  post_backlog(plant)
 
-  _ = exec.stop(server, :kill, 0s)
-  server = start()
-  wait_for_replay(engineer, line)
-  check_downloads(engineer, line)
-  check_reruns(engineer, line)
+  _ = exec.stop(running, :kill, 0s)
+  running = server.start()
+  plant.wait_for_replay(unit_count)
+  check_downloads(plant.engineer, plant.line)
+  check_reruns(plant.engineer, plant.line)
 
   // On Windows, :term is a kill.
-  stopped = exec.stop(server, :term, 10s)
+  stopped = exec.stop(running, :term, 10s)
   if stopped is not :exited(0) and Process.system() is not :windows {
     panic("the server didn't stop cleanly")
   }

@@ -1,7 +1,8 @@
-// Downloads a record that's too long for the server to hold. The server is given little memory, so
-// that this takes thousands of units and not millions.
+// Asks for every download of a record that's too long for the server to hold. The server is given
+// little memory, so that this takes thousands of units and not millions.
 import exec
 import io
+import json { Json }
 import ./server { batch_size, Inspected, Plant }
 
 const unit_count = 90_000
@@ -23,11 +24,22 @@ fn check_sheet(plant: Plant, path: Url, row_count: Int) {
   if io.read("sheet.csv").count(byte => byte == '\n') != row_count + 1 { panic("rows are lost") }
 }
 
+data Comparison is Json { units: Int }
+
+fn check_downloads(plant: Plant) {
+  check_sheet(plant, "/lines/{plant.line}/decisions.csv", unit_count)
+  check_sheet(plant, "/lines/{plant.line}/switches.csv", unit_count / 3 * 2)
+  check_sheet(plant, "/lines/{plant.line}/rerun.csv?clearance=2&one_in=2&watch_run=2", unit_count)
+
+  totals: Url = "/lines/{plant.line}/rerun?clearance=2&one_in=2&watch_run=2"
+  if plant.engineer.get_json<Comparison>(totals).units != unit_count { panic("the rerun is short") }
+}
+
 fn main() {
   running = server.start([exec.EnvVar { name: "STET_MEMORY", value: "64M" }])
   plant = Plant(clearance: 1, one_in: 1, watch_run: 1)
   post_record(plant)
   plant.wait_for_replay(unit_count)
-  check_sheet(plant, "/lines/{plant.line}/switches.csv", unit_count / 3 * 2)
+  check_downloads(plant)
   _ = exec.stop(running, :term, 10s)
 }

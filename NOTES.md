@@ -46,11 +46,11 @@
   until its next change of plan, and other settings begin with full inspection.
 - If the clock was set back, units from outside a period may lie between its first and its last. A
   rerun leaves them out of its rows and totals, but their results still count toward its switches.
-- A sheet of decisions or a rerun breaks off at its next batch if its reader is removed.
+- A sheet or a rerun breaks off at its next batch if its reader is removed.
 - A factory may have two reruns going at once, and a third gets 429. A rerun of more than some 30
-  million units, or a sheet of more than about a million switches, runs into the server's limits on a
-  request, and has to be asked for in shorter periods.
-- A long sheet of decisions is read as it's sent, so its later rows may include newer results.
+  million units runs into the server's limits on a request, and has to be asked for in shorter periods.
+- A long sheet of decisions is read as it's sent, so its later rows may include newer results. A sheet
+  of switches has those of the units that had been replayed when it began.
 - A factory's posts take turns with other factories'. One that waits 20 seconds gets 503, and can be
   sent again.
 - An engineer may give a role to any account, without asking it. A factory always keeps an engineer.

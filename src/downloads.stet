@@ -1,18 +1,20 @@
 // The spreadsheets of a line's decisions and switches.
 import csv
 import error
-import server/http { BodyWriter, Request, Response, SignedIn, Stream }
+import server/http { BodyWriter, Request, SignedIn, Stream }
 import server/sheets
 import server/verbs { Verbs }
 import ./access
-import ./period { Period }
+import ./period { Period, UnitWalk }
 import ./production { Line, Position, Unit }
-import ./state { database }
+import ./state { database, State, UnitKey }
 
 pub fn add_routes(edit router: http.Router<Text>) {
   router.stream("GET /lines/:id/decisions.csv", send_decisions)
-  router.with(http.Options { time_limit: 10m }, group => {
-    group.read("GET /lines/:id/switches.csv", download_switches)
+
+  // This may pass over many newer switches with nothing to send, which a stream's CPU limit counts.
+  router.with(http.Options { cpu: 60s }, group => {
+    group.stream("GET /lines/:id/switches.csv", send_switches)
   })
 }
 
@@ -53,6 +55,26 @@ pub fn result_word(unit: Unit) -> Str {
   }
 }
 
+// Passes on the units that `walk` finds in batches, each with the line as it stood just then.
+fn read_batches(
+  caller: SignedIn<Text>,
+  request: Request,
+  id: Str,
+  walk: pure fn(State) -> UnitWalk,
+  add: fn(Line, [(UnitKey, Unit)]) fails error.Error,
+) {
+  var cursor = ""
+  loop {
+    (line, page) = database.read(request, state => {
+      readable = access.line(state, caller.id, id, :read)
+      (readable, walk(state).page(cursor, batch_size, (key, unit) => (key, unit)))
+    })
+
+    add(line, page.items)
+    cursor = page.next else break
+  }
+}
+
 fn send_decisions(
   caller: SignedIn<Text>,
   edit out: Stream,
@@ -64,17 +86,16 @@ fn send_decisions(
   stream_sheet(edit out, "decisions.csv", body => {
     var sheet =
       new_sheet(["plan_number", "mode", "decision", "decided_at", "result", "inspected_at"])
-    var cursor = ""
-    loop {
-      (line, page) = database.read(request, state => {
-        readable = access.line(state, caller.id, id, :read)
-        (readable, period.units(state, id).page(cursor, batch_size, (key, unit) => (key, unit)))
-      })
-
-      for ((_, position), unit) in page.items { write_decision(edit sheet, line, position, unit) }
-      flush(edit sheet, edit body)
-      cursor = page.next else break
-    }
+    read_batches(
+      caller,
+      request,
+      id,
+      state => period.units(state, id),
+      (line, units) => {
+        for ((_, position), unit) in units { write_decision(edit sheet, line, position, unit) }
+        flush(edit sheet, edit body)
+      },
+    )
   })
 }
 
@@ -90,24 +111,33 @@ fn write_decision(edit sheet: csv.Writer, line: Line, position: Position, unit: 
   ])
 }
 
-// Switches are few beside units, so their sheet is made in memory.
-fn download_switches(
+// This leaves out what's replayed while the sheet is sent. If the clock was set back, some of those
+// switches would be behind the batch that's being read, and the sheet would have a hole.
+fn send_switches(
   caller: SignedIn<Text>,
+  edit out: Stream,
   request: Request,
   id: Str,
   wanted: WantedPeriod,
-) -> Response {
+) {
   period = Period(wanted.from, wanted.to)
-  database.read(request, state => {
-    _ = access.line(state, caller.id, id, :read)
+  at_start = access.line(database.state(), caller.id, id, :read)
+  stream_sheet(edit out, "switches.csv", body => {
     var sheet =
       new_sheet(["plan_number", "from", "to", "reason", "applies_from_position", "decided_at"])
-    for row in period.units_with_switches(state, id) {
-      (_, position) = row.key()
-      write_switches(edit sheet, position, row.value())
-    }
+    read_batches(
+      caller,
+      request,
+      id,
+      state => period.units_with_switches(state, id),
+      (_, units) => {
+        for ((_, position), unit) in units {
+          if at_start.has_replayed(position) { write_switches(edit sheet, position, unit) }
+        }
 
-    sheets.download("switches.csv", sheet)
+        flush(edit sheet, edit body)
+      },
+    )
   })
 }
 

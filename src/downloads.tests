@@ -236,3 +236,23 @@ test "a download that overlaps the replay has all of the record up to some unit,
     expect early[3].int_at("rerun.switches_to_full") == units / 3
   })
 }
+
+test "a long sheet of switches breaks off too, if its reader is removed" {
+  is_removed = each(true, false)
+  with_server(() => {
+    (plant, auditor) = (Plant("ann", plan(1, 1, 1)), sign_up("bo"))
+    auditor_id = give_role(plant.engineer, plant.factory, "bo", "auditor").text_at("id")
+    for _ in 0..3 {
+      produce_many_switches(plant, plant.status().int_at("posted") + 1)
+    }
+
+    start_download("download", auditor, "{plant.line}/switches.csv")
+    if is_removed {
+      expect plant.engineer.delete("{plant.factory}/people/{auditor_id}").status() == 204
+    }
+
+    rest = write_bytes_until("download", "", 5s, _ => false)
+    expect rest.body.contains("u{plant.status().int_at("posted")},") == not is_removed
+    expect rest.body.ends_with("\r\n0\r\n\r\n") == not is_removed
+  })
+}

@@ -153,6 +153,24 @@ test "a serial can't run as a formula or lose its zeros" {
   })
 }
 
+test "no sheet lets a spreadsheet take a serial for a date or a time" {
+  with_server(() => {
+    plant = Plant("ann", plan(1, 1, 1))
+    results: List<(Text, Bool)> = [("MAR12", true), ("SEP-2041", false), ("1 PM", false)]
+    _ = post_units(plant.station, results.map(result => result.0))
+    _ = post_results(plant.station, results)
+    wait(1s)
+
+    for (sheet, serials) in [
+      ("decisions.csv", "'MAR12 'SEP-2041 '1 PM"),
+      ("switches.csv", "'MAR12 '1 PM"),
+      ("rerun.csv?clearance=1&one_in=1&watch_run=1", "'MAR12 'SEP-2041 '1 PM"),
+    ] {
+      expect columns(plant.engineer.get("{plant.line}/{sheet}"), ["serial"]).join(" ") == serials
+    }
+  })
+}
+
 // Each run has a different fault inside `simulate`, such as a crash, a power loss or a full disk.
 test "whatever fails, what was acknowledged is kept and each switch is recorded once" {
   set_time_limit(120s)

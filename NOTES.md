@@ -46,6 +46,8 @@
   until its next change of plan, and other settings begin with full inspection.
 - If the clock was set back, units from outside a period may lie between its first and its last. A
   rerun leaves them out of its rows and totals, but their results still count toward its switches.
+- A sheet puts a `'` before a serial that has a digit or looks like a formula, so that a spreadsheet
+  keeps it as text. Only a plain number of up to 11 digits goes without. Excel shows the mark.
 - A sheet or a rerun breaks off at its next batch if its reader is removed.
 - A factory may have two reruns going at once, and a third gets 429. A rerun of more than some 30
   million units runs into the server's limits on a request, and has to be asked for in shorter periods.

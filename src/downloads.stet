@@ -36,7 +36,7 @@ pub fn flush(edit sheet: csv.Writer, edit body: BodyWriter) { body.add(sheet.tak
 
 // Every sheet begins with these columns, which say what unit a row is about.
 pub fn new_sheet(more_columns: List<Text>) -> csv.Writer {
-  var sheet = csv.Writer.for_people(',', [:general, :words])
+  var sheet = csv.Writer.for_people(',', [:general, :codes])
   first_columns: List<Text> = ["position", "serial", "posted_at"]
   sheet.write_row(first_columns + more_columns)
   sheet

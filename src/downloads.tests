@@ -1,7 +1,8 @@
 import tasks
 import server/scenarios { Reply, becomes_true, move_clock, wait, write_bytes_until }
 import ./helpers {
-  Plant, columns, give_role, plan, post_results, post_units, sign_up, start_download, with_server,
+  Plant, cells, columns, give_role, plan, post_results, post_units, sign_up, start_download,
+  with_server,
 }
 
 with scenarios
@@ -144,11 +145,13 @@ test "a period includes its start but not its end, even if the clock was set bac
   })
 }
 
+fn marked_serials(sheet: Reply) -> List<Text> { cells(sheet, ["serial"]).map(row => row[0]) }
+
 test "a serial can't run as a formula or lose its zeros" {
   with_server(() => {
     plant = Plant("ann")
     _ = post_units(plant.station, ["=1+1", "007", "a,\"b\""])
-    expect columns(plant.engineer.get("{plant.line}/decisions.csv"), ["serial"])
+    expect marked_serials(plant.engineer.get("{plant.line}/decisions.csv"))
       == ["'=1+1", "'007", "a,\"b\""]
   })
 }
@@ -166,7 +169,7 @@ test "no sheet lets a spreadsheet take a serial for a date or a time" {
       ("switches.csv", "'MAR12 '1 PM"),
       ("rerun.csv?clearance=1&one_in=1&watch_run=1", "'MAR12 'SEP-2041 '1 PM"),
     ] {
-      expect columns(plant.engineer.get("{plant.line}/{sheet}"), ["serial"]).join(" ") == serials
+      expect marked_serials(plant.engineer.get("{plant.line}/{sheet}")).join(" ") == serials
     }
   })
 }
@@ -202,7 +205,8 @@ fn produce_many_switches(plant: Plant, first: Int) {
 // Returns each row of a sheet, with its unit's position.
 fn rows_of(sheet: Reply) -> List<(Int, Text)> {
   expect sheet.status() == 200
-  sheet.body.lines()[1..].map(row => (row.cut(',').0.to_int() else panic("no position"), "{row}"))
+  rows = csv.rows(sheet.body.trim_prefix("\u{feff}"), ',')
+  rows[1..].map(row => (row[0].to_int() else panic("no position"), row.join(" ")))
 }
 
 // Asks for the decisions, the switches, a rerun's sheet and its totals, all at once.
@@ -270,7 +274,7 @@ test "a long sheet of switches breaks off too, if its reader is removed" {
     }
 
     rest = write_bytes_until("download", "", 5s, _ => false)
-    expect rest.body.contains("u{plant.status().int_at("posted")},") == not is_removed
+    expect rest.body.contains("u{plant.status().int_at("posted")}") == not is_removed
     expect rest.body.ends_with("\r\n0\r\n\r\n") == not is_removed
   })
 }

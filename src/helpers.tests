@@ -96,10 +96,15 @@ pub fn start_download(connection: Str, reader: TestClient, path: Str) {
 
 pub fn Plant.status(self) -> Reply { @engineer.get(@line) }
 
-// Returns each row of a downloaded sheet, as its cells in these columns with spaces between.
-pub fn columns(sheet: Reply, names: List<Text>) -> List<Text> {
+// Returns each row of a downloaded sheet, as its cells in these columns.
+pub fn cells(sheet: Reply, names: List<Text>) -> List<List<Text>> {
   expect sheet.status() == 200
   rows = csv.rows(sheet.body.trim_prefix("\u{feff}"), ',')
   places = names.map(name => rows[0].find(name) else panic("there's no such column"))
-  rows[1..].map(row => places.map(place => row[place]).join(" "))
+  rows[1..].map(row => places.map(place => row[place]))
+}
+
+// The same with spaces between a row's cells, and without the marks that are for spreadsheets.
+pub fn columns(sheet: Reply, names: List<Text>) -> List<Text> {
+  cells(sheet, names).map(row => row.map(cell => csv.unescape_formula(cell)).join(" "))
 }

@@ -97,7 +97,8 @@ These are proved of the saved data, for every route and job, including any that'
   is recorded with who set it.
 
 And these are proved of single functions:
-- The three replies that give a station decisions say `pull` or `pass` only if that's settled.
+- The three replies that give a station decisions say `pull` or `pass` only if that's settled, and
+  never put another unit's serial beside a decision.
 - A turn decides no more units than the limit that it's given, and fewer only if it can't go on.
 - A rerun with a line's own settings repeats each decision, each clearing and each reversion until
   the line's next change of plan, if it's given the saved units in order. Of the units that it's

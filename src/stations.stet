@@ -46,7 +46,8 @@ fn view(line: Line, position: Position, unit: Unit?) -> UnitView {
 
 // Whether a station is told what's settled about this unit. `State.rules` proves that that stands.
 spec fn UnitView.is_true_of(self, state: State, id: Str) -> Bool {
-  @position >= 1 and match @decision {
+  is_its_serial = @serial is none or @serial == state.units.row((id, @position))?.serial
+  @position >= 1 and is_its_serial and match @decision {
     :pull => state.settled(id, @position) == true
     :pass => state.settled(id, @position) == false
     :hold => true

@@ -102,8 +102,8 @@ And these are proved of single functions:
 - A turn decides no more units than the limit that it's given, and fewer only if it can't go on.
 - A rerun with a line's own settings repeats each decision, each clearing and each reversion until
   the line's next change of plan, if it's given the saved units in order. Of the units that it's
-  given, it reports just those in the period, and each adds the right amounts to its totals. A batch
-  is only read for someone who still has a role.
+  given, it reports just those in the period, and each adds the right amounts to its totals. Each
+  batch of its rows is only read for someone who still has a role.
 - The permission check passes an engineer of the factory, an auditor who only reads, and nobody else.
   Its refusal tells a stranger nothing, not even whether the factory or line exists.
 
@@ -122,8 +122,11 @@ changes and about engineers are checked on every write too.
 - how far ahead of the next unit a decision is known, and that the choice within a block is even
 - that each route makes its permission check, and that no reply to another factory depends on a
   line's existence, units or plans. Timing isn't tested
+- that a station's key reaches only its own line
 - the sheets, finding a period's units, handing them to a rerun in order, and handing each of its
   rows to the totals
+- that a download has no holes if the replay is under way, and that its memory doesn't grow with the
+  period
 
 On a four-core machine it took in and replayed about 10,000 units a second with their results, and
 a download or rerun of 3 million units took up to 15 seconds.

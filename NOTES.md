@@ -1,18 +1,6 @@
 # Notes
 
 ## Open questions about the spec
-- **What does a watch run count?** The spec doesn't say. It counts inspected units, as in the
-  standard CSP-2 plan, and not units made. So with a run of 5, a defect in any of the next five
-  selected units brings back full inspection.
-- **What happens while a selected unit has no result?** Results count in the order that the units
-  were made. A later unit is told `hold` for as long as a missing result could change its
-  decision. So a selected unit that's lost stops the line's decisions until it's given a result, even
-  if a new plan is set. The alternative is to let an engineer record it as lost.
-- **Does a defect count if its unit wasn't selected?** No. It's stored, exported and used by
-  reruns, but the plan only counts the units that it chose.
-- **What does a new plan do to a line that's sampling?** It starts again at full inspection, from
-  the next unit that's posted, since nothing has cleared the line under the new plan. That's the
-  only way back to full inspection apart from a second defect, and its reason is `plan_changed`.
 - **What does a rerun do with a unit that it selects and nobody inspected?** It takes the unit as
   conforming, and reports how many it took that way. If only pulled units are inspected, that makes
   the line's own plan look best: in one trial, the record's 1 in 10 showed 48 defects found and none
@@ -22,16 +10,6 @@
   running. But a removed engineer who kept a key can still read that line's serials and results, and
   post results that are final, and the record doesn't say which key posted what. The list of keys
   shows who made each. The alternative is to revoke them with the role.
-- **When does a new plan's switch go on record?** Once the plan's first unit has its result. Until
-  then stations are told to pull every unit, but the sheet of switches doesn't show why. The
-  alternative is to record it when the plan is set.
-- **Should a person have to accept a role?** They don't. Anyone can sign up, and an engineer may give
-  a role to any account. So a stranger can make someone a factory's last engineer, who then can't
-  leave without naming another. The alternative is an invitation.
-- **Should what a factory stores be limited?** Units aren't, and nothing can be deleted, so anyone who
-  signs up can fill the disk that all factories share. The alternatives are a quota or closed sign-up.
-- **Does a rerun have to cover any period?** One of more than some 30 million units gets a 500 or a
-  504, and has to be asked for in shorter periods. The alternative is to run it as a job.
 
 ## Rules that must always hold
 1. During full inspection every unit is selected, and sampling begins only after the plan's count
@@ -50,6 +28,17 @@
 - A plan's three counts are each from 1 to 1,000,000, so the fraction is always one in some number.
 - Blocks count from the first unit after the line clears. A second defect or a new plan ends a block
   early, and a new plan may do so before that block's selected unit.
+- A watch run counts inspected units, as in the standard CSP-2 plan, and not units made. So with a run
+  of 5, a defect in any of the next five selected units brings back full inspection.
+- Results count in the order that the units were made. A later unit is told `hold` for as long as a
+  missing result could change its decision. So a selected unit that's lost stops the line's decisions
+  until it's given a result, even if a new plan is set.
+- A defect in a unit that wasn't selected is stored, exported and used by reruns, but the plan only
+  counts the units that it chose.
+- A new plan starts again at full inspection, from the next unit that's posted. That's the only way
+  back to full inspection apart from a second defect, and its reason is `plan_changed`.
+- A new plan's switch goes on record once the plan's first unit has its result. Until then stations
+  are told to pull, but the sheet of switches doesn't show why.
 - Setting the plan that a line already has changes nothing. A different one may change what was
   foreseen for units that haven't been posted, so the reply to a unit's post is what counts.
 - A line's seed is random unless one is given, and never changes.
@@ -63,6 +52,7 @@
   until its next change of plan, and other settings begin with full inspection.
 - If the clock was set back, units from outside a period may lie between its first and its last. A
   rerun leaves them out of its rows and totals, but their results still count toward its switches.
+- A rerun of more than some 30 million units gets a 500 or a 504.
 - A sheet puts a `'` before a serial that has a digit or looks like a formula, so that a spreadsheet
   keeps it as text. Only a plain number of up to 11 digits goes without. Excel shows the mark.
 - A sheet or a rerun breaks off at its next batch if its reader is removed.
@@ -72,8 +62,11 @@
 - A factory's posts take turns with other factories'. One that waits 20 seconds gets 503, and can be
   sent again.
 - A factory always keeps an engineer.
+- An engineer may give a role to any account, which doesn't have to accept it. So someone can be made
+  a factory's last engineer, and then can't leave without naming another.
 - Making a station's key needs the password, unless the engineer logged in during the last ten
   minutes.
-- Factories, lines, units and accounts can't be deleted.
+- Factories, lines, units and accounts can't be deleted, and nothing limits how many units are stored.
+  So anyone who signs up can fill the disk that all factories share.
 - Limits: 1,000 units or results in a post, 100 bytes in a serial, 100 characters in a name, 100 keys
   for a line, 1,000 lines and 10,000 people in a factory, and 20 factories created by one account.

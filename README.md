@@ -59,6 +59,9 @@ following in their factory, and auditors may read.
 Times look like `2027-01-07T08:00:00Z`. Lists other than keys come in pages: pass `limit`, and the
 last page's `next` as `cursor`.
 
+A rerun can cover some 30 million units. A longer one gets a 500 or a 504, so ask for it in shorter
+periods.
+
 A station sends its key as a bearer token, and the key says which line it's on.
 
 | Route | Body or query | What it does |
@@ -71,6 +74,9 @@ A station sends its key as a bearer token, and the key says which line it's on.
 
 A decision is `pull`, `pass` or `hold`. `hold` means that it depends on a result that's missing or
 hasn't been replayed yet, so ask again. Both posts are safe to repeat.
+
+If a selected unit is lost, the line's decisions wait for its result. To get the line going again,
+post that unit as a defect.
 
 ## What's proved
 

@@ -1,6 +1,8 @@
 import tasks
-import server/scenarios { anonymous }
-import ./helpers { add_factory, give_role, named, sign_up, with_server }
+import server/scenarios { TestClient, anonymous }
+import ./helpers {
+  add_factory, add_line, add_station, give_role, named, plan, sign_up, with_server,
+}
 
 with scenarios
 
@@ -72,5 +74,117 @@ test "when the last two engineers step down at once, one has to stay" {
     })
 
     expect statuses.has(200) and statuses.has(409)
+  })
+}
+
+// Ann and Bob are engineers of a factory with two lines. The stations have Bob's key for each line,
+// Ann's for the first, and Bob's for a factory of his own.
+data Works {
+  ann: TestClient,
+  bob: TestClient,
+  ann_id: Text,
+  bob_id: Text,
+  factory: Text,
+  lines: List<Text>,
+  stations: List<TestClient>,
+}
+
+fn Works.new() -> Works {
+  (ann, bob) = (sign_up("ann"), sign_up("bob"))
+  factory = add_factory(ann, "Acme")
+  ann_id = ann.get("{factory}/people").text_at("items.0.id")
+  bob_id = give_role(ann, factory, "bob", "engineer").text_at("id")
+  lines: List<Text> = List.filled_by(2, _ => add_line(ann, factory, plan(2, 2, 2)))
+  own_line = add_line(bob, add_factory(bob, "Bob works"), plan(2, 2, 2))
+  stations: List<TestClient> = [
+    add_station(bob, lines[0]),
+    add_station(bob, lines[1]),
+    add_station(ann, lines[0]),
+    add_station(bob, own_line),
+  ]
+  Works { ann, bob, ann_id, bob_id, factory, lines, stations }
+}
+
+fn Works.remove(self, by: TestClient, member_id: Str, query: Str = "") -> scenarios.Reply {
+  by.delete("{@factory}/people/{member_id}{query}")
+}
+
+fn Works.key_statuses(self) -> List<Int> {
+  @stations.map(station => station.get("/station").status())
+}
+
+// Returns "" for someone who has no role in the factory.
+fn Works.role_of(self, person: TestClient) -> Text {
+  listed = person.get("/factories")
+  for i in 0..listed.int_at("items.size") {
+    if listed.text_at("items.{i}.name") == "Acme" { return listed.text_at("items.{i}.role") }
+  }
+
+  ""
+}
+
+test "an engineer who has keys isn't removed without a choice about them" {
+  with_server(() => {
+    works = Works()
+    refusal = works.remove(works.ann, works.bob_id)
+    expect refusal.status() == 409 and refusal.text_at("error") == "has_keys"
+    expect refusal.text_at("message").contains(" 2 ")
+
+    (stranger, auditor) = (sign_up("cy"), sign_up("di"))
+    _ = give_role(works.ann, works.factory, "di", "auditor")
+    for query in ["", "?keys=revoke", "?keys=keep"] {
+      expect works.remove(stranger, works.bob_id, query).status() == 404
+      expect works.remove(auditor, works.bob_id, query).status() == 403
+    }
+
+    expect works.role_of(works.bob) == "engineer"
+    expect works.key_statuses() == [200, 200, 200, 200]
+  })
+}
+
+test "revoking ends just the keys that the leaver made for that factory" {
+  with_server(() => {
+    works = Works()
+    expect works.remove(works.ann, works.bob_id, "?keys=revoke").status() == 204
+    expect works.key_statuses() == [401, 401, 200, 200]
+  })
+}
+
+test "only another engineer may keep someone's keys, and an auditor has nothing to choose" {
+  with_server(() => {
+    works = Works()
+    expect give_role(works.bob, works.factory, "bob", "auditor", "?keys=keep").status() == 403
+    expect works.role_of(works.bob) == "engineer"
+    expect give_role(works.ann, works.factory, "bob", "auditor", "?keys=keep").status() == 200
+    expect works.remove(works.bob, works.bob_id, "?keys=revoke").status() == 204
+    expect works.key_statuses() == [200, 200, 200, 200]
+  })
+}
+
+test "revoked keys need no choice, and the last engineer keeps her role and her key" {
+  with_server(() => {
+    works = Works()
+    for line in works.lines {
+      key = works.bob.get("{line}/keys").text_at("items.0.id")
+      expect works.bob.delete("{line}/keys/{key}").status() == 204
+    }
+
+    expect works.remove(works.bob, works.bob_id).status() == 204
+    expect works.remove(works.ann, works.ann_id, "?keys=revoke").status() == 409
+    expect works.key_statuses() == [401, 401, 200, 200]
+  })
+}
+
+test "any other choice about keys is a bad query, even where there's nothing to choose" {
+  with_server(() => {
+    works = Works()
+    for query in ["?keys=delete", "?keys=KEEP", "?keys=", "?keys=keep&keys=revoke"] {
+      expect works.remove(works.ann, works.bob_id, query).status() == 400
+      expect give_role(works.ann, works.factory, "bob", "auditor", query).status() == 400
+      expect give_role(works.ann, works.factory, "bob", "engineer", query).status() == 400
+    }
+
+    expect works.role_of(works.bob) == "engineer"
+    expect works.key_statuses() == [200, 200, 200, 200]
   })
 }

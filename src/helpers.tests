@@ -19,8 +19,8 @@ pub fn add_factory(founder: TestClient, name: Str) -> Text {
   "/factories/{founder.post("/factories", named(name)).text_at("id")}"
 }
 
-pub fn give_role(by: TestClient, factory: Str, name: Str, role: Str) -> Reply {
-  by.post("{factory}/people", json.object().put("name", name).put("role", role).finish())
+pub fn give_role(by: TestClient, factory: Str, name: Str, role: Str, query: Str = "") -> Reply {
+  by.post("{factory}/people{query}", json.object().put("name", name).put("role", role).finish())
 }
 
 // This takes any numbers, so that a test can send bad ones.

@@ -6,10 +6,9 @@
   the line's own plan look best: in one trial, the record's 1 in 10 showed 48 defects found and none
   missed, and a rerun at 1 in 5 showed 11 found and 37 missed. The alternative is to give no defect
   totals for such a period.
-- **Should a station's key end when its maker is removed?** It doesn't, so that the line keeps
-  running. But a removed engineer who kept a key can still read that line's serials and results, and
-  post results that are final, and the record doesn't say which key posted what. The list of keys
-  shows who made each. The alternative is to revoke them with the role.
+- **Should the keys of engineers who left before rule 8 be ended?** They still work, though nobody
+  chose to keep them, since ending them unasked could stop a line. To find them, compare each key's
+  `creator` in a line's list with the factory's people, and revoke them one by one.
 
 ## Rules that must always hold
 1. During full inspection every unit is selected, and sampling begins only after the plan's count
@@ -23,6 +22,7 @@
 6. A busy factory's backlog doesn't hold up a small one.
 7. Nobody sees or changes another factory's data, and only engineers change plans. Only a factory's
    own stations post its units and results.
+8. An engineer's keys outlast their role only if another engineer chose to keep them.
 
 ## Other rules
 - A plan's three counts are each from 1 to 1,000,000, so the fraction is always one in some number.
@@ -61,7 +61,10 @@
   of switches has those of the units that had been replayed when it began.
 - A factory's posts take turns with other factories'. One that waits 20 seconds gets 503, and can be
   sent again.
-- A factory always keeps an engineer.
+- A factory always keeps an engineer. If its last one has keys, the choice about them is checked first.
+- Keys that were kept still count as their maker's, so they need a new choice if that person becomes an
+  engineer again and then loses the role.
+- Other writes wait while a leaver's keys are revoked, which takes about 2 seconds for 100,000.
 - An engineer may give a role to any account, which doesn't have to accept it. So someone can be made
   a factory's last engineer, and then can't leave without naming another.
 - Making a station's key needs the password, unless the engineer logged in during the last ten

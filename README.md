@@ -43,8 +43,8 @@ following in their factory, and auditors may read.
 | Route | Body or query | What it does |
 |-|-|-|
 | `POST`, `GET /factories` | `{name}` | Creates a factory, or lists yours |
-| `POST`, `GET /factories/:id/people` | `{name, role}` | Makes an account an `engineer` or an `auditor`, or lists them |
-| `DELETE /factories/:id/people/:member` | | Removes someone. Anyone may remove themselves |
+| `POST`, `GET /factories/:id/people` | `{name, role}`, `keys?` | Makes an account an `engineer` or an `auditor`, or lists them |
+| `DELETE /factories/:id/people/:member` | `keys?` | Removes someone. Anyone may remove themselves |
 | `POST`, `GET /factories/:id/lines` | `{name, plan, seed?}` | Creates a line, or lists them |
 | `GET /lines/:id` | | Shows its plan, seed, mode, progress and the unit that it's `waiting_for` |
 | `PUT /lines/:id/plan` | `{clearance, one_in, watch_run}` | Sets the plan, from the next unit on |
@@ -58,6 +58,15 @@ following in their factory, and auditors may read.
 
 Times look like `2027-01-07T08:00:00Z`. Lists other than keys come in pages: pass `limit`, and the
 last page's `next` as `cursor`.
+
+An engineer may have working keys that they made for the factory's lines. To remove them, to let them
+leave or to make them an auditor, the query then has to say what becomes of those keys:
+- `keys=revoke` ends just those keys, together with the role.
+- `keys=keep` leaves them working. Only another engineer may choose that, and for yourself it gets 403.
+- With neither, the request gets 409 `has_keys`, whose message gives the number of keys.
+
+A refused request changes no role and no key. Where there's nothing to choose, both values are
+ignored. Any other value gets 400, even an empty one.
 
 A rerun can cover some 30 million units. A longer one gets a 500 or a 504, so ask for it in shorter
 periods.
@@ -128,7 +137,8 @@ changes and about engineers are checked on every write too.
 - how far ahead of the next unit a decision is known, and that the choice within a block is even
 - that each route makes its permission check, and that no reply to another factory depends on a
   line's existence, units or plans. Timing isn't tested
-- that a station's key reaches only its own line
+- that a station's key reaches only its own line, and outlasts its maker's role only if another
+  engineer kept it
 - the sheets, finding a period's units, handing them to a rerun in order, and handing each of its
   rows to the totals
 - that a download has no holes if the replay is under way, and that its memory doesn't grow with the

@@ -39,6 +39,13 @@ pub fn permit_removal(state: State, user: Str, factory: Str, member: Str) {
   permit(state, user, factory, if member == user { :read } else { :manage })
 }
 
+// An engineer who gives up the role may not decide that their own keys go on working.
+pub fn permit_keeping_keys(user: Str, maker: Str) {
+  if maker == user {
+    fail error.forbidden("Only another engineer may keep your keys.", code: "own_keys")
+  }
+}
+
 // Returns the line, or fails unless the caller may do this in its factory.
 pub fn line(state: State, user: Str, id: Str, action: Action) -> Line {
   claim if succeeds { state.lines.row(id) == result }

@@ -2,18 +2,24 @@
 import error
 import json { Json }
 import server/http { Created, Reply, Request, Response, SignedIn }
+import server/saved_state { Tx }
 import server/verbs { Verbs }
 import ./access
 import ./paging { Page }
 import ./production { Name }
 import ./state { database, Factory, Role, State }
+import ./station_keys { KeyChoice }
 
 pub fn add_routes(edit router: http.Router<Text>) {
   router.write("POST /factories", create)
   router.read("GET /factories", list)
-  router.write("POST /factories/:factory/people", set_role)
   router.read("GET /factories/:factory/people", list_people)
-  router.write("DELETE /factories/:factory/people/:member", remove_person)
+
+  // One engineer may have made 100,000 keys, which all have to end in the same change as the role.
+  router.with(http.Options { cpu: 10s }, group => {
+    group.write("POST /factories/:factory/people", set_role)
+    group.write("DELETE /factories/:factory/people/:member", remove_person)
+  })
 }
 
 data NewFactory is Json { name: Name }
@@ -38,15 +44,44 @@ fn list(caller: SignedIn<Text>, request: Request, wanted: paging.Wanted) -> Page
   })
 }
 
+data KeysQuery { keys: KeyChoice? }
+KeysQuery is http.Query { null_is_none = false }
+
+// Gives a member this role, or removes them if it's none. Change a role only through this, so that
+// an engineer's keys never outlast theirs by default.
+fn change_role(
+  edit state: State,
+  edit tx: Tx,
+  factory: Str,
+  member: Str,
+  role: Role?,
+  choice: KeyChoice?,
+) {
+  if state.is_engineer(member, factory) and role != some(:engineer) {
+    station_keys.apply_choice(edit state, edit tx, factory, member, choice)
+  }
+
+  match role {
+    some(given) => state.roles.put((factory, member), given)
+    none => state.roles.remove((factory, member))
+  }
+}
+
 data NewRole is Json { name: Text, role: Role }
 data Person is Json { id: Text, name: Text, role: Role }
 
 // Adds the member who has this name to the factory, or changes their role there.
-fn set_role(caller: SignedIn<Text>, request: Request, factory: Str, new: NewRole) -> Response {
+fn set_role(
+  caller: SignedIn<Text>,
+  request: Request,
+  factory: Str,
+  new: NewRole,
+  query: KeysQuery,
+) -> Response {
   database.write(request, caller, (state, tx) => {
     access.permit(state, tx.user_id, factory, :manage)
     member = tx.members.by_name(new.name) else fail error.new(404, code: "unknown_member")
-    state.roles.put((factory, member.id), new.role)
+    change_role(edit state, edit tx, factory, member.id, new.role, query.keys)
     http.json_of(200, Person { id: member.id, name: member.name, role: new.role })
   })
 }
@@ -73,11 +108,17 @@ fn list_people(
   Page { items: people, next: page.next }
 }
 
-fn remove_person(caller: SignedIn<Text>, request: Request, factory: Str, member: Str) -> Response {
+fn remove_person(
+  caller: SignedIn<Text>,
+  request: Request,
+  factory: Str,
+  member: Str,
+  query: KeysQuery,
+) -> Response {
   database.write(request, caller, (state, tx) => {
     access.permit_removal(state, tx.user_id, factory, member)
     _ = error.found(state.roles.get((factory, member)))
-    state.roles.remove((factory, member))
+    change_role(edit state, edit tx, factory, member, none, query.keys)
     tx.withhold_stored_responses(member)
     http.empty(204)
   })

@@ -24,7 +24,9 @@ fn set_up_customer(name: Str) -> Customer {
   Customer {
     people: [engineer, auditor, station],
     refused: [(auditor, "POST /factories/:factory/*"), (auditor, "POST PUT DELETE /lines/*")],
-    leavers: [(spare, engineer.new_request("DELETE", "{factory}/people/{spare_id}", ""))],
+    leavers: [
+      (spare, engineer.new_request("DELETE", "{factory}/people/{spare_id}?keys=revoke", "")),
+    ],
   }
 }
 

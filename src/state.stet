@@ -177,7 +177,7 @@ pub State is saved_state.Stored {
   }
 }
 
-fn State.is_engineer(self, member: Str, factory: Str) -> Bool {
+pub fn State.is_engineer(self, member: Str, factory: Str) -> Bool {
   @roles.get((factory, member)) == some(:engineer)
 }
 

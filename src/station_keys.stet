@@ -1,14 +1,16 @@
-// The routes for the keys that stations sign in with. A key belongs to its line, and not to the
-// engineer who made it, so that the line doesn't stop when they leave.
+// The routes for the keys that stations sign in with. A key belongs to its line, so it can outlast
+// its maker's role, but only if another engineer chooses that.
+import error
 import json { Json }
 import server/account
 import server/api_keys
 import server/http { Request, Response, SignedIn }
 import server/members
+import server/saved_state { Tx }
 import server/verbs { Verbs }
 import ./access
 import ./production { Name }
-import ./state { database }
+import ./state { database, State }
 
 pub fn add_routes(edit router: http.Router<Text>) {
   router.with(members.slow, group => group.write("POST /lines/:id/keys", create))
@@ -54,8 +56,37 @@ fn list(caller: SignedIn<Text>, request: Request, id: Str) -> Keys {
 fn revoke(caller: SignedIn<Text>, request: Request, id: Str, key: Str) -> Response {
   database.write(request, caller, (state, tx) => {
     _ = access.line(state, tx.user_id, id, :manage)
-    api_keys.revoke(edit tx, :team(id), key)
-    state.key_factories.remove(key)
+    end_key(edit state, edit tx, id, key)
     http.empty(204)
   })
+}
+
+fn end_key(edit state: State, edit tx: Tx, line: Str, key: Str) {
+  api_keys.revoke(edit tx, :team(line), key)
+  state.key_factories.remove(key)
+}
+
+// What becomes of an engineer's keys when they lose the role.
+pub type KeyChoice = revoke | keep
+
+// Carries out the caller's choice for the keys that `maker` made for the factory's lines. It fails
+// if there are any and no choice was made, since ending them could stop a line.
+pub fn apply_choice(edit state: State, edit tx: Tx, factory: Str, maker: Str, choice: KeyChoice?) {
+  var made = List<(Text, Text)>()
+  for line in state.lines.all_with_key(it => it.factory, factory).keys() {
+    for key in api_keys.list(tx.members, :team(line)) {
+      if key.creator is some(creator) and creator == maker { made.push((line, key.id)) }
+    }
+  }
+
+  if made.is_empty() { return }
+  chosen = choice else fail error.conflict(
+    "This engineer made {made.size} of the working keys. Add keys=revoke or keys=keep.",
+    code: "has_keys",
+  )
+
+  match chosen {
+    :revoke => for (line, key) in made { end_key(edit state, edit tx, line, key) }
+    :keep => access.permit_keeping_keys(tx.user_id, maker)
+  }
 }

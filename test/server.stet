@@ -29,24 +29,44 @@ pub fn start(variables: List<exec.EnvVar> = []) -> exec.Child {
   server
 }
 
-fn signed_in(url: Url, take token: Text) -> web.Client {
+fn server_url() -> Url { settings.url("URL") else panic("URL isn't set") }
+
+fn signed_in(take token: Text) -> web.Client {
+  url = server_url()
   web.Client { site: web.site(url), auth: web.bearer_from_secret(token, url), timeout: 2m }
 }
 
-// A factory that has one engineer, one line and one station.
-pub data Plant { engineer: web.Client, line: Text, station: web.Client }
+pub fn sign_up(name: Str) -> web.Client {
+  guest = web.Client { site: web.site(server_url()) }
+  account = json.object().put("name", name).put("password", "a long password").finish()
+  signed_in(guest.post_json<Joined>("/join", account).token)
+}
 
-pub fn Plant.new(clearance: Int, one_in: Int, watch_run: Int) -> Plant {
-  url = settings.url("URL") else panic("URL isn't set")
-  guest = web.Client { site: web.site(url) }
-  joined = guest.post_json<Joined>("/join", `{"name":"ann","password":"a long password"}`)
-  engineer = signed_in(url, joined.token)
-  factory = engineer.post_json<Created>("/factories", `{"name":"Acme"}`).id
+// Returns the new line's id.
+pub fn add_line(
+  engineer: web.Client,
+  factory: Str,
+  clearance: Int,
+  one_in: Int,
+  watch_run: Int,
+) -> Text {
   plan = json.object().put("clearance", clearance).put("one_in", one_in).put("watch_run", watch_run)
   new_line = json.object().put("name", "Press").put("seed", 7).object("plan", plan).finish()
-  line = engineer.post_json<Created>("/factories/{factory}/lines", new_line).id
-  key = engineer.post_json<Key>("/lines/{line}/keys", `{"label":"Gauge"}`).key
-  Plant { engineer, line, station: signed_in(url, key) }
+  engineer.post_json<Created>("/factories/{factory}/lines", new_line).id
+}
+
+pub fn add_station(engineer: web.Client, line: Str) -> web.Client {
+  signed_in(engineer.post_json<Key>("/lines/{line}/keys", `{"label":"Gauge"}`).key)
+}
+
+// A factory that has one engineer, one line and one station.
+pub data Plant { engineer: web.Client, factory: Text, line: Text, station: web.Client }
+
+pub fn Plant.new(clearance: Int, one_in: Int, watch_run: Int) -> Plant {
+  engineer = sign_up("ann")
+  factory = engineer.post_json<Created>("/factories", `{"name":"Acme"}`).id
+  line = add_line(engineer, factory, clearance, one_in, watch_run)
+  Plant { engineer, factory, line, station: add_station(engineer, line) }
 }
 
 pub fn Plant.post_units(self, serials: List<Text>) {

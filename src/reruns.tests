@@ -169,3 +169,62 @@ test "a rerun begins at the period's first unit, even if the replay passes that 
     expect positions == List.filled_by(positions.size, i => "{i + 1}")
   })
 }
+
+// Returns the defects found and missed on the record's side, and then on the rerun's.
+fn defect_totals(totals: scenarios.Reply) -> List<Text> {
+  ["recorded", "rerun"].flat_map(side => {
+    ["defects_found", "defects_missed"].map(total => totals.json_at("{side}.{total}"))
+  })
+}
+
+test "a defect total is null until the results that it needs have been posted" {
+  with_server(() => {
+    plant = Plant("ann", plan(1, 4, 1))
+    _ = post_units(plant.station, List.filled_by(5, i => "u{i + 1}"))
+    _ = post_results(plant.station, [("u1", true), ("u4", false)])
+    wait(1s)
+    expect plant.status().int_at("replayed") == 5
+
+    rerun = "{plant.line}/rerun?clearance=1&watch_run=1"
+    same = plant.engineer.get("{rerun}&one_in=4")
+    expect defect_totals(same) == ["1", "null", "1", "null"]
+    expect same.int_at("without_result") == 3 and same.int_at("assumed_conforming") == 0
+
+    stricter = plant.engineer.get("{rerun}&one_in=1")
+    expect defect_totals(stricter) == ["1", "null", "null", "null"]
+    expect stricter.json_at("recorded") == same.json_at("recorded")
+    expect stricter.int_at("assumed_conforming") == 3 and stricter.int_at("rerun.selected") == 5
+
+    _ = post_results(plant.station, [("u2", true), ("u3", true), ("u5", false)])
+    complete = plant.engineer.get("{rerun}&one_in=1")
+    expect defect_totals(complete) == ["1", "1", "2", "0"]
+    expect complete.int_at("without_result") == 0
+
+    empty = plant.engineer.get("{rerun}&one_in=1&to=2020-01-01T00:00:00Z")
+    expect defect_totals(empty) == ["0", "0", "0", "0"] and empty.int_at("without_result") == 0
+    expect empty.body == json.encode(Comparison {})
+  })
+}
+
+test "a rerun gives no defect totals if it selects an uninspected unit from outside the period" {
+  set_time_limit(120s)
+  later_count = each(0, batch_size)
+  with_server(() => {
+    // The line passes unit 2, which is outside the period. The rerun selects it, so its result
+    // decides whether the rerun clears there, and so whether it finds the defect in unit 3.
+    plant = Plant("ann", plan(1, 4, 1))
+    to = Moment.from_ms(scenarios.checkpoint().at) + 12h
+    plant.produce(".")
+    move_clock(24h)
+    _ = post_units(plant.station, ["u2"])
+    if later_count > 0 { plant.produce(".".repeat(later_count), first: 3) }
+    move_clock(-24h)
+    plant.produce("x", first: later_count + 3)
+
+    totals = plant.engineer.get("{plant.line}/rerun?clearance=2&one_in=4&watch_run=1&to={to}")
+    expect defect_totals(totals)[2..] == ["null", "null"]
+    expect totals.int_at("recorded.defects_found") + totals.int_at("recorded.defects_missed") == 1
+    expect totals.int_at("units") == 2
+    expect totals.int_at("without_result") == 0 and totals.int_at("assumed_conforming") == 0
+  })
+}

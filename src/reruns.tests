@@ -228,3 +228,48 @@ test "a rerun gives no defect totals if it selects an uninspected unit from outs
     expect totals.int_at("without_result") == 0 and totals.int_at("assumed_conforming") == 0
   })
 }
+
+// A late unit is posted while the clock is a day ahead.
+data Made { conforms: Bool, is_inspected: Bool, is_late: Bool }
+
+// Posts the units and some of their results, including all that the line waits for.
+fn make_partly_inspected(plant: Plant, made: [Made]) {
+  for i, unit in made {
+    if unit.is_late { move_clock(24h) }
+    decision = post_units(plant.station, ["u{i}"]).text_at("units.0.decision")
+    if unit.is_late { move_clock(-24h) }
+    if unit.is_inspected or decision == "pull" {
+      _ = post_results(plant.station, [("u{i}", unit.conforms)])
+    }
+
+    wait(100ms)
+  }
+
+  expect plant.status().int_at("replayed") == made.size
+}
+
+test "no result that's posted later makes a defect total false" (made: [Made; 16]) {
+  set_time_limit(120s)
+  with_server(() => {
+    plant = Plant("ann", plan(1, 3, 1))
+    to = Moment.from_ms(scenarios.checkpoint().at) + 12h
+    make_partly_inspected(plant, made)
+
+    var paths = List<Text>()
+    for clearance in 1..=3 {
+      for one_in in 1..=3 {
+        path = "{plant.line}/rerun?clearance={clearance}&one_in={one_in}&watch_run=1"
+        paths.append([path, "{path}&to={to}"])
+      }
+    }
+
+    early = paths.map(path => defect_totals(plant.engineer.get(path)))
+    results: List<(Text, Bool)> = List.filled_by(made.size, i => ("u{i}", made[i].conforms))
+    expect post_results(plant.station, results).status() == 204
+    for i, path in paths {
+      for j, total in defect_totals(plant.engineer.get(path)) {
+        expect total != "null" and (early[i][j] == total or early[i][j] == "null")
+      }
+    }
+  })
+}

@@ -1,11 +1,6 @@
 # Notes
 
 ## Open questions about the spec
-- **What does a rerun do with a unit that it selects and nobody inspected?** It takes the unit as
-  conforming, and reports how many it took that way. If only pulled units are inspected, that makes
-  the line's own plan look best: in one trial, the record's 1 in 10 showed 48 defects found and none
-  missed, and a rerun at 1 in 5 showed 11 found and 37 missed. The alternative is to give no defect
-  totals for such a period.
 - **Should the keys of engineers who left before rule 8 be ended?** They still work, though nobody
   chose to keep them, since ending them unasked could stop a line. To find them, compare each key's
   `creator` in a line's list with the factory's people, and revoke them one by one.
@@ -23,6 +18,7 @@
 7. Nobody sees or changes another factory's data, and only engineers change plans. Only a factory's
    own stations post its units and results.
 8. An engineer's keys outlast their role only if another engineer chose to keep them.
+9. A rerun's defect totals never treat a unit that nobody inspected as good.
 
 ## Other rules
 - A plan's three counts are each from 1 to 1,000,000, so the fraction is always one in some number.
@@ -52,6 +48,8 @@
   until its next change of plan, and other settings begin with full inspection.
 - If the clock was set back, units from outside a period may lie between its first and its last. A
   rerun leaves them out of its rows and totals, but their results still count toward its switches.
+  So if it selects one that has no result, both of its defect totals are null, though `without_result`
+  and `assumed_conforming` don't count that unit.
 - A rerun of more than some 30 million units gets a 500 or a 504.
 - A sheet puts a `'` before a serial that has a digit or looks like a formula, so that a spreadsheet
   keeps it as text. Only a plain number of up to 11 digits goes without. Excel shows the mark.

@@ -68,6 +68,16 @@ leave or to make them an auditor, the query then has to say what becomes of thos
 A refused request changes no role and no key. Where there's nothing to choose, both values are
 ignored. Any other value gets 400, even an empty one.
 
+A rerun's totals give the number of `units`, and how many of those are `without_result`. A total of
+defects that would depend on a missing result is null:
+- If `without_result` is above 0, `defects_missed` is null on both the `recorded` and the `rerun` side.
+- `assumed_conforming` counts the units without a result that the rerun selected. If that's above 0,
+  the rerun's `defects_found` is null too.
+
+To go on past such a unit, the rerun still takes it as conforming. So its `selected`,
+`switches_to_fractional` and `switches_to_full`, the `different_decisions`, and rerun.csv's three
+`rerun_` columns all assume that, as does `assumed_conforming` itself. The record's side assumes nothing.
+
 A rerun can cover some 30 million units. A longer one gets a 500 or a 504, so ask for it in shorter
 periods.
 

@@ -3,8 +3,12 @@ import json { Json }
 import ./production { Decision, Unit }
 import ./sampling { Mode, Plan, Reason, Run }
 
-// What a rerun does with one unit.
-pub data Outcome { mode: Mode, is_selected: Bool, switch: Reason? }
+// How far a rerun has got. It `has_assumed` once it has selected a unit that has no result. From
+// then on, which units it selects may be wrong, even if that unit is outside the period.
+pub type Rerun { pub readonly run: Run, pub readonly has_assumed: Bool = false }
+
+// What a rerun does with one unit, and whether it has assumed a result for that or an earlier one.
+pub data Outcome { mode: Mode, is_selected: Bool, switch: Reason?, has_assumed: Bool }
 
 // Whether a rerun did with a unit just what's on record. A rerun has no changes of plan.
 pub spec fn Outcome.repeats(self, decision: Decision) -> Bool {
@@ -15,53 +19,65 @@ pub spec fn Outcome.repeats(self, decision: Decision) -> Bool {
     and @switch != :plan_changed
 }
 
-// Returns the run to begin with at a unit that has this decision. It's as if the plan had been set
-// just then: the line's own settings carry on where it stood, and others begin with full
-// inspection.
-pub fn first_run(decision: Decision, plan: Plan) -> Run {
-  claim result.plan == plan
-    and result.seed == decision.run.seed
-    and result.next == decision.run.next
+// Begins a rerun at a unit that has this decision. It's as if the plan had been set just then: the
+// line's own settings carry on where it stood, and others begin with full inspection.
+pub fn Rerun.new(decision: Decision, plan: Plan) -> Rerun {
+  claim result.run.plan == plan
+    and result.run.seed == decision.run.seed
+    and result.run.next == decision.run.next
   claim if plan == decision.run.plan {
-    result == decision.run
+    result.run == decision.run
   } else {
-    result.mode is :full and result.clean == 0
+    result.run.mode is :full and result.run.clean == 0
   }
 
+  claim not result.has_assumed
+
   recorded = decision.run
-  if recorded.plan == plan { recorded } else { Run(plan, recorded.seed, recorded.next) }
+  Rerun {
+    run: if recorded.plan == plan { recorded } else { Run(plan, recorded.seed, recorded.next) },
+  }
 }
 
-// Moves the run past this unit. A rerun can select a unit that nobody inspected, and has no result
-// to wait for, so it takes that unit to conform.
-pub fn rerun_unit(edit run: Run, unit: Unit) -> Outcome {
-  claim run == (old run).after(unit.inspection?.conforms != false)
-  claim result.mode == old run.mode and result.is_selected == (old run).selects(old run.next)
-  claim result.switch == (old run).switch_to(run)
+// Moves past this unit. A rerun can select a unit that nobody inspected, and has no result to wait
+// for, so it takes that unit to conform.
+pub fn Rerun.advance(edit self, unit: Unit) -> Outcome {
+  claim @run == (old @run).after(unit.inspection?.conforms != false)
+  claim result.mode == old @run.mode and result.is_selected == (old @run).selects(old @run.next)
+  claim result.switch == (old @run).switch_to(@run)
+  claim @has_assumed == (old @has_assumed or (result.is_selected and unit.inspection is none))
+  claim result.has_assumed == @has_assumed
+
+  // Unless it says that it has assumed, it would be in the same place had the unit been a defect.
+  claim if unit.inspection is none and not result.has_assumed { @run == (old @run).after(false) }
 
   // From where the line stood, it does what the line did, even if the unit has had a result since.
   claim if unit.is_decided_by_its_run()
       and unit.decision is some(decision)
-      and decision.run == old run {
-    result.repeats(decision) and unit.run_after() == run
+      and decision.run == old @run {
+    result.repeats(decision) and unit.run_after() == @run
   }
 
-  later = run.after(unit.inspection?.conforms else true)
+  is_selected = @run.selects(@run.next)
+  if is_selected and unit.inspection is none { @has_assumed = true }
+  later = @run.after(unit.inspection?.conforms else true)
   outcome = Outcome {
-    mode: run.mode,
-    is_selected: run.selects(run.next),
-    switch: run.switch_to(later),
+    mode: @run.mode,
+    is_selected,
+    switch: @run.switch_to(later),
+    has_assumed: @has_assumed,
   }
 
-  run = later
+  @run = later
   outcome
 }
 
-// A defect is missed if its unit wasn't selected. Only defects that a station reported are known.
+// A defect is missed if its unit wasn't selected. A total of defects is none if it depends on a
+// result that's missing.
 pub data Tally {
   selected: Int = 0,
-  defects_found: Int = 0,
-  defects_missed: Int = 0,
+  defects_found: Int? = 0,
+  defects_missed: Int? = 0,
   switches_to_fractional: Int = 0,
   switches_to_full: Int = 0,
 }
@@ -70,29 +86,54 @@ spec fn one_if(condition: Bool) -> Int {
   if condition { 1 } else { 0 }
 }
 
+// Whether a total has gone up by `more`, or else is none because it can't be known or wasn't
+// before.
+spec fn is_raised(total: Int?, earlier: Int?, more: Int, is_known: Bool) -> Bool {
+  if is_known and earlier is some(was) {
+    total is some(now) and now == was + more
+  } else {
+    total is none
+  }
+}
+
 // Whether this is `earlier` with one more unit. A switch counts the way that switches.csv shows it.
 spec fn Tally.counts(
   self,
   earlier: Tally,
   unit: Unit,
   is_selected: Bool,
+  has_assumed: Bool,
   switches: [Reason],
 ) -> Bool {
   is_defect = unit.inspection is some(inspection) and not inspection.conforms
   @selected == earlier.selected + one_if(is_selected)
-    and @defects_found == earlier.defects_found + one_if(is_defect and is_selected)
-    and @defects_missed == earlier.defects_missed + one_if(is_defect and not is_selected)
+    and is_raised(
+      @defects_found,
+      earlier.defects_found,
+      one_if(is_defect and is_selected),
+      not has_assumed,
+    )
+    and is_raised(
+      @defects_missed,
+      earlier.defects_missed,
+      one_if(is_defect and not is_selected),
+      not has_assumed and unit.inspection is not none,
+    )
     and @switches_to_fractional
       == earlier.switches_to_fractional + switches.count(reason => reason.to == "fractional")
     and @switches_to_full
       == earlier.switches_to_full + switches.count(reason => reason.to == "full")
 }
 
-fn Tally.add_unit(edit self, unit: Unit, is_selected: Bool) {
+fn Tally.add_unit(edit self, unit: Unit, is_selected: Bool, has_assumed: Bool) {
   if is_selected { @selected += 1 }
   if unit.inspection?.conforms == some(false) {
-    if is_selected { @defects_found += 1 } else { @defects_missed += 1 }
+    edit total = if is_selected { @defects_found } else { @defects_missed }
+    total = total.map(count => count + 1)
   }
+
+  if has_assumed { @defects_found = none }
+  if has_assumed or unit.inspection is none { @defects_missed = none }
 }
 
 fn Tally.add_switch(edit self, reason: Reason) {
@@ -104,21 +145,30 @@ fn Tally.add_switch(edit self, reason: Reason) {
 
 pub data Comparison {
   units: Int = 0,
+  without_result: Int = 0,
   recorded: Tally = Tally {},
   rerun: Tally = Tally {},
   different_decisions: Int = 0,
   assumed_conforming: Int = 0,
 }
 
-pub Comparison is Json
+pub Comparison is Json { writes_null = true }
 
 pub fn Comparison.add(edit self, unit: Unit, decision: Decision, outcome: Outcome) {
   claim @units == old @units + 1
-  claim @recorded.counts(old @recorded, unit, decision.is_selected, decision.switches)
+  claim @without_result == old @without_result + one_if(unit.inspection is none)
+  claim @recorded.counts(
+    old @recorded,
+    unit,
+    decision.is_selected,
+    has_assumed: false,
+    decision.switches,
+  )
   claim @rerun.counts(
     old @rerun,
     unit,
     outcome.is_selected,
+    outcome.has_assumed,
     if outcome.switch is some(reason) { [reason] } else { [] },
   )
   claim @different_decisions
@@ -127,9 +177,10 @@ pub fn Comparison.add(edit self, unit: Unit, decision: Decision, outcome: Outcom
     == old @assumed_conforming + one_if(outcome.is_selected and unit.inspection is none)
 
   @units += 1
-  @recorded.add_unit(unit, decision.is_selected)
+  if unit.inspection is none { @without_result += 1 }
+  @recorded.add_unit(unit, decision.is_selected, has_assumed: false)
   for reason in decision.switches { @recorded.add_switch(reason) }
-  @rerun.add_unit(unit, outcome.is_selected)
+  @rerun.add_unit(unit, outcome.is_selected, outcome.has_assumed)
   if outcome.switch is some(reason) { @rerun.add_switch(reason) }
   if outcome.is_selected != decision.is_selected { @different_decisions += 1 }
   if outcome.is_selected and unit.inspection is none { @assumed_conforming += 1 }

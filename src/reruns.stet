@@ -7,7 +7,7 @@ import server/http { Request, SignedIn, Stream }
 import server/slots
 import server/verbs { Verbs }
 import ./access
-import ./comparison { Comparison, Outcome }
+import ./comparison { Comparison, Outcome, Rerun }
 import ./downloads { batch_size }
 import ./period { Period }
 import ./production { Decision, Line, Position, Unit }
@@ -70,17 +70,17 @@ fn read_batch(state: State, user: Str, id: Str, first: Int, last: Int) -> List<U
   state.units.all().from((id, first)).through((id, last)).limit(batch_size).values()
 }
 
-// Moves the run past these units, and returns the rows of those in the period. The others are there
-// if the clock was set back, and still count toward switches.
-fn rerun_batch(edit run: Run, units: [Unit], period: Period) -> List<Row> {
+// Moves the rerun past these units, and returns the rows of those in the period. The others are
+// there if the clock was set back, and still count toward switches.
+fn rerun_batch(edit progress: Rerun, units: [Unit], period: Period) -> List<Row> {
   claim result.map(row => row.unit)
     == units.filter(unit => period.from <= unit.posted_at < period.to)
   claim every row in result { row.unit.decision == row.decision }
-  claim run.next == old run.next + units.size
-  claim if goes_on_from(old run, units) {
+  claim progress.run.next == old progress.run.next + units.size
+  claim if goes_on_from(old progress.run, units) {
     every row in result {
       row.outcome.repeats(row.decision) and row.position == row.decision.run.next
-    } and (units.is_empty() or units[units.size - 1].run_after() == run)
+    } and (units.is_empty() or units[units.size - 1].run_after() == progress.run)
   }
 
   var rows = List<Row>()
@@ -88,14 +88,19 @@ fn rerun_batch(edit run: Run, units: [Unit], period: Period) -> List<Row> {
     invariant rows.map(row => row.unit)
       == units[..done].filter(each => period.from <= each.posted_at < period.to)
     invariant every row in rows { row.unit.decision == row.decision }
-    invariant if goes_on_from(old run, units) {
+    invariant if goes_on_from(old progress.run, units) {
       every row in rows {
         row.outcome.repeats(row.decision) and row.position == row.decision.run.next
-      } and if done == 0 { run == old run } else { units[done - 1].run_after() == run }
+      }
+        and if done == 0 {
+          progress.run == old progress.run
+        } else {
+          units[done - 1].run_after() == progress.run
+        }
     }
 
-    position = run.next
-    outcome = comparison.rerun_unit(edit run, unit)
+    position = progress.run.next
+    outcome = progress.advance(unit)
     decision = unit.decision else panic("units are decided in order")
     if period.has(unit) { rows.push(Row { position, unit, decision, outcome }) }
   }
@@ -116,10 +121,11 @@ fn rerun(
   plan = Plan { clearance: wanted.clearance, one_in: wanted.one_in, watch_run: wanted.watch_run }
   ran = slots.try_run(reruns_per_factory, line.factory, () => {
     (first, last) = span_of(request, id, line, period) else return
-    var run = comparison.first_run(first, plan)
-    while run.next <= last {
-      units = database.read(request, state => read_batch(state, caller.id, id, run.next, last))
-      add(rerun_batch(edit run, units, period))
+    var progress = Rerun(first, plan)
+    while progress.run.next <= last {
+      units =
+        database.read(request, state => read_batch(state, caller.id, id, progress.run.next, last))
+      add(rerun_batch(edit progress, units, period))
     }
   })
 

@@ -37,10 +37,12 @@ test "a rerun compares another plan with the record, and changes nothing" {
 
     expect plant.engineer.get("{plant.line}/rerun?{query}").body == json.encode(Comparison {
       units: 6,
-      recorded: Tally { selected: 2, defects_missed: 2, switches_to_fractional: 1 },
+      without_result: 2,
+      recorded: Tally { selected: 2, defects_missed: none, switches_to_fractional: 1 },
       rerun: Tally {
         selected: 6,
-        defects_found: 2,
+        defects_found: none,
+        defects_missed: none,
         switches_to_fractional: 1,
         switches_to_full: 1,
       },
@@ -49,6 +51,9 @@ test "a rerun compares another plan with the record, and changes nothing" {
     })
 
     expect plant.engineer.get("{plant.line}/decisions.csv").body == before
+
+    _ = post_results(plant.station, [("u2", true), ("u6", true)])
+    expect defect_totals(plant.engineer.get("{plant.line}/rerun?{query}")) == ["0", "2", "2", "0"]
   })
 }
 

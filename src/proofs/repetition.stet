@@ -32,12 +32,11 @@ pub fn own_settings_repeat_the_record(
   claim result
 
   if not (0 < split <= units.size) { return proof_only(true) }
-  var run =
-    comparison.first_run(units[0].decision else return proof_only(true), units[0].plan.settings)
+  var progress = Rerun(units[0].decision else return proof_only(true), units[0].plan.settings)
   spec is_record = state.is_valid() and is_stretch(state, id, first, units)
-  prove if is_record { goes_on_from(run, units) }
-  early = rerun_batch(edit run, units[..split], period)
-  late = rerun_batch(edit run, units[split..], period)
+  prove if is_record { goes_on_from(progress.run, units) }
+  early = rerun_batch(edit progress, units[..split], period)
+  late = rerun_batch(edit progress, units[split..], period)
   proof_only(
     if is_record {
       every row in early + late { row.outcome.repeats(row.decision) }

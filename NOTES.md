@@ -51,8 +51,9 @@
   So if it selects one that has no result, both of its defect totals are null, though `without_result`
   and `assumed_conforming` don't count that unit.
 - A rerun of more than some 30 million units gets a 500 or a 504.
-- A sheet puts a `'` before a serial that has a digit or looks like a formula, so that a spreadsheet
-  keeps it as text. Only a plain number of up to 11 digits goes without. Excel shows the mark.
+- Without `serials=exact`, a sheet puts a `'` before a serial that has a digit or looks like a formula.
+  Only a plain number of up to 11 digits goes without. Excel shows the mark.
+- Every sheet is UTF-8 and begins with a byte-order mark, even with `serials=exact`.
 - A sheet or a rerun breaks off at its next batch if its reader is removed.
 - A factory may have two reruns going at once, and a third gets 429.
 - A long sheet of decisions is read as it's sent, so its later rows may include newer results. A sheet

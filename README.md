@@ -51,10 +51,10 @@ following in their factory, and auditors may read.
 | `GET /lines/:id/plans` | | Lists its plans, and who set each |
 | `POST`, `GET /lines/:id/keys` | `{label, password?}` | Creates a station's key, which is shown once, or lists them |
 | `DELETE /lines/:id/keys/:key` | | Revokes a key |
-| `GET /lines/:id/decisions.csv` | `from?`, `to?` | Each unit's decision and result |
-| `GET /lines/:id/switches.csv` | `from?`, `to?` | Each switch, and its reason: `cleared`, `second_defect` or `plan_changed` |
+| `GET /lines/:id/decisions.csv` | `from?`, `to?`, `serials?` | Each unit's decision and result |
+| `GET /lines/:id/switches.csv` | `from?`, `to?`, `serials?` | Each switch, and its reason: `cleared`, `second_defect` or `plan_changed` |
 | `GET /lines/:id/rerun` | `clearance`, `one_in`, `watch_run`, `from?`, `to?` | Totals for these settings, beside the record's |
-| `GET /lines/:id/rerun.csv` | the same | The same comparison, unit by unit |
+| `GET /lines/:id/rerun.csv` | the same, and `serials?` | The same comparison, unit by unit |
 
 Times look like `2027-01-07T08:00:00Z`. Lists other than keys come in pages: pass `limit`, and the
 last page's `next` as `cursor`.
@@ -67,6 +67,11 @@ leave or to make them an auditor, the query then has to say what becomes of thos
 
 A refused request changes no role and no key. Where there's nothing to choose, both values are
 ignored. Any other value gets 400, even an empty one.
+
+The three sheets put a `'` before most serials, as in `'SN-000123`, so that a spreadsheet keeps them as
+text. With `serials=exact`, each serial is written just as it was posted, with only CSV's own quoting.
+**Such a sheet is for programs or for importing as text, since a spreadsheet that opens it may run its
+serials as formulas, or convert them to numbers or dates.** Any other value gets 400, even an empty one.
 
 A rerun's totals give the number of `units`, and how many of those are `without_result`. A total of
 defects that would depend on a missing result is null:

@@ -24,6 +24,12 @@ pub const batch_size = 1_000
 
 data WantedPeriod is http.Query { from: Moment?, to: Moment? }
 
+// By default a serial is marked for spreadsheets. This is apart from the period, where an empty
+// value isn't an error.
+pub type Serials = | exact
+pub data WantedFormat { serials: Serials? }
+pub WantedFormat is http.Query { null_is_none = false }
+
 // Sends a sheet that may have millions of rows. `fill` calls `flush` after each batch of them.
 pub fn stream_sheet(edit out: Stream, name: Str, fill: fn(edit BodyWriter) fails error.Error) {
   out.send_with(http.bytes(200, sheets.content_type, []).as_attachment(name), body => {
@@ -35,8 +41,12 @@ pub fn stream_sheet(edit out: Stream, name: Str, fill: fn(edit BodyWriter) fails
 pub fn flush(edit sheet: csv.Writer, edit body: BodyWriter) { body.add(sheet.take_text()) }
 
 // Every sheet begins with these columns, which say what unit a row is about.
-pub fn new_sheet(more_columns: List<Text>) -> csv.Writer {
-  var sheet = csv.Writer.for_people(',', [:general, :codes])
+pub fn new_sheet(format: WantedFormat, more_columns: List<Text>) -> csv.Writer {
+  var sheet = match format.serials {
+    some(:exact) => csv.Writer.for_programs(',')
+    none => csv.Writer.for_people(',', [:general, :codes])
+  }
+
   first_columns: List<Text> = ["position", "serial", "posted_at"]
   sheet.write_row(first_columns + more_columns)
   sheet
@@ -81,11 +91,12 @@ fn send_decisions(
   request: Request,
   id: Str,
   wanted: WantedPeriod,
+  format: WantedFormat,
 ) {
   period = Period(wanted.from, wanted.to)
   stream_sheet(edit out, "decisions.csv", body => {
     var sheet =
-      new_sheet(["plan_number", "mode", "decision", "decided_at", "result", "inspected_at"])
+      new_sheet(format, ["plan_number", "mode", "decision", "decided_at", "result", "inspected_at"])
     read_batches(
       caller,
       request,
@@ -119,12 +130,14 @@ fn send_switches(
   request: Request,
   id: Str,
   wanted: WantedPeriod,
+  format: WantedFormat,
 ) {
   period = Period(wanted.from, wanted.to)
   at_start = access.line(database.state(), caller.id, id, :read)
   stream_sheet(edit out, "switches.csv", body => {
-    var sheet =
-      new_sheet(["plan_number", "from", "to", "reason", "applies_from_position", "decided_at"])
+    var sheet = new_sheet(format, [
+      "plan_number", "from", "to", "reason", "applies_from_position", "decided_at",
+    ])
     read_batches(
       caller,
       request,

@@ -145,13 +145,13 @@ test "a period includes its start but not its end, even if the clock was set bac
   })
 }
 
-fn marked_serials(sheet: Reply) -> List<Text> { cells(sheet, ["serial"]).map(row => row[0]) }
+fn serial_cells(sheet: Reply) -> List<Text> { cells(sheet, ["serial"]).map(row => row[0]) }
 
 test "a serial can't run as a formula or lose its zeros" {
   with_server(() => {
     plant = Plant("ann")
     _ = post_units(plant.station, ["=1+1", "007", "a,\"b\""])
-    expect marked_serials(plant.engineer.get("{plant.line}/decisions.csv"))
+    expect serial_cells(plant.engineer.get("{plant.line}/decisions.csv"))
       == ["'=1+1", "'007", "a,\"b\""]
   })
 }
@@ -169,7 +169,64 @@ test "no sheet lets a spreadsheet take a serial for a date or a time" {
       ("switches.csv", "'MAR12 '1 PM"),
       ("rerun.csv?clearance=1&one_in=1&watch_run=1", "'MAR12 'SEP-2041 '1 PM"),
     ] {
-      expect marked_serials(plant.engineer.get("{plant.line}/{sheet}")).join(" ") == serials
+      expect serial_cells(plant.engineer.get("{plant.line}/{sheet}")).join(" ") == serials
+    }
+  })
+}
+
+// A query can be added to the end of each of these.
+const every_sheet: List<Text> = [
+  "decisions.csv?", "switches.csv?", "rerun.csv?clearance=1&one_in=1&watch_run=1&",
+]
+
+fn produce_conforming(plant: Plant, serials: List<Text>) {
+  expect post_units(plant.station, serials).status() == 200
+  expect post_results(plant.station, serials.map(serial => (serial, true))).status() == 204
+  wait(1s)
+}
+
+test "a sheet has each serial as it was posted if that's asked for, and otherwise has its marks" {
+  with_server(() => {
+    plant = Plant("ann", plan(1, 1, 1))
+    serials: List<Text> = ["SN-000123", "ABC", "'ABC", "007", "=1+1", "a,\"b\""]
+    marked: List<Text> = ["'SN-000123", "ABC", "'ABC", "'007", "'=1+1", "a,\"b\""]
+    produce_conforming(plant, serials)
+    for sheet in every_sheet {
+      count = if sheet.starts_with("switches") { 1 } else { serials.size }
+      exact = plant.engineer.get("{plant.line}/{sheet}serials=exact")
+      usual = plant.engineer.get("{plant.line}/{sheet}")
+      expect serial_cells(exact) == serials[..count]
+      expect serial_cells(usual) == marked[..count]
+
+      others = csv.rows(usual.body.trim_prefix("\u{feff}"), ',')[0].filter(name => name != "serial")
+      expect cells(exact, others) == cells(usual, others)
+    }
+  })
+}
+
+test "any serial comes back exactly" (drawn: List<production.Serial>) {
+  with_server(() => {
+    plant = Plant("ann", plan(1, 1, 1))
+    var serials: List<Text> = ["\u{feff}a", " a ", "a\r\nb", "a\r", "\tb", "-1", "@é", "\"", "''1"]
+    for serial in drawn { serials.push_unique(serial) }
+    produce_conforming(plant, serials)
+    for sheet in every_sheet {
+      count = if sheet.starts_with("switches") { 1 } else { serials.size }
+      expect serial_cells(plant.engineer.get("{plant.line}/{sheet}serials=exact"))
+        == serials[..count]
+    }
+  })
+}
+
+test "any other way to write serials is a bad query, though a period's end may be empty" {
+  with_server(() => {
+    plant = Plant("ann")
+    for sheet in every_sheet {
+      for value in ["marked", "EXACT", ""] {
+        expect plant.engineer.get("{plant.line}/{sheet}serials={value}").status() == 400
+      }
+
+      expect plant.engineer.get("{plant.line}/{sheet}serials=exact&from=&to=").status() == 200
     }
   })
 }

@@ -8,7 +8,7 @@ import server/slots
 import server/verbs { Verbs }
 import ./access
 import ./comparison { Comparison, Outcome, Rerun }
-import ./downloads { batch_size }
+import ./downloads { batch_size, WantedFormat }
 import ./period { Period }
 import ./production { Decision, Line, Position, Unit }
 import ./sampling { Count, Plan, Run }
@@ -143,9 +143,16 @@ fn compare(caller: SignedIn<Text>, request: Request, id: Str, wanted: Wanted) ->
   totals
 }
 
-fn send_sheet(caller: SignedIn<Text>, edit out: Stream, request: Request, id: Str, wanted: Wanted) {
+fn send_sheet(
+  caller: SignedIn<Text>,
+  edit out: Stream,
+  request: Request,
+  id: Str,
+  wanted: Wanted,
+  format: WantedFormat,
+) {
   downloads.stream_sheet(edit out, "rerun.csv", body => {
-    var sheet = downloads.new_sheet([
+    var sheet = downloads.new_sheet(format, [
       "result",
       "recorded_mode",
       "recorded_decision",

@@ -4,6 +4,10 @@
 - **Should the keys of engineers who left before rule 8 be ended?** They still work, though nobody
   chose to keep them, since ending them unasked could stop a line. To find them, compare each key's
   `creator` in a line's list with the factory's people, and revoke them one by one.
+- **Is a unit settled if it would be pulled whichever way the line went?** Not today. A decision is
+  settled when it's on record, or when no result that's still to be replayed could switch the line
+  before that unit. So under a plan of 1 in 1, a unit can be told `hold` though it's sure to be pulled.
+  The alternative is to say `pull` there.
 
 ## Rules that must always hold
 1. During full inspection every unit is selected, and sampling begins only after the plan's count
@@ -19,6 +23,7 @@
    own stations post its units and results.
 8. An engineer's keys outlast their role only if another engineer chose to keep them.
 9. A rerun's defect totals never treat a unit that nobody inspected as good.
+10. A station is told `hold` only when the decision isn't settled.
 
 ## Other rules
 - A plan's three counts are each from 1 to 1,000,000, so the fraction is always one in some number.
@@ -27,8 +32,8 @@
 - A watch run counts inspected units, as in the standard CSP-2 plan, and not units made. So with a run
   of 5, a defect in any of the next five selected units brings back full inspection.
 - Results count in the order that the units were made. A later unit is told `hold` for as long as a
-  missing result could change its decision. So a selected unit that's lost stops the line's decisions
-  until it's given a result, even if a new plan is set.
+  missing result could switch the line before it. So a selected unit that's lost stops the line's
+  decisions until it's given a result, even if a new plan is set.
 - A defect in a unit that wasn't selected is stored, exported and used by reruns, but the plan only
   counts the units that it chose.
 - A new plan starts again at full inspection, from the next unit that's posted. That's the only way

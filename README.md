@@ -96,8 +96,9 @@ A station sends its key as a bearer token, and the key says which line it's on.
 | `GET /station/units` | `serial` | Shows one unit's decision |
 | `GET /station/selections` | `from?`, `limit?` | Lists decisions from a position on, including those of coming units that are already known. By default it starts where the replay has got to |
 
-A decision is `pull`, `pass` or `hold`. `hold` means that it depends on a result that's missing or
-hasn't been replayed yet, so ask again. Both posts are safe to repeat.
+A decision is `pull`, `pass` or `hold`. `hold` means that it isn't settled, because a result that's
+missing or hasn't been replayed yet could switch the line before that unit, so ask again. Both posts
+are safe to repeat.
 
 If a selected unit is lost, the line's decisions wait for its result. To get the line going again,
 post that unit as a defect.
@@ -128,7 +129,8 @@ These are proved of the saved data, for every route and job, including any that'
 
 And these are proved of single functions:
 - The three replies that give a station decisions say `pull` or `pass` only if that's settled, and
-  never put another unit's serial beside a decision.
+  `hold` only if neither is. They never put another unit's serial beside a decision. A list of
+  selections stops short of its limit only at a coming unit that isn't settled.
 - A turn decides no more units than the limit that it's given, and fewer only if it can't go on.
 - A rerun with a line's own settings repeats each decision, each clearing and each reversion until
   the line's next change of plan, if it's given the saved units in order. Of the units that it's
@@ -149,7 +151,9 @@ changes and about engineers are checked on every write too.
 **Only tested:**
 - that posts are saved as they were sent, and survive crashes, power failures and a full disk
 - that a marked line gets its turn, that turns are short, and that factories take fair turns
-- how far ahead of the next unit a decision is known, and that the choice within a block is even
+- that a decision counts as settled as soon as no result could switch the line before it, and that a
+  reply leaves out no posted unit
+- that the choice within a block is even
 - that each route makes its permission check, and that no reply to another factory depends on a
   line's existence, units or plans. Timing isn't tested
 - that a station's key reaches only its own line, and outlasts its maker's role only if another

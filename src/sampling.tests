@@ -76,3 +76,24 @@ test "a run follows the spec" (
     }
   }
 }
+
+// The quickest way to a switch is good units during full inspection, and defects after it.
+test "a decision is foreseen unless the results before it could switch the line" (
+  clearance: Small,
+  one_in: Small,
+  watch_run: Small,
+  seed: Seed,
+  qualities: [Quality; 30],
+) {
+  var run = Run(Plan { clearance, one_in, watch_run }, seed, 1)
+  for quality in qualities {
+    var quickest = run, has_switched = false
+    for position in run.next..run.next + 15 {
+      expect (run.foresee(position) is none) == has_switched
+      quickest = quickest.after(run.mode is :full)
+      if (quickest.mode is :full) != (run.mode is :full) { has_switched = true }
+    }
+
+    run = run.after(quality != 0)
+  }
+}

@@ -50,7 +50,7 @@ spec fn UnitView.is_true_of(self, state: State, id: Str) -> Bool {
   @position >= 1 and is_its_serial and match @decision {
     :pull => state.settled(id, @position) == true
     :pass => state.settled(id, @position) == false
-    :hold => true
+    :hold => state.settled(id, @position) is none
   }
 }
 
@@ -144,6 +144,12 @@ fn selections_of(state: State, id: Str, wanted: WantedUnits) -> List<UnitView> {
     every told in result { told.is_true_of(state, id) }
   }
 
+  // Leaving out a coming unit would hold it too, so the list only ends early at an unsettled one.
+  claim if state.is_valid() and result.size < wanted.limit {
+    first = max(wanted.from else 1, state.line(id).next_position)
+    state.settled(id, first + result.count(told => told.serial is none)) is none
+  }
+
   line = state.line(id)
   from = wanted.from else line.progress.run.next
   posted = state.units.all().under(id).from((id, from)).limit(wanted.limit).to_list()
@@ -154,6 +160,9 @@ fn selections_of(state: State, id: Str, wanted: WantedUnits) -> List<UnitView> {
   var units = posted.map((((_, position), unit)) => view(line, position, unit))
   first_coming = max(from, line.next_position)
   for ahead in 0..wanted.limit - posted.size {
+    invariant units.size == posted.size + ahead
+      and units.count(told => told.serial is none) == ahead
+
     coming = view(line, first_coming + ahead, none)
     if coming.decision is :hold { break }
     units.push(coming)

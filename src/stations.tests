@@ -116,6 +116,24 @@ test "a station sees coming units as far as the first result that could switch t
   })
 }
 
+test "each reply holds a unit only if its decision isn't settled" {
+  with_server(() => {
+    plant = Plant("ann", plan(1, 4, 1))
+    plant.produce(".")
+    serials: List<Text> = List.filled_by(7, i => "u{i + 2}")
+    decisions: List<Text> = ["pass", "pass", "pull", "pass", "pass", "pull", "hold"]
+    posted = post_units(plant.station, serials)
+    expect List.filled_by(7, i => posted.text_at("units.{i}.decision")) == decisions
+
+    wait(1s)
+    expect plant.status().text_at("waiting_for") == "u4"
+    lookups = serials.map(serial => plant.station.get("/station/units?serial={serial}"))
+    expect lookups.map(lookup => lookup.text_at("decision")) == decisions
+    expect selections(plant.station, "?from=2")
+      == "2:pass 3:pass 4:pull 5:pass 6:pass 7:pull 8:hold"
+  })
+}
+
 test "a new plan applies from the next unit that's posted" {
   with_server(() => {
     plant = Plant("ann", plan(1, 4, 1))

@@ -136,6 +136,9 @@ And these are proved of single functions:
   the line's next change of plan, if it's given the saved units in order. Of the units that it's
   given, it reports just those in the period, and each adds the right amounts to its totals. Each
   batch of its rows is only read for someone who still has a role.
+- A rerun marks the first unit that it selects without a result, and every unit after that. Adding a
+  marked unit to the totals makes both of the rerun's defect totals null, and adding any unit without a
+  result makes `defects_missed` null on both sides. Nothing else makes a total null, and it stays so.
 - The permission check passes an engineer of the factory, an auditor who only reads, and nobody else.
   Its refusal tells a stranger nothing, not even whether the factory or line exists.
 
@@ -159,7 +162,7 @@ changes and about engineers are checked on every write too.
 - that a station's key reaches only its own line, and outlasts its maker's role only if another
   engineer kept it
 - the sheets, finding a period's units, handing them to a rerun in order, and handing each of its
-  rows to the totals
+  rows to the totals with its mark
 - that a download has no holes if the replay is under way, and that its memory doesn't grow with the
   period
 

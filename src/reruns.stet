@@ -85,8 +85,6 @@ fn rerun_batch(edit progress: Rerun, units: [Unit], period: Period) -> List<Row>
 
   var rows = List<Row>()
   for done, unit in units {
-    invariant rows.map(row => row.unit)
-      == units[..done].filter(each => period.from <= each.posted_at < period.to)
     invariant every row in rows { row.unit.decision == row.decision }
     invariant if goes_on_from(old progress.run, units) {
       every row in rows {

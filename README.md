@@ -59,8 +59,8 @@ following in their factory, and auditors may read.
 Times look like `2027-01-07T08:00:00Z`. Lists other than keys come in pages: pass `limit`, and the
 last page's `next` as `cursor`.
 
-An engineer may have working keys that they made for the factory's lines. To remove them, to let them
-leave or to make them an auditor, the query then has to say what becomes of those keys:
+To take away an engineer's role, by removal, by leaving or by making them an auditor, the query has to
+say what becomes of any working keys that they made for the factory's lines:
 - `keys=revoke` ends just those keys, together with the role.
 - `keys=keep` leaves them working. Only another engineer may choose that, and for yourself it gets 403.
 - With neither, the request gets 409 `has_keys`, whose message gives the number of keys.
@@ -78,6 +78,8 @@ defects that would depend on a missing result is null:
 - If `without_result` is above 0, `defects_missed` is null on both the `recorded` and the `rerun` side.
 - `assumed_conforming` counts the units without a result that the rerun selected. If that's above 0,
   the rerun's `defects_found` is null too.
+- If the clock was set back, a rerun may select an uninspected unit from outside the period. Both of
+  its defect totals are then null, even if those two counts are 0.
 
 To go on past such a unit, the rerun still takes it as conforming. So its `selected`,
 `switches_to_fractional` and `switches_to_full`, the `different_decisions`, and rerun.csv's three
@@ -136,9 +138,9 @@ And these are proved of single functions:
   the line's next change of plan, if it's given the saved units in order. Of the units that it's
   given, it reports just those in the period, and each adds the right amounts to its totals. Each
   batch of its rows is only read for someone who still has a role.
-- A rerun marks the first unit that it selects without a result, and every unit after that. Adding a
-  marked unit to the totals makes both of the rerun's defect totals null, and adding any unit without a
-  result makes `defects_missed` null on both sides. Nothing else makes a total null, and it stays so.
+- A rerun flags the first unit that it selects without a result, and every unit after that. Adding a
+  flagged unit to the totals makes both of the rerun's defect totals null, and adding any unit without
+  a result makes `defects_missed` null on both sides. A total stays null, and nothing else makes it so.
 - The permission check passes an engineer of the factory, an auditor who only reads, and nobody else.
   Its refusal tells a stranger nothing, not even whether the factory or line exists.
 
@@ -162,7 +164,7 @@ changes and about engineers are checked on every write too.
 - that a station's key reaches only its own line, and outlasts its maker's role only if another
   engineer kept it
 - the sheets, finding a period's units, handing them to a rerun in order, and handing each of its
-  rows to the totals with its mark
+  rows to the totals with its flag
 - that a download has no holes if the replay is under way, and that its memory doesn't grow with the
   period
 

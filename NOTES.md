@@ -1,13 +1,7 @@
 # Notes
 
 ## Open questions about the spec
-- **Should the keys of engineers who left before rule 8 be ended?** They still work, though nobody
-  chose to keep them, since ending them unasked could stop a line. To find them, compare each key's
-  `creator` in a line's list with the factory's people, and revoke them one by one.
-- **Is a unit settled if it would be pulled whichever way the line went?** Not today. A decision is
-  settled when it's on record, or when no result that's still to be replayed could switch the line
-  before that unit. So under a plan of 1 in 1, a unit can be told `hold` though it's sure to be pulled.
-  The alternative is to say `pull` there.
+None.
 
 ## Rules that must always hold
 1. During full inspection every unit is selected, and sampling begins only after the plan's count
@@ -19,11 +13,13 @@
 5. The record is never lost or rewritten: every unit, result, decision and switch stays as it was
    saved, through crashes and retries.
 6. A busy factory's backlog doesn't hold up a small one.
-7. Nobody sees or changes another factory's data, and only engineers change plans. Only a factory's
-   own stations post its units and results.
+7. Nobody sees or changes another factory's data, and only engineers change plans and limits. Only a
+   factory's own stations post its units and results.
 8. An engineer's keys outlast their role only if another engineer chose to keep them.
 9. A rerun's defect totals never treat a unit that nobody inspected as good.
 10. A station is told `hold` only when the decision isn't settled.
+11. While a line has a limit, its latest plan meets it, even if two engineers make changes at once.
+12. Once a unit is replayed, no later result or plan changes what it contributes to the quality report.
 
 ## Other rules
 - A plan's three counts are each from 1 to 1,000,000, so the fraction is always one in some number.
@@ -34,14 +30,20 @@
 - Results count in the order that the units were made. A later unit is told `hold` for as long as a
   missing result could switch the line before it. So a selected unit that's lost stops the line's
   decisions until it's given a result, even if a new plan is set.
-- A defect in a unit that wasn't selected is stored, exported and used by reruns, but the plan only
-  counts the units that it chose.
+- A decision is settled when it's on record, or when no result that's still to be replayed could switch
+  the line before that unit. So under a plan of 1 in 1, a unit can be told `hold` though it's sure to
+  be pulled.
+- A defect in a unit that wasn't selected is stored, exported and used by reruns, but the plan and the
+  quality report only count the units that were chosen.
 - A new plan starts again at full inspection, from the next unit that's posted. That's the only way
   back to full inspection apart from a second defect, and its reason is `plan_changed`.
 - A new plan's switch goes on record once the plan's first unit has its result. Until then stations
   are told to pull, but the sheet of switches doesn't show why.
 - Setting the plan that a line already has changes nothing. A different one may change what was
   foreseen for units that haven't been posted, so the reply to a unit's post is what counts.
+- A limit binds only the latest plan. Units that were posted under an earlier one are still decided by
+  that, even if it doesn't meet the limit.
+- A limit that's left out of the body, or is out of range, gets 400 before any 403 or 404.
 - A line's seed is random unless one is given, and never changes.
 - A serial names one unit on its line. Posting it again adds nothing, and the reply lists it under
   `repeated`, so a reworked unit needs a new serial.
@@ -56,11 +58,13 @@
   So if it selects one that has no result, both of its defect totals are null, though `without_result`
   and `assumed_conforming` don't count that unit.
 - A rerun of more than some 30 million units gets a 500 or a 504.
+- A quality report caps `estimated_missed` once, for its whole period. So the reports of two periods
+  may add up to less than the report of both.
 - Without `serials=exact`, a sheet puts a `'` before a serial that has a digit or looks like a formula.
   Only a plain number of up to 11 digits goes without. Excel shows the mark.
 - Every sheet is UTF-8 and begins with a byte-order mark, even with `serials=exact`.
-- A sheet or a rerun breaks off at its next batch if its reader is removed.
-- A factory may have two reruns going at once, and a third gets 429.
+- A sheet, a rerun or a quality report breaks off at its next batch if its reader is removed.
+- A factory may have two reruns or quality reports going at once, and a third of either gets 429.
 - A long sheet of decisions is read as it's sent, so its later rows may include newer results. A sheet
   of switches has those of the units that had been replayed when it began.
 - A factory's posts take turns with other factories'. One that waits 20 seconds gets 503, and can be
@@ -68,6 +72,8 @@
 - A factory always keeps an engineer. If its last one has keys, the choice about them is checked first.
 - Keys that were kept still count as their maker's, so they need a new choice if that person becomes an
   engineer again and then loses the role.
+- The keys of engineers who left before rule 8 keep working. To find them, compare each key's `creator`
+  in a line's list with the factory's people.
 - Other writes wait while a leaver's keys are revoked, which takes about 2 seconds for 100,000.
 - An engineer may give a role to any account, which doesn't have to accept it. So someone can be made
   a factory's last engineer, and then can't leave without naming another.

@@ -22,7 +22,7 @@ pub fn add_routes(edit router: http.Router<Text>) {
 // turns. Each read checks the caller's role again, so that a download ends if they lose it.
 pub const batch_size = 1_000
 
-data WantedPeriod is http.Query { from: Moment?, to: Moment? }
+pub data WantedPeriod is http.Query { from: Moment?, to: Moment? }
 
 // By default a serial is marked for spreadsheets. This is apart from the period, where an empty
 // value isn't an error.
@@ -66,7 +66,7 @@ pub fn result_word(unit: Unit) -> Str {
 }
 
 // Passes on the units that `walk` finds in batches, each with the line as it stood just then.
-fn read_batches(
+pub fn read_batches(
   caller: SignedIn<Text>,
   request: Request,
   id: Str,

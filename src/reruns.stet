@@ -1,4 +1,5 @@
-// The routes that rerun a plan over a line's past units. A rerun saves nothing.
+// The routes that go over a line's past units, to rerun a plan or to report their quality. They
+// save nothing.
 part proofs/repetition
 
 import csv
@@ -8,9 +9,10 @@ import server/slots
 import server/verbs { Verbs }
 import ./access
 import ./comparison { Comparison, Outcome, Rerun }
-import ./downloads { batch_size, WantedFormat }
+import ./downloads { batch_size, WantedFormat, WantedPeriod }
 import ./period { Period }
 import ./production { Decision, Line, Position, Unit }
+import ./quality { Evidence, Report }
 import ./sampling { Count, Plan, Run }
 import ./state { database, State }
 
@@ -18,14 +20,21 @@ pub fn add_routes(edit router: http.Router<Text>) {
   // A long period has millions of units, which the default limits on a request would cut short.
   router.with(http.Options { cpu: 60s }, group => {
     group.stream("GET /lines/:id/rerun.csv", send_sheet)
-    group.with(
-      http.Options { time_limit: 10m },
-      timed => timed.read("GET /lines/:id/rerun", compare),
-    )
+    group.with(http.Options { time_limit: 10m }, timed => {
+      timed.read("GET /lines/:id/rerun", compare)
+      timed.read("GET /lines/:id/quality", report_quality)
+    })
   })
 }
 
 const reruns_per_factory = slots.Limit { name: "reruns", max_per_key: 2 }
+
+// Does the work as one of the factory's reruns, or fails if it has no more to spare.
+fn as_rerun(factory: Str, work: fn() fails error.Error) {
+  if slots.try_run(reruns_per_factory, factory, work) is none {
+    fail error.new(429, "The factory already has two reruns going.", code: "too_many_reruns")
+  }
+}
 
 data Wanted is http.Query {
   clearance: Count,
@@ -117,7 +126,7 @@ fn rerun(
   line = access.line(database.state(), caller.id, id, :read)
   period = Period(wanted.from, wanted.to)
   plan = Plan { clearance: wanted.clearance, one_in: wanted.one_in, watch_run: wanted.watch_run }
-  ran = slots.try_run(reruns_per_factory, line.factory, () => {
+  as_rerun(line.factory, () => {
     (first, last) = span_of(request, id, line, period) else return
     var progress = Rerun(first, plan)
     while progress.run.next <= last {
@@ -126,10 +135,6 @@ fn rerun(
       add(rerun_batch(edit progress, units, period))
     }
   })
-
-  if ran is none {
-    fail error.new(429, "The factory already has two reruns going.", code: "too_many_reruns")
-  }
 }
 
 fn compare(caller: SignedIn<Text>, request: Request, id: Str, wanted: Wanted) -> Comparison {
@@ -175,4 +180,32 @@ fn write_row(edit sheet: csv.Writer, row: Row) {
     production.advice_for(row.outcome.is_selected).name,
     row.outcome.switch?.name else "",
   ])
+}
+
+// Like a rerun, this covers the period's units that had been replayed when it began. Their order
+// doesn't matter here, so one pass is enough.
+fn report_quality(
+  caller: SignedIn<Text>,
+  request: Request,
+  id: Str,
+  wanted: WantedPeriod,
+) -> Report {
+  at_start = access.line(database.state(), caller.id, id, :read)
+  period = Period(wanted.from, wanted.to)
+  var evidence = Evidence()
+  as_rerun(at_start.factory, () => {
+    downloads.read_batches(
+      caller,
+      request,
+      id,
+      state => period.units(state, id),
+      (_, units) => {
+        for ((_, position), unit) in units {
+          if at_start.has_replayed(position) { evidence.add(unit) }
+        }
+      },
+    )
+  })
+
+  evidence.report()
 }

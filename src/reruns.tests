@@ -143,6 +143,8 @@ test "a factory may have two reruns going, whatever other factories have" {
 
     expect busy.engineer.get("{other_line}/rerun?{query}").status() == 429
     expect small.engineer.get("{small.line}/rerun?{query}").status() == 200
+    expect busy.engineer.get("{other_line}/quality").status() == 429
+    expect small.engineer.get("{small.line}/quality").status() == 200
 
     // A reader who hangs up gives their place back.
     close("first")

@@ -1,0 +1,121 @@
+import tasks
+import server/scenarios { move_clock, wait }
+import ./downloads { batch_size }
+import ./helpers { Plant, columns, give_role, plan, post_results, post_units, sign_up, with_server }
+
+with scenarios
+
+expect rate(1, 2_000_000) == 1 and rate(1, 2_000_001) == 0 and rate(5, 2_000_000) == 3
+expect rate(Int.max_value(), Int.max_value()) == million
+
+// Lets the replay catch up, and returns the report's six figures.
+fn report_of(plant: Plant, query: Str = "") -> Text {
+  wait(1s)
+  reply = plant.engineer.get("{plant.line}/quality?{query}")
+  ["units", "selected", "defects_found", "estimated_missed", "defect_ppm", "outgoing_ppm"]
+    .map(name => reply.json_at(name))
+    .join(" ")
+}
+
+fn serials(count: Int) -> List<Text> { List.filled_by(count, i => "u{i + 1}") }
+
+test "a report estimates from the selected units alone, each by its own plan" {
+  with_server(() => {
+    plant = Plant("ann", plan(1, 4, 1))
+    expect report_of(plant) == "0 0 0 0 null null"
+
+    _ = post_units(plant.station, serials(7))
+    _ = post_results(plant.station, [("u1", true), ("u4", false)])
+    expect report_of(plant) == "6 2 1 3 666667 500000"
+
+    _ = post_results(plant.station, [("u7", true)])
+    expect report_of(plant) == "7 3 1 3 571429 428571"
+
+    expect post_results(plant.station, [("u2", false), ("u3", false)]).status() == 204
+    expect report_of(plant) == "7 3 1 3 571429 428571"
+
+    _ = plant.engineer.put("{plant.line}/plan", plan(1, 2, 1))
+    plant.produce("x", first: 8)
+    expect report_of(plant) == "8 4 2 3 625000 375000"
+
+    times = columns(plant.engineer.get("{plant.line}/decisions.csv"), ["posted_at"])
+    expect report_of(plant, "from={times[7]}") == "1 1 1 0 1000000 0"
+    expect report_of(plant, "to={times[7]}") == "7 3 1 3 571429 428571"
+  })
+}
+
+test "no more defects are estimated to be missed than there are passed units" {
+  with_server(() => {
+    plant = Plant("ann", plan(1, 4, 1))
+    _ = post_units(plant.station, serials(9))
+    _ = post_results(plant.station, [
+      ("u1", true),
+      ("u4", false),
+      ("u7", false),
+      ("u8", false),
+      ("u9", true),
+    ])
+    expect report_of(plant) == "9 5 3 4 777778 444444"
+  })
+}
+
+test "a report needs a role in the factory and a valid period" {
+  with_server(() => {
+    (plant, bo) = (Plant("ann"), sign_up("bo"))
+    path = "{plant.line}/quality"
+    expect bo.get(path).status() == 404
+
+    _ = give_role(plant.engineer, plant.factory, "bo", "auditor")
+    expect bo.get(path).status() == 200
+    expect bo.get("{path}?from=yesterday").status() == 400
+    expect bo.get("{path}?from=2027-01-02T00:00:00Z&to=2027-01-01T00:00:00Z").status() == 400
+  })
+}
+
+test "a report covers the units that a rerun would, even if the clock was set back" {
+  set_time_limit(120s)
+  with_server(() => {
+    plant = Plant("ann", plan(2, 3, 2))
+    start = Moment.from_ms(scenarios.checkpoint().at)
+    pattern = ".......x.x...xx....x"
+    plant.produce(pattern.repeat(45))
+    move_clock(48h)
+    plant.produce(pattern, first: 901)
+    move_clock(-24h)
+    plant.produce(pattern.repeat(10), first: 921)
+    _ = post_units(plant.station, List.filled_by(20, i => "uninspected {i}"))
+    wait(1s)
+    expect batch_size < plant.status().int_at("replayed") < plant.status().int_at("posted")
+
+    for period in ["", "from={start + 12h}", "to={start + 36h}", "from={start + 36h}"] {
+      report = plant.engineer.get("{plant.line}/quality?{period}")
+      rerun = plant.engineer.get("{plant.line}/rerun?clearance=1&one_in=1&watch_run=1&{period}")
+      expect report.int_at("units") == rerun.int_at("units")
+      expect report.int_at("selected") == rerun.int_at("recorded.selected")
+      expect report.int_at("defects_found") == rerun.int_at("recorded.defects_found")
+    }
+  })
+}
+
+test "a report that overlaps the replay has no holes" {
+  set_time_limit(120s)
+  with_server(() => {
+    // By time, unit 1 is in the period's first batch and unit 2 is in its second. Only unit 1 is a
+    // defect, so a report that has any units has to have found it.
+    plant = Plant("ann")
+    _ = post_units(plant.station, ["u1"])
+    move_clock(48h)
+    plant.produce(".", first: 2)
+    move_clock(-24h)
+    plant.produce(".".repeat(batch_size), first: 3)
+
+    (report, _) = simulate(
+      only: [],
+      () => tasks.all(
+        () => plant.engineer.get("{plant.line}/quality"),
+        () => post_results(plant.station, [("u1", false)]),
+      ),
+    )
+    expect report.int_at("defects_found") == min(report.int_at("units"), 1)
+  })
+}

@@ -60,6 +60,8 @@ None.
 - A rerun of more than some 30 million units gets a 500 or a 504.
 - A quality report caps `estimated_missed` once, for its whole period. So the reports of two periods
   may add up to less than the report of both.
+- Forecasts count whole blocks, as the standard figures do, but a second defect ends its block early.
+  So a line that often reverts inspects somewhat more than is forecast, and lets fewer defects through.
 - Without `serials=exact`, a sheet puts a `'` before a serial that has a digit or looks like a formula.
   Only a plain number of up to 11 digits goes without. Excel shows the mark.
 - Every sheet is UTF-8 and begins with a byte-order mark, even with `serials=exact`.

@@ -4,9 +4,10 @@ import server/http { Created, Reply, Request, Response, SignedIn }
 import server/saved_state { Tx }
 import server/verbs { Verbs }
 import ./access
+import ./forecast { Ppm }
 import ./paging { Page }
 import ./production { Line, Name }
-import ./sampling { Plan, Seed }
+import ./sampling { Count, Plan, Seed }
 import ./state { database, PlanChange, State }
 
 pub fn add_routes(edit router: http.Router<Text>) {
@@ -15,6 +16,7 @@ pub fn add_routes(edit router: http.Router<Text>) {
   router.read("GET /lines/:id", show)
   router.write("PUT /lines/:id/plan", set_plan)
   router.read("GET /lines/:id/plans", list_plans)
+  router.read("GET /lines/:id/forecast", show_forecast)
 }
 
 data LineView {
@@ -23,6 +25,7 @@ data LineView {
   seed: Int,
   plan: Plan,
   plan_number: Int,
+  aoql_ppm: Ppm,
   mode: Text,
   posted: Int,
   replayed: Int,
@@ -38,6 +41,7 @@ fn view(id: Str, line: Line) -> LineView {
     seed: line.seed(),
     plan: line.plan.settings,
     plan_number: line.plan.number,
+    aoql_ppm: forecast.aoql_ppm(line.plan.settings),
     mode: line.progress.run_under(line.plan).mode.name,
     posted: line.next_position - 1,
     replayed: line.progress.run.next - 1,
@@ -113,4 +117,24 @@ fn list_plans(
       PlanView { number, plan: settings, first_position: first, set_at, set_by }
     }))
   })
+}
+
+data WantedForecast is http.Query {
+  clearance: Count,
+  one_in: Count,
+  watch_run: Count,
+  defect_ppm: Ppm,
+}
+
+data Forecast is Json { inspected_ppm: Ppm, outgoing_ppm: Ppm, aoql_ppm: Ppm }
+
+fn show_forecast(caller: SignedIn<Text>, id: Str, wanted: WantedForecast) -> Forecast {
+  _ = access.line(database.state(), caller.id, id, :read)
+  WantedForecast { clearance, one_in, watch_run, defect_ppm } = wanted
+  plan = Plan { clearance, one_in, watch_run }
+  Forecast {
+    inspected_ppm: forecast.inspected_ppm(plan, defect_ppm),
+    outgoing_ppm: forecast.outgoing_ppm(plan, defect_ppm),
+    aoql_ppm: forecast.aoql_ppm(plan),
+  }
 }

@@ -1,5 +1,5 @@
 import server/scenarios
-import ./helpers { add_factory, add_line, give_role, plan, sign_up, with_server }
+import ./helpers { Plant, add_factory, add_line, give_role, plan, sign_up, with_server }
 
 with scenarios
 
@@ -49,5 +49,28 @@ test "each line gets a seed of its own, and lines are listed in pages" {
     second = ann.get("{lines}?limit=1&cursor={first.text_at("next")}")
     expect first.int_at("items.0.seed") != second.int_at("items.0.seed")
     expect second.json_at("next") == "null"
+  })
+}
+
+fn forecast_path(line: Str, clearance: Int, one_in: Int, watch_run: Int) -> Text {
+  "{line}/forecast?clearance={clearance}&one_in={one_in}&watch_run={watch_run}"
+}
+
+test "a line shows its plan's AOQL, and forecasts what any other would do" {
+  with_server(() => {
+    (plant, bo) = (Plant("ann", plan(50, 10, 50)), sign_up("bo"))
+    expect plant.status().int_at("aoql_ppm") == 28_593
+
+    path = forecast_path(plant.line, 50, 5, 50)
+    expect bo.get("{path}&defect_ppm=20000").status() == 404
+
+    _ = give_role(plant.engineer, plant.factory, "bo", "auditor")
+    expect bo.get("{path}&defect_ppm=20000").body
+      == `{"inspected_ppm":295606,"outgoing_ppm":14088,"aoql_ppm":19714}`
+    for bad in ["", "&defect_ppm=", "&defect_ppm=-1", "&defect_ppm=1000001"] {
+      expect bo.get("{path}{bad}").status() == 400
+    }
+
+    expect bo.get("{forecast_path(plant.line, 50, 0, 50)}&defect_ppm=0").status() == 400
   })
 }

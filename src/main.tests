@@ -53,7 +53,7 @@ test "another factory can't tell that a line exists, even given its id" {
     })
 
     try_removing_engineer(outsiders, ann)
-    worlds.also_get(reruns_of("/lines/{created.text_at("id")}"))
+    worlds.also_get(trials_of("/lines/{created.text_at("id")}"))
   })
 }
 
@@ -69,7 +69,7 @@ test "another factory can't tell what a line has made, or how it turned out" {
     })
 
     try_removing_engineer(outsiders, ann)
-    worlds.also_get(reruns_of(ann.line) + reruns_of(bo.line) + ["/station/units?serial=u2"])
+    worlds.also_get(trials_of(ann.line) + trials_of(bo.line) + ["/station/units?serial=u2"])
   })
 }
 
@@ -80,6 +80,7 @@ fn try_removing_engineer(outsiders: [TestClient], plant: Plant) {
   for outsider in outsiders { _ = outsider.delete("{people}/{engineer_id}") }
 }
 
-fn reruns_of(line: Str) -> List<Text> {
-  ["rerun", "rerun.csv"].map(route => "{line}/{route}?clearance=1&one_in=1&watch_run=1")
+fn trials_of(line: Str) -> List<Text> {
+  settings = "clearance=1&one_in=1&watch_run=1"
+  ["rerun?", "rerun.csv?", "forecast?defect_ppm=1&"].map(route => "{line}/{route}{settings}")
 }

@@ -1,11 +1,7 @@
 // Estimates the quality of what a line made and let through, from the units that it selected.
 import json { Json }
+import ./forecast { million, Ppm }
 import ./production { Unit }
-
-pub const million = 1_000_000
-
-// A rate, in parts per million.
-pub type Ppm = Int where 0 <= it <= million
 
 // What some replayed units add up to. `implied_missed` is the estimate before it's capped.
 pub type Evidence {

@@ -7,6 +7,9 @@ pub const million = 1_000_000
 // A rate, in parts per million.
 pub type Ppm = Int where 0 <= it <= million
 
+// The greatest AOQL that a line's plan may have.
+pub type Limit = Int where 1 <= it <= million
+
 // Returns the share of units that go uninspected at the defect rate p.
 //
 // With q = 1 - p, full inspection lasts u = (1 - q^i) / (p q^i) units on average, and sampling
@@ -57,3 +60,5 @@ pub fn aoql_ppm(plan: Plan) -> Ppm {
 
   to_ppm((outgoing(plan, (low + high) / 2.0) * F64(million)).ceil())
 }
+
+pub fn meets(plan: Plan, limit: Limit) -> Bool { aoql_ppm(plan) <= limit }

@@ -32,6 +32,11 @@ pub fn plan(clearance: Int, one_in: Int, watch_run: Int) -> Text {
     .finish()
 }
 
+// None lifts the limit.
+pub fn put_limit(engineer: TestClient, line: Str, ppm: Int?) -> Reply {
+  engineer.put("{line}/quality_limit", "\{\"limit_ppm\":{json.encode(ppm)}\}")
+}
+
 // Returns the new line's path.
 pub fn add_line(engineer: TestClient, factory: Str, settings: Str, name: Str = "Press") -> Text {
   body = "\{\"name\":{json.quote(name)},\"seed\":7,\"plan\":{settings}\}"

@@ -1,14 +1,15 @@
-// The routes for a factory's lines and their plans.
+// The routes for a factory's lines, their plans and their quality limits.
+import error
 import json { Json }
 import server/http { Created, Reply, Request, Response, SignedIn }
 import server/saved_state { Tx }
 import server/verbs { Verbs }
 import ./access
-import ./forecast { Ppm }
+import ./forecast { Limit, Ppm }
 import ./paging { Page }
-import ./production { Line, Name }
+import ./production { Line, Name, OverLimit }
 import ./sampling { Count, Plan, Seed }
-import ./state { database, PlanChange, State }
+import ./state { database, LimitChange, PlanChange, State }
 
 pub fn add_routes(edit router: http.Router<Text>) {
   router.write("POST /factories/:factory/lines", create)
@@ -17,6 +18,8 @@ pub fn add_routes(edit router: http.Router<Text>) {
   router.write("PUT /lines/:id/plan", set_plan)
   router.read("GET /lines/:id/plans", list_plans)
   router.read("GET /lines/:id/forecast", show_forecast)
+  router.write("PUT /lines/:id/quality_limit", set_limit)
+  router.read("GET /lines/:id/quality_limits", list_limits)
 }
 
 data LineView {
@@ -26,6 +29,7 @@ data LineView {
   plan: Plan,
   plan_number: Int,
   aoql_ppm: Ppm,
+  limit_ppm: Limit?,
   mode: Text,
   posted: Int,
   replayed: Int,
@@ -42,6 +46,7 @@ fn view(id: Str, line: Line) -> LineView {
     plan: line.plan.settings,
     plan_number: line.plan.number,
     aoql_ppm: forecast.aoql_ppm(line.plan.settings),
+    limit_ppm: line.limit.ppm,
     mode: line.progress.run_under(line.plan).mode.name,
     posted: line.next_position - 1,
     replayed: line.progress.run.next - 1,
@@ -89,10 +94,18 @@ fn show(caller: SignedIn<Text>, request: Request, id: Str) -> LineView {
   database.read(request, state => view(id, access.line(state, caller.id, id, :read)))
 }
 
+fn refused(over: OverLimit) -> error.Error {
+  error.conflict(
+    "The plan's AOQL is {over.aoql_ppm} ppm, which is over the limit of {over.limit_ppm} ppm.",
+    code: "over_limit",
+  )
+}
+
 fn set_plan(caller: SignedIn<Text>, request: Request, id: Str, settings: Plan) -> Response {
   database.write(request, caller, (state, tx) => {
     var line = access.line(state, tx.user_id, id, :manage)
-    if line.set_plan(settings) {
+    is_new = line.set_plan(settings) catch over { fail refused(over) }
+    if is_new {
       state.lines.put(id, line)
       record_plan(edit state, tx, id, line)
     }
@@ -137,4 +150,45 @@ fn show_forecast(caller: SignedIn<Text>, id: Str, wanted: WantedForecast) -> For
     outgoing_ppm: forecast.outgoing_ppm(plan, defect_ppm),
     aoql_ppm: forecast.aoql_ppm(plan),
   }
+}
+
+// The field has to be sent, and null lifts the limit.
+data NewLimit is Json { limit_ppm: Limit?? }
+
+fn set_limit(caller: SignedIn<Text>, request: Request, id: Str, new: NewLimit) -> Response {
+  ppm = error.check_field("limit_ppm", new.limit_ppm, "is needed")
+  database.write(request, caller, (state, tx) => {
+    var line = access.line(state, tx.user_id, id, :manage)
+    is_new = line.set_limit(ppm) catch over { fail refused(over) }
+    if is_new {
+      state.lines.put(id, line)
+      state.limits.insert((id, line.limit.number), LimitChange {
+        ppm,
+        first: line.next_position,
+        set_at: tx.now,
+        set_by: tx.user_id,
+      })
+    }
+
+    http.json_of(200, view(id, line))
+  })
+}
+
+data LimitView { limit_ppm: Limit?, first_position: Int, set_at: Moment, set_by: Text }
+LimitView is Json { writes_null = true }
+
+fn list_limits(
+  caller: SignedIn<Text>,
+  request: Request,
+  id: Str,
+  wanted: paging.Wanted,
+) -> Page<LimitView> {
+  database.read(request, state => {
+    _ = access.line(state, caller.id, id, :read)
+    changes = state.limits.all().under(id)
+    paging.reply(changes.page(wanted.cursor, wanted.limit, (_, change) => {
+      LimitChange { ppm, first, set_at, set_by } = change
+      LimitView { limit_ppm: ppm, first_position: first, set_at, set_by }
+    }))
+  })
 }

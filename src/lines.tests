@@ -1,5 +1,8 @@
-import server/scenarios
-import ./helpers { Plant, add_factory, add_line, give_role, plan, sign_up, with_server }
+import tasks
+import server/scenarios { kill, start }
+import ./helpers {
+  Plant, add_factory, add_line, give_role, plan, post_units, put_limit, sign_up, with_server,
+}
 
 with scenarios
 
@@ -72,5 +75,120 @@ test "a line shows its plan's AOQL, and forecasts what any other would do" {
     }
 
     expect bo.get("{forecast_path(plant.line, 50, 0, 50)}&defect_ppm=0").status() == 400
+  })
+}
+
+fn expect_over_limit(reply: scenarios.Reply, aoql_ppm: Int, limit_ppm: Int) {
+  expect reply.status() == 409 and reply.contains("over_limit")
+  expect reply.contains("AOQL is {aoql_ppm} ppm") and reply.contains("limit of {limit_ppm} ppm")
+}
+
+test "a limit and a plan are each refused unless the plan meets the limit" {
+  with_server(() => {
+    plant = Plant("ann", plan(50, 10, 50))
+    (ann, line) = (plant.engineer, plant.line)
+    expect_over_limit(put_limit(ann, line, 28_592), 28_593, 28_592)
+    expect plant.status().json_at("limit_ppm") == "null"
+    expect ann.get("{line}/quality_limits").int_at("items.size") == 0
+
+    limited = put_limit(ann, line, 28_593)
+    expect limited.int_at("limit_ppm") == 28_593 and limited.body == plant.status().body
+    expect ann.put("{line}/plan", plan(50, 5, 50)).status() == 200
+    expect put_limit(ann, line, 20_000).status() == 200
+
+    before = plant.status().body
+    expect_over_limit(ann.put("{line}/plan", plan(73, 10, 50)), 20_151, 20_000)
+    expect plant.status().body == before and ann.get("{line}/plans").int_at("items.size") == 2
+    expect ann.put("{line}/plan", plan(74, 10, 50)).int_at("aoql_ppm") == 19_902
+
+    expect put_limit(ann, line, none).json_at("limit_ppm") == "null"
+    expect ann.put("{line}/plan", plan(73, 10, 50)).status() == 200
+  })
+}
+
+test "each change of limit is kept, and none changes a decision" {
+  with_server(() => {
+    plant = Plant("ann", plan(1, 4, 1))
+    (ann, bo, line) = (plant.engineer, sign_up("bo"), plant.line)
+    ann_id = ann.get("{plant.factory}/people").text_at("items.0.id")
+    bo_id = give_role(ann, plant.factory, "bo", "engineer").text_at("id")
+    plant.produce(".")
+    expect put_limit(ann, line, none).status() == 200
+    for engineer in [ann, bo] {
+      limited = put_limit(engineer, line, 500_000)
+      expect limited.text_at("mode") == "sampling" and limited.int_at("plan_number") == 1
+    }
+
+    posted = post_units(plant.station, ["u2", "u3", "u4", "u5"])
+    expect List.filled_by(4, i => posted.text_at("units.{i}.decision")).join(" ")
+      == "pass pass pull pass"
+    expect put_limit(bo, line, none).text_at("mode") == "sampling"
+
+    kill()
+    start([])
+    first = ann.get("{line}/quality_limits?limit=1")
+    second = ann.get("{line}/quality_limits?limit=1&cursor={first.text_at("next")}")
+    expect second.json_at("next") == "null"
+    for (page, ppm, position, set_by) in [
+      (first, "500000", 2, ann_id),
+      (second, "null", 6, bo_id),
+    ] {
+      expect page.json_at("items.0.limit_ppm") == ppm
+      expect page.int_at("items.0.first_position") == position
+      expect page.text_at("items.0.set_by") == set_by
+    }
+
+    expect first.text_at("items.0.set_at").starts_with("2027-03-01T09:")
+  })
+}
+
+test "only an engineer sets a limit, which has to be given, and binds no rerun" {
+  with_server(() => {
+    (plant, bo) = (Plant("ann", plan(1, 1, 1)), sign_up("bo"))
+    (ann, line) = (plant.engineer, plant.line)
+    for ppm in [1_000_000, 1] { expect put_limit(ann, line, ppm).status() == 200 }
+    expect ann.get("{line}/rerun?clearance=50&one_in=10&watch_run=50").status() == 200
+
+    expect ann.put("{line}/quality_limit", `{}`).status() == 400
+    for bad in [0, 1_000_001] { expect put_limit(ann, line, bad).status() == 400 }
+
+    expect put_limit(bo, line, 2).status() == 404
+    expect bo.get("{line}/quality_limits").status() == 404
+
+    _ = give_role(ann, plant.factory, "bo", "auditor")
+    for ppm in [some(1), some(2), none] { expect put_limit(bo, line, ppm).status() == 403 }
+    expect bo.get("{line}/quality_limits").int_at("items.size") == 2
+    expect plant.status().int_at("limit_ppm") == 1
+  })
+}
+
+test "when a looser plan and a tighter limit are set at once, just one is accepted" {
+  with_server(() => {
+    (plant, bo) = (Plant("ann", plan(50, 5, 50)), sign_up("bo"))
+    _ = give_role(plant.engineer, plant.factory, "bo", "engineer")
+    statuses = simulate(
+      only: [],
+      () => tasks.all(
+        () => plant.engineer.put("{plant.line}/plan", plan(50, 10, 50)).status(),
+        () => put_limit(bo, plant.line, 20_000).status(),
+      ),
+    )
+
+    shown = (plant.status().int_at("aoql_ppm"), plant.status().json_at("limit_ppm"))
+    expect (statuses == (200, 409) and shown == (28_593, "null"))
+      or (statuses == (409, 200) and shown == (19_714, "20000"))
+  })
+}
+
+test "whatever fails, a limit and its record are saved together" {
+  set_time_limit(120s)
+  with_server(() => {
+    plant = Plant("ann")
+    reply = simulate(() => put_limit(plant.engineer, plant.line, 500_000))
+
+    is_set = plant.status().json_at("limit_ppm") == "500000"
+    expect is_set or reply.end is not :status(200)
+    changes = plant.engineer.get("{plant.line}/quality_limits").int_at("items.size")
+    expect changes == if is_set { 1 } else { 0 }
   })
 }

@@ -4,8 +4,8 @@ import server/request_search
 import server/scenarios { TestClient, anonymous }
 import server/two_worlds
 import ./helpers {
-  Plant, add_factory, add_line, add_station, give_role, plan, post_results, post_units, sign_up,
-  with_server,
+  Plant, add_factory, add_line, add_station, give_role, plan, post_results, post_units, put_limit,
+  sign_up, with_server,
 }
 
 with scenarios
@@ -17,6 +17,7 @@ fn set_up_customer(name: Str) -> Customer {
   spare_id = give_role(engineer, factory, "{name}-spare", "engineer").text_at("id")
   line = add_line(engineer, factory, plan(3, 2, 2), "{name} press")
   _ = engineer.put("{line}/plan", plan(1, 2, 2))
+  _ = put_limit(engineer, line, 400_000)
   station = add_station(engineer, line, "{name}-gauge")
   _ = post_units(station, List.filled_by(8, i => "{name} unit {i}"))
   _ = post_results(station, List.filled_by(6, i => ("{name} unit {i}", i == 0)))
@@ -65,6 +66,7 @@ test "another factory can't tell what a line has made, or how it turned out" {
     bo.produce(".")
     _ = worlds.secretly(owner: ann.engineer, outsiders: outsiders, () => {
       ann.produce(".xx")
+      _ = put_limit(ann.engineer, ann.line, 400_000)
       ann.engineer.put("{ann.line}/plan", plan(2, 3, 4))
     })
 

@@ -1,4 +1,5 @@
 // A production line, its plans and its units. Nothing here knows about the store or about HTTP.
+import ./forecast { Limit }
 import ./sampling { Plan, Reason, Run, Seed }
 
 // What people call a factory, a line or a station.
@@ -10,6 +11,9 @@ pub type Position = Int where it >= 1
 // A line's plans are numbered from 1. Each covers the units from `first` until the next plan's.
 pub data PlanVersion { number: Int, settings: Plan, first: Position }
 
+// A line's changes of limit are numbered from 1, so 0 is for a line that has never had one.
+pub data LimitVersion { number: Int = 0, ppm: Limit? = none }
+
 pub data Line {
   factory: Text,
   name: Name,
@@ -18,6 +22,7 @@ pub data Line {
   progress: Progress,
   needs_replay: Bool = false,   // whether the replay may be able to get further
   waiting_for: Serial? = none,  // the selected unit whose missing result stopped the replay
+  limit: LimitVersion = LimitVersion {},
 }
 
 pub fn Line.new(factory: Str, name: Name, seed: Seed, settings: Plan) -> Line {
@@ -30,10 +35,27 @@ pub fn Line.seed(self) -> Seed { @progress.run.seed }
 
 pub fn Line.has_replayed(self, position: Int) -> Bool { position < @progress.run.next }
 
+pub data OverLimit { aoql_ppm: Int, limit_ppm: Limit }
+
+fn check_limit(settings: Plan, limit: Limit?) {
+  if limit is some(limit_ppm) and not forecast.meets(settings, limit_ppm) {
+    fail OverLimit { aoql_ppm: forecast.aoql_ppm(settings), limit_ppm }
+  }
+}
+
 // Returns false if the line already has these settings, so that a retry doesn't start it again.
 pub fn Line.set_plan(edit self, settings: Plan) -> Bool {
   if settings == @plan.settings { return false }
+  check_limit(settings, @limit.ppm)
   @plan = PlanVersion { number: @plan.number + 1, settings, first: @next_position }
+  true
+}
+
+// None lifts the limit. Returns false if the line already has this one.
+pub fn Line.set_limit(edit self, ppm: Limit?) -> Bool {
+  if ppm == @limit.ppm { return false }
+  check_limit(@plan.settings, ppm)
+  @limit = LimitVersion { number: @limit.number + 1, ppm }
   true
 }
 

@@ -3,7 +3,8 @@ part proofs/record
 
 import server/saved_state { Tx }
 import server/store
-import ./production { Line, Name, PlanVersion, Position, Unit }
+import ./forecast { Limit }
+import ./production { LimitVersion, Line, Name, PlanVersion, Position, Unit }
 import ./sampling { Plan, Run }
 
 // `number` identifies the factory when the server shares out its background work.
@@ -44,6 +45,9 @@ pub LineIndexes is store.Indexes<Text, Line> {
 
 pub data PlanChange { settings: Plan, first: Position, set_at: Moment, set_by: Text }
 
+// `first` is the position of the next unit that was to be posted.
+pub data LimitChange { ppm: Limit?, first: Position, set_at: Moment, set_by: Text }
+
 pub type UnitKey = (Text, Int)  // the line's id, and the unit's position
 
 pub data UnitIndexes {
@@ -76,6 +80,9 @@ pub type State {
 
   // by line and plan number
   pub plans: store.Table<(Text, Int), PlanChange, store.OnDisk> = store.Table(),
+
+  // by line and the change's number
+  pub limits: store.Table<(Text, Int), LimitChange, store.OnDisk> = store.Table(),
 
   pub units: store.Table<UnitKey, Unit, store.OnDisk, UnitIndexes> = store.Table(),
 }
@@ -113,7 +120,7 @@ pub State is saved_state.Stored {
   // job.
   fn rules(before: State, after: State, edit tx: Tx) {
     // A new table won't compile until it's listed here.
-    State { factories, roles: _, lines: _, key_factories: _, plans, units: _ } = after
+    State { factories, roles: _, lines: _, key_factories: _, plans, limits, units: _ } = after
 
     factories_stay = tx.keeps_rule(
       "a factory is never changed or removed",
@@ -139,6 +146,19 @@ pub State is saved_state.Stored {
     plans_stay =
       tx.keeps_rule("past plans never change", plans.all_old_rows(before.plans, _ => false))
     proved require plans_stay
+
+    limits_are_by_engineers = tx.keeps_rule(
+      "only an engineer sets a limit, and it's recorded",
+      may_set_limits(before, after, tx.user_id),
+    )
+    proved require limits_are_by_engineers
+
+    limits_stay =
+      tx.keeps_rule("past limits never change", limits.all_old_rows(before.limits, _ => false))
+    proved require limits_stay
+
+    limits_are_met = tx.keeps_rule("a line's plan meets its limit", meets_limits(before, after))
+    proved require limits_are_met
 
     units_stay = keeps_units(before, after)
     tx.guard_rule("what's on record about a unit never changes", units_stay)
@@ -203,6 +223,29 @@ fn may_set_plans(before: State, after: State, user: Str) -> Bool {
       and record.set_by == user
       and record.settings == line.plan.settings
       and record.first == line.plan.first
+  })
+}
+
+fn may_set_limits(before: State, after: State, user: Str) -> Bool {
+  after.lines.all_changes(before.lines, (id, was, changed) => {
+    line = changed else return true
+    if line.limit == (was?.limit else LimitVersion {}) { return true }
+    record = after.limits.get((id, line.limit.number)) else return false
+    before.is_engineer(user, line.factory)
+      and not before.limits.has((id, line.limit.number))
+      and record.set_by == user
+      and record.ppm == line.limit.ppm
+      and record.first == line.next_position
+  })
+}
+
+// Every post and turn changes its line, so the AOQL is only worked out for a new plan or limit.
+fn meets_limits(before: State, after: State) -> Bool {
+  after.lines.all_changes(before.lines, (_, was, changed) => {
+    line = changed else return true
+    limit = line.limit.ppm else return true
+    (was?.plan == some(line.plan) and was?.limit == some(line.limit))
+      or forecast.aoql_ppm(line.plan.settings) <= limit
   })
 }
 

@@ -54,7 +54,10 @@ fn sample_state() -> State {
 
 // Returns the rule that stops `user_id` from making this edit to the sample state, or "".
 fn broken_rule(user_id: Str, make_edit: fn(edit State)) -> Text {
-  before = sample_state()
+  broken_from(sample_state(), user_id, make_edit)
+}
+
+fn broken_from(before: State, user_id: Str, make_edit: fn(edit State)) -> Text {
   var after = copy before, tx = saved_state.fake_tx(user_id, Moment.epoch())
   make_edit(edit after)
   saved_state.run_rules(before, after, edit tx)
@@ -99,7 +102,9 @@ test "a line keeps its factory and its seed" {
 }
 
 fn change_plan(edit state: State) {
-  _ = state.lines.update("press", line => _ = line.set_plan(Plan { ..sample_plan, one_in: 9 }))
+  _ = state.lines.update("press", line => {
+    _ = line.set_plan(Plan { ..sample_plan, one_in: 9 }) catch _ { panic("the line has no limit") }
+  })
 }
 
 test "only an engineer sets a plan, it's recorded, and the record stays" {
@@ -125,6 +130,64 @@ test "a plan's record has its settings, its first unit and who set it" {
   expect not may_record_plan(record => record.settings = sample_plan)
   expect not may_record_plan(record => record.first = 1)
   expect not may_record_plan(record => record.set_by = "bo")
+}
+
+// Gives the line a limit and records it, whether or not its plan meets it.
+fn change_limit(edit state: State, ppm: Limit?, set_by: Str = "ann") {
+  number = state.line("press").limit.number + 1
+  _ = state.lines.update("press", line => line.limit = LimitVersion { number, ppm })
+  state.limits.put(("press", number), LimitChange { ppm, first: 4, set_at: Moment.epoch(), set_by })
+}
+
+fn recording_limit(make_edit: fn(edit LimitChange)) -> Text {
+  broken_rule("ann", state => {
+    change_limit(edit state, 900_000)
+    _ = state.limits.update(("press", 1), make_edit)
+  })
+}
+
+test "only an engineer sets a limit, and it's recorded" {
+  rule = "only an engineer sets a limit, and it's recorded"
+  user = each("audrey", "key:gauge", "")
+  expect broken_rule(user, state => change_limit(edit state, 900_000, set_by: user)) == rule
+  expect editing_line("ann", line => line.limit.ppm = 900_000) == rule
+
+  expect recording_limit(_ => {}) == ""
+  expect recording_limit(record => record.ppm = none) == rule
+  expect recording_limit(record => record.first = 1) == rule
+  expect recording_limit(record => record.set_by = "bo") == rule
+}
+
+// The same as `broken_rule`, for Ann's edit once the line has the lowest limit that its plan meets.
+fn broken_under_limit(make_edit: fn(edit State)) -> Text {
+  var before = sample_state()
+  change_limit(edit before, forecast.aoql_ppm(sample_plan))
+  broken_from(before, "ann", make_edit)
+}
+
+test "past limits never change" {
+  rule = "past limits never change"
+  expect broken_under_limit(state => state.limits.remove(("press", 1))) == rule
+  expect broken_under_limit(state => {
+    _ = state.limits.update(("press", 1), record => record.set_by = "bo")
+  }) == rule
+}
+
+test "a line's plan meets its limit, whichever of them changes" {
+  rule = "a line's plan meets its limit"
+  aoql = forecast.aoql_ppm(sample_plan)
+  expect broken_rule("ann", state => change_limit(edit state, aoql)) == ""
+  expect broken_rule("ann", state => change_limit(edit state, aoql - 1)) == rule
+
+  (clearance, broken) = each((1, rule), (3, ""))
+  expect broken == broken_under_limit(state => {
+    settings = Plan { ..sample_plan, clearance }
+    _ = state.lines.update("press", line => {
+      line.plan = production.PlanVersion { number: 2, settings, first: 4 }
+    })
+
+    add_plan(edit state, "press")
+  })
 }
 
 test "a factory has at most 1,000 lines" {

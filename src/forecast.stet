@@ -1,6 +1,6 @@
 // What a plan would do in the long run, by the standard CSP-2 figures. They assume a steady defect
 // rate, and that each defect that's found is replaced by a good unit.
-import ./sampling { Plan }
+import ./sampling { Count, Plan }
 
 pub const million = 1_000_000
 
@@ -62,3 +62,23 @@ pub fn aoql_ppm(plan: Plan) -> Ppm {
 }
 
 pub fn meets(plan: Plan, limit: Limit) -> Bool { aoql_ppm(plan) <= limit }
+
+const max_count: Count = 1_000_000
+
+// Returns the smallest clearance that meets the limit with these other counts, or none if none
+// does. A longer clearance never raises the AOQL, so this can halve the range.
+pub fn least_clearance(one_in: Count, watch_run: Count, limit: Limit) -> Count? {
+  if not meets(Plan { clearance: max_count, one_in, watch_run }, limit) { return none }
+
+  var too_short = 0, enough: Count = max_count
+  while enough - too_short > 1 {
+    clearance = (too_short + enough) / 2
+    if meets(Plan { clearance, one_in, watch_run }, limit) {
+      enough = clearance
+    } else {
+      too_short = clearance
+    }
+  }
+
+  enough
+}

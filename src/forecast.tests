@@ -1,5 +1,5 @@
 import random
-import ./sampling { Count, Run }
+import ./sampling { Run }
 
 fn plan(clearance: Count, one_in: Count, watch_run: Count) -> Plan {
   Plan { clearance, one_in, watch_run }
@@ -82,6 +82,26 @@ test "plans of every size get the standard figures" {
 test "any plan gets the standard figures" (of: Plan, defect_ppm: Ppm) {
   expect_standard_figures(of, defect_ppm)
 }
+
+test "a longer clearance never raises the AOQL" (of: Plan, other: Count) {
+  for longer in [min(of.clearance + 1, max_count), max(of.clearance, other)] {
+    expect aoql_ppm(Plan { ..of, clearance: longer }) <= aoql_ppm(of)
+  }
+}
+
+test "the least clearance is the first that a search from 1 finds" {
+  (one_in, watch_run) = (each(1, 2, 10, million), each(1, 50, million))
+  aoqls: List<Int> = List.filled_by(300, i => aoql_ppm(plan(i + 1, one_in, watch_run)))
+  for aoql in aoqls {
+    limit = max(aoql, 1)
+    first = aoqls.find_where(other => other <= limit) else panic("one is its own limit")
+    expect least_clearance(one_in, watch_run, limit) == first + 1
+  }
+}
+
+// The longest clearance has an AOQL of 12 with these counts.
+expect least_clearance(million, million, 11) is none
+expect least_clearance(million, million, 12) is some(clearance) and clearance > 900_000
 
 // This checks that the figures describe the plan that lines really run. They count whole blocks,
 // but a second defect ends its block early, which saves half of its passed units on average.

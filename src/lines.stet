@@ -139,16 +139,22 @@ data WantedForecast is http.Query {
   defect_ppm: Ppm,
 }
 
-data Forecast is Json { inspected_ppm: Ppm, outgoing_ppm: Ppm, aoql_ppm: Ppm }
+data Forecast { inspected_ppm: Ppm, outgoing_ppm: Ppm, aoql_ppm: Ppm, least_clearance: Count? }
+Forecast is Json { writes_null = true }
 
 fn show_forecast(caller: SignedIn<Text>, id: Str, wanted: WantedForecast) -> Forecast {
-  _ = access.line(database.state(), caller.id, id, :read)
+  line = access.line(database.state(), caller.id, id, :read)
   WantedForecast { clearance, one_in, watch_run, defect_ppm } = wanted
   plan = Plan { clearance, one_in, watch_run }
   Forecast {
     inspected_ppm: forecast.inspected_ppm(plan, defect_ppm),
     outgoing_ppm: forecast.outgoing_ppm(plan, defect_ppm),
     aoql_ppm: forecast.aoql_ppm(plan),
+    least_clearance: if line.limit.ppm is some(limit) {
+      forecast.least_clearance(one_in, watch_run, limit)
+    } else {
+      none
+    },
   }
 }
 

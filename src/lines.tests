@@ -69,7 +69,7 @@ test "a line shows its plan's AOQL, and forecasts what any other would do" {
 
     _ = give_role(plant.engineer, plant.factory, "bo", "auditor")
     expect bo.get("{path}&defect_ppm=20000").body
-      == `{"inspected_ppm":295606,"outgoing_ppm":14088,"aoql_ppm":19714}`
+      == `{"inspected_ppm":295606,"outgoing_ppm":14088,"aoql_ppm":19714,"least_clearance":null}`
     for bad in ["", "&defect_ppm=", "&defect_ppm=-1", "&defect_ppm=1000001"] {
       expect bo.get("{path}{bad}").status() == 400
     }
@@ -103,6 +103,22 @@ test "a limit and a plan are each refused unless the plan meets the limit" {
 
     expect put_limit(ann, line, none).json_at("limit_ppm") == "null"
     expect ann.put("{line}/plan", plan(73, 10, 50)).status() == 200
+  })
+}
+
+test "a forecast gives the least clearance that meets the line's limit" {
+  with_server(() => {
+    plant = Plant("ann", plan(1, 1, 1))
+    for (limit, clearance, one_in, watch_run, least) in [
+      (20_000, 50, 10, 50, "74"),
+      (20_000, 1, 5, 50, "50"),
+      (1, 50, 10, 50, "null"),
+      (1, 9, 1, 9, "1"),
+    ] {
+      expect put_limit(plant.engineer, plant.line, limit).status() == 200
+      path = forecast_path(plant.line, clearance, one_in, watch_run)
+      expect plant.engineer.get("{path}&defect_ppm=20000").json_at("least_clearance") == least
+    }
   })
 }
 

@@ -68,10 +68,20 @@ const max_count: Count = 1_000_000
 // Returns the smallest clearance that meets the limit with these other counts, or none if none
 // does. A longer clearance never raises the AOQL, so this can halve the range.
 pub fn least_clearance(one_in: Count, watch_run: Count, limit: Limit) -> Count? {
+  claim (result is none) == (aoql_ppm(Plan { clearance: 1_000_000, one_in, watch_run }) > limit)
+  claim if result is some(clearance) {
+    aoql_ppm(Plan { clearance, one_in, watch_run }) <= limit
+      and (clearance == 1 or aoql_ppm(Plan { clearance: clearance - 1, one_in, watch_run }) > limit)
+  }
+
   if not meets(Plan { clearance: max_count, one_in, watch_run }, limit) { return none }
 
   var too_short = 0, enough: Count = max_count
   while enough - too_short > 1 {
+    invariant 0 <= too_short < enough
+    invariant meets(Plan { clearance: enough, one_in, watch_run }, limit)
+    invariant too_short == 0 or not meets(Plan { clearance: too_short, one_in, watch_run }, limit)
+
     clearance = (too_short + enough) / 2
     if meets(Plan { clearance, one_in, watch_run }, limit) {
       enough = clearance

@@ -24,6 +24,7 @@ pub fn add_unit(edit state: State, line_id: Str, serial: Serial, now: Moment) ->
 // Any unit may have a result, because a station can inspect one before its decision is known.
 pub fn add_result(edit state: State, line_id: Str, serial: Serial, inspection: Inspection) {
   claim if old state.is_valid() { state.is_valid() and state.adds_to(old state) }
+  claim state.has_settings_of(old state)
 
   (position, unit) = state.unit(line_id, serial) else fail Refusal.unknown_serial
   if unit.inspection is some(earlier) {

@@ -37,6 +37,10 @@ pub fn Line.has_replayed(self, position: Int) -> Bool { position < @progress.run
 
 pub data OverLimit { aoql_ppm: Int, limit_ppm: Limit }
 
+spec fn is_over(settings: Plan, limit: Limit?) -> Bool {
+  limit is some(ppm) and forecast.aoql_ppm(settings) returns _ and forecast.aoql_ppm(settings) > ppm
+}
+
 fn check_limit(settings: Plan, limit: Limit?) {
   if limit is some(limit_ppm) and not forecast.meets(settings, limit_ppm) {
     fail OverLimit { aoql_ppm: forecast.aoql_ppm(settings), limit_ppm }
@@ -45,6 +49,9 @@ fn check_limit(settings: Plan, limit: Limit?) {
 
 // Returns false if the line already has these settings, so that a retry doesn't start it again.
 pub fn Line.set_plan(edit self, settings: Plan) -> Bool {
+  claim fails == (settings != old @plan.settings and is_over(settings, old @limit.ppm))
+  claim if fails { self == old self } else { @plan.settings == settings and @limit == old @limit }
+
   if settings == @plan.settings { return false }
   check_limit(settings, @limit.ppm)
   @plan = PlanVersion { number: @plan.number + 1, settings, first: @next_position }
@@ -53,6 +60,12 @@ pub fn Line.set_plan(edit self, settings: Plan) -> Bool {
 
 // None lifts the limit. Returns false if the line already has this one.
 pub fn Line.set_limit(edit self, ppm: Limit?) -> Bool {
+  claim fails == (ppm != old @limit.ppm and is_over(old @plan.settings, ppm))
+  claim if fails { self == old self } else { @limit.ppm == ppm }
+
+  // So it changes no decision, and doesn't restart full inspection.
+  claim self == Line { ..old self, limit: @limit }
+
   if ppm == @limit.ppm { return false }
   check_limit(@plan.settings, ppm)
   @limit = LimitVersion { number: @limit.number + 1, ppm }

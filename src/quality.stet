@@ -15,8 +15,28 @@ pub type Evidence {
 
 pub fn Evidence.new() -> Evidence { Evidence {} }
 
+// What one replayed unit adds to a report, before the cap.
+pub spec data Contribution { selected: Int, defects_found: Int, implied_missed: Int }
+
+pub spec fn contribution(unit: Unit) -> Contribution {
+  is_selected = unit.decision?.is_selected == true
+  is_found = is_selected and unit.inspection?.conforms == false
+  is_sampled = unit.decision?.run.mode is some(:sampling | :watch)
+  Contribution {
+    selected: if is_selected { 1 } else { 0 },
+    defects_found: if is_found { 1 } else { 0 },
+    implied_missed: if is_found and is_sampled { unit.plan.settings.one_in - 1 } else { 0 },
+  }
+}
+
 // A passed unit's result is ignored, since people check the units that they suspect.
 pub fn Evidence.add(edit self, unit: Unit) {
+  spec added = contribution(unit)
+  claim @units == old @units + 1
+  claim @selected == old @selected + added.selected
+  claim @defects_found == old @defects_found + added.defects_found
+  claim @implied_missed == old @implied_missed + added.implied_missed
+
   decision = unit.decision else panic("only replayed units are evidence")
   @units += 1
   if not decision.is_selected { return }
@@ -41,7 +61,24 @@ pub data Report {
 
 pub Report is Json { writes_null = true }
 
+// Whether `ppm` is count / units to the nearest, with halves going up, or is none for want of
+// units.
+spec fn is_rate(ppm: Ppm?, count: Int, units: Int) -> Bool {
+  nearest = ppm else return units == 0
+  (2 * nearest - 1) * units <= 2_000_000 * count < (2 * nearest + 1) * units
+}
+
 pub fn Evidence.report(self) -> Report {
+  claim result.units == @units and result.selected == @selected
+  claim result.defects_found == @defects_found
+  claim result.estimated_missed == min(@implied_missed, @units - @selected)
+  claim is_rate(result.defect_ppm, result.defects_found + result.estimated_missed, result.units)
+  claim is_rate(result.outgoing_ppm, result.estimated_missed, result.units)
+
+  // A customer is never told of more defects than units, or of any in a fully inspected lot.
+  claim result.defects_found + result.estimated_missed <= result.units
+  claim if result.selected == result.units { (result.outgoing_ppm else 0) == 0 }
+
   estimated_missed = min(@implied_missed, @units - @selected)
   Report {
     units: @units,

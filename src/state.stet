@@ -5,6 +5,7 @@ import server/saved_state { Tx }
 import server/store
 import ./forecast { Limit }
 import ./production { LimitVersion, Line, Name, PlanVersion, Position, Unit }
+import ./quality
 import ./sampling { Plan, Run }
 
 // `number` identifies the factory when the server shares out its background work.
@@ -187,6 +188,9 @@ pub State is saved_state.Stored {
 
       // This one is only proved, since a guard would have to read every undecided unit.
       proved require if before.is_valid() { after.keeps_word_of(before) }
+
+      // This one needs no guard, since it follows from the one that keeps each unit's record.
+      proved require if before.is_valid() { after.keeps_contributions_of(before) }
     }
 
     // Which line a key is for is known only to the library, so this can't be proved.

@@ -86,10 +86,7 @@ fn add_units(caller: SignedIn<Text>, request: Request, new: NewUnits) -> Respons
 }
 
 fn save_units(edit state: State, id: Str, serials: [Serial], now: Moment) -> PostedUnits {
-  claim every line: Text {
-    state.lines.row(line)?.plan == (old state).lines.row(line)?.plan
-  }
-
+  claim state.has_settings_of(old state)
   claim if old state.is_valid() { state.is_valid() and state.adds_to(old state) }
   claim if old state.is_valid() {
     every told in result.units { told.is_true_of(state, id) }
@@ -102,9 +99,7 @@ fn save_units(edit state: State, id: Str, serials: [Serial], now: Moment) -> Pos
       every told in posted.units { told.is_true_of(state, id) }
     }
 
-    invariant every line: Text {
-      state.lines.row(line)?.plan == (old state).lines.row(line)?.plan
-    }
+    invariant state.has_settings_of(old state)
 
     (position, is_new) = intake.add_unit(edit state, id, serial, now)
     unit = state.units.get((id, position)) else panic("the unit was just saved")
@@ -181,7 +176,7 @@ fn add_results(caller: SignedIn<Text>, request: Request, new: NewResults) -> Res
     spec before = state
     for index, NewResult { serial, conforms } in new.results {
       invariant if before.is_valid() { state.is_valid() and state.adds_to(before) }
-      invariant every line: Text { state.lines.row(line)?.plan == before.lines.row(line)?.plan }
+      invariant state.has_settings_of(before)
 
       intake.add_result(edit state, id, serial, Inspection { conforms, at: tx.now }) catch refusal {
         fail refused(refusal, index)

@@ -108,6 +108,25 @@ spec fn State.keeps_word_of(self, earlier: State) -> Bool {
   }
 }
 
+// Whether each unit that had been replayed in `earlier` still adds the same to a quality report.
+spec fn State.keeps_contributions_of(self, earlier: State) -> Bool {
+  every id: Text, position: Int {
+    if earlier.units.row((id, position)) is some(was) and was.decision is not none {
+      @units.row((id, position)) is some(unit)
+        and unit.posted_at == was.posted_at
+        and quality.contribution(unit) == quality.contribution(was)
+    }
+  }
+}
+
+// Whether every line has the plan and the limit that it had in `earlier`.
+pub spec fn State.has_settings_of(self, earlier: State) -> Bool {
+  every id: Text {
+    @lines.row(id)?.plan == earlier.lines.row(id)?.plan
+      and @lines.row(id)?.limit == earlier.lines.row(id)?.limit
+  }
+}
+
 // Whether this state only has more units, results and decisions than `earlier`. It holds across any
 // number of posts and turns, so a loop of them can keep it.
 pub spec fn State.adds_to(self, earlier: State) -> Bool {
@@ -124,6 +143,7 @@ pub spec fn has_moved_on(was: Line, line: Line) -> Bool {
   line.factory == was.factory
     and line.seed() == was.seed()
     and line.plan == was.plan
+    and line.limit == was.limit
     and line.next_position >= was.next_position
     and (line.progress.run.next > was.progress.run.next or line.progress == was.progress)
 }

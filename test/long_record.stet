@@ -25,6 +25,7 @@ fn check_sheet(plant: Plant, path: Url, row_count: Int) {
 }
 
 data Comparison is Json { units: Int }
+data Report is Json { units: Int, defect_ppm: Int }
 
 fn check_downloads(plant: Plant) {
   check_sheet(plant, "/lines/{plant.line}/decisions.csv", unit_count)
@@ -33,6 +34,9 @@ fn check_downloads(plant: Plant) {
 
   totals: Url = "/lines/{plant.line}/rerun?clearance=2&one_in=2&watch_run=2"
   if plant.engineer.get_json<Comparison>(totals).units != unit_count { panic("the rerun is short") }
+
+  report = plant.engineer.get_json<Report>("/lines/{plant.line}/quality")
+  if report != Report { units: unit_count, defect_ppm: 666_667 } { panic("the report is wrong") }
 }
 
 fn main() {

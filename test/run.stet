@@ -43,12 +43,17 @@ fn check_downloads(engineer: web.Client, line: Str) {
   }
 }
 
-// A rerun's totals take no time in a simulation, so only here can those overlap.
+// A rerun's totals and a quality report take no time in a simulation, so only here can those
+// overlap.
 fn check_reruns(engineer: web.Client, line: Str) {
   path: Url = "/lines/{line}/rerun?clearance=50&one_in=10&watch_run=20"
   expected = Comparison { units: unit_count, different_decisions: 0 }
   if engineer.get_json<Comparison>(path) != expected { panic("the rerun differs from the record") }
+  check_limited_to_two(engineer, path)
+  check_limited_to_two(engineer, "/lines/{line}/quality")
+}
 
+fn check_limited_to_two(engineer: web.Client, path: Url) {
   statuses = tasks.map_index(8, _ => engineer.send(path, web.Request {}).status())
   served = statuses.count(status => status == some(200))
   refused = statuses.count(status => status == some(429))

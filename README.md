@@ -2,8 +2,9 @@
 
 An HTTP service that runs continuous sampling plans (CSP-2) for factories' production lines.
 Engineers set a plan for each line, stations post units and results and learn which units to pull,
-and auditors download the record or rerun it under other settings. SPEC.md is the brief, and
-NOTES.md has the rules and what was decided where the brief is silent.
+and auditors download the record or rerun it under other settings. It also estimates a line's
+outgoing quality, and can hold the line to a limit. SPEC.md is the brief, and NOTES.md has the rules
+and what was decided where the brief is silent.
 
 ## Running it
 
@@ -34,6 +35,33 @@ curl $api/lines/$line/switches.csv -H "$ann"
 curl "$api/lines/$line/rerun?clearance=1&one_in=10&watch_run=3" -H "$ann"
 ```
 
+## Choosing a plan
+
+Say that a customer contracts for an average outgoing quality limit (AOQL) of 2%, which is 20,000 parts
+per million (ppm). Going on from above:
+
+```sh
+# 1. Estimate the line's defect rate, which is the report's defect_ppm.
+curl $api/lines/$line/quality -H "$ann"
+
+# 2. Forecast some plans at that rate, here 15,000. Of those whose aoql_ppm is at most 20,000, the one
+#    with the lowest inspected_ppm is the least work. These have AOQLs of 28,593 and 19,714.
+curl "$api/lines/$line/forecast?clearance=50&one_in=10&watch_run=50&defect_ppm=15000" -H "$ann"
+curl "$api/lines/$line/forecast?clearance=50&one_in=5&watch_run=50&defect_ppm=15000" -H "$ann"
+
+# 3. Set a plan that meets the limit, and then the limit. From now on, a plan that's over it gets 409.
+curl -X PUT $api/lines/$line/plan -H "$ann" --json '{"clearance": 50, "one_in": 5, "watch_run": 50}'
+curl -X PUT $api/lines/$line/quality_limit -H "$ann" --json '{"limit_ppm": 20000}'
+
+# 4. Forecasts now give least_clearance. It says that 1 in 10 would do, with a clearance of 74.
+curl "$api/lines/$line/forecast?clearance=50&one_in=10&watch_run=50&defect_ppm=15000" -H "$ann"
+curl -X PUT $api/lines/$line/plan -H "$ann" --json '{"clearance": 74, "one_in": 10, "watch_run": 50}'
+```
+
+**These figures are estimates. Forecasts and the AOQL assume a steady defect rate, with found defects
+replaced by good units.** They're long-run averages, so one shipment may be worse. A report that rests
+on only a few sampled defects can be far from the truth.
+
 ## Routes
 
 People get a bearer token from `POST /join` or `POST /login`, which take `{name, password}`, and end
@@ -46,9 +74,13 @@ following in their factory, and auditors may read.
 | `POST`, `GET /factories/:id/people` | `{name, role}`, `keys?` | Makes an account an `engineer` or an `auditor`, or lists them |
 | `DELETE /factories/:id/people/:member` | `keys?` | Removes someone. Anyone may remove themselves |
 | `POST`, `GET /factories/:id/lines` | `{name, plan, seed?}` | Creates a line, or lists them |
-| `GET /lines/:id` | | Shows its plan, seed, mode, progress and the unit that it's `waiting_for` |
+| `GET /lines/:id` | | Shows its plan, that plan's `aoql_ppm`, its `limit_ppm`, seed, mode, progress and the unit that it's `waiting_for` |
 | `PUT /lines/:id/plan` | `{clearance, one_in, watch_run}` | Sets the plan, from the next unit on |
 | `GET /lines/:id/plans` | | Lists its plans, and who set each |
+| `PUT /lines/:id/quality_limit` | `{limit_ppm}` | Sets the limit, from 1 to 1,000,000, or lifts it with null |
+| `GET /lines/:id/quality_limits` | | Lists each change of limit, oldest first: `limit_ppm`, `first_position`, `set_at` and `set_by` |
+| `GET /lines/:id/quality` | `from?`, `to?` | Estimates the quality of what the line made and let through |
+| `GET /lines/:id/forecast` | `clearance`, `one_in`, `watch_run`, `defect_ppm` | What any plan would do at a defect rate from 0 to 1,000,000 |
 | `POST`, `GET /lines/:id/keys` | `{label, password?}` | Creates a station's key, which is shown once, or lists them |
 | `DELETE /lines/:id/keys/:key` | | Revokes a key |
 | `GET /lines/:id/decisions.csv` | `from?`, `to?`, `serials?` | Each unit's decision and result |
@@ -87,6 +119,30 @@ To go on past such a unit, the rerun still takes it as conforming. So its `selec
 
 A rerun can cover some 30 million units. A longer one gets a 500 or a 504, so ask for it in shorter
 periods.
+
+The quality report covers the units that a rerun would, for periods as long, and counts toward the
+factory's two reruns. It ignores the results of units that weren't selected, since people check the
+units that they suspect.
+- `units`, `selected` and `defects_found` are as on a rerun's `recorded` side.
+- `estimated_missed` adds `one_in` − 1, by the unit's own plan, for each defect that was selected during
+  sampling or a watch run. It's capped at the number of passed units.
+- `defect_ppm` is the defects found and estimated missed, over `units`, and `outgoing_ppm` is just the
+  estimated missed, over `units`. Both are null without units.
+
+A forecast gives the standard CSP-2 figures:
+- `inspected_ppm` is the share of units inspected, and `outgoing_ppm` is the defect rate after that.
+- `aoql_ppm` is the greatest outgoing rate at any defect rate.
+- `least_clearance` is the smallest clearance that meets the line's limit with this `one_in` and
+  `watch_run`. It's null if there's none, or no limit.
+
+`aoql_ppm` is rounded up, and the other rates to the nearest, halves up. Within 0.001 of a rounding
+boundary, a forecast or an AOQL may go either way.
+
+A line starts without a limit. A plan meets a limit if its `aoql_ppm` is no greater. Setting a limit
+that the latest plan doesn't meet, or a plan that doesn't meet the limit, gets 409 `over_limit`, whose
+message gives both numbers, and changes nothing. Setting or lifting a limit changes no decision, and
+doesn't restart full inspection. Setting the one that's already there records nothing. A change's
+`first_position` is that of the next unit to be posted.
 
 A station sends its key as a bearer token, and the key says which line it's on.
 
@@ -128,6 +184,11 @@ These are proved of the saved data, for every route and job, including any that'
 - A line that the replay could take further is always marked as needing a turn.
 - Only an engineer of the factory sets a plan or gives a role, apart from a founder's own. Each plan
   is recorded with who set it.
+- Only an engineer sets or lifts a limit. Each change is recorded with who made it, and that record
+  never changes.
+- While a line has a limit, its latest plan's `aoql_ppm` is no greater. Working out `aoql_ppm` is only
+  tested.
+- Once a unit is replayed, nothing changes its time or what it adds to a quality report before the cap.
 
 And these are proved of single functions:
 - The three replies that give a station decisions say `pull` or `pass` only if that's settled, and
@@ -141,6 +202,12 @@ And these are proved of single functions:
 - A rerun flags the first unit that it selects without a result, and every unit after that. Adding a
   flagged unit to the totals makes both of the rerun's defect totals null, and adding any unit without
   a result makes `defects_missed` null on both sides. A total stays null, and nothing else makes it so.
+- Each unit that's given to a quality report adds the right amounts. The report caps the estimate, and
+  rounds its rates exactly. It never has more defects than units, or any outgoing if none was passed.
+- A new plan or limit is refused as over the limit exactly when the plan's `aoql_ppm` would be above
+  it, and the line then stays as it was. Setting a limit changes nothing else about the line.
+- `least_clearance` meets the limit, and the clearance just below it doesn't. With a limit, it's null
+  exactly when a clearance of 1,000,000 doesn't meet that.
 - The permission check passes an engineer of the factory, an auditor who only reads, and nobody else.
   Its refusal tells a stranger nothing, not even whether the factory or line exists.
 
@@ -151,7 +218,7 @@ saved is what was posted, and they end before a reply becomes JSON or CSV.
 
 **Checked on every write, but not proved:** only a factory's own stations post its units and results,
 a factory keeps an engineer, and the quotas. The proved rules about positions, about what never
-changes and about engineers are checked on every write too.
+changes, about engineers and about limits are checked on every write too.
 
 **Only tested:**
 - that posts are saved as they were sent, and survive crashes, power failures and a full disk
@@ -165,8 +232,11 @@ changes and about engineers are checked on every write too.
   engineer kept it
 - the sheets, finding a period's units, handing them to a rerun in order, and handing each of its
   rows to the totals with its flag
-- that a download has no holes if the replay is under way, and that its memory doesn't grow with the
-  period
+- finding the units for a quality report
+- a forecast's figures and the AOQL, against the standard formulas and a simulated line, and that a
+  longer clearance never raises the AOQL, which is what makes `least_clearance` the smallest
+- that a download or a quality report has no holes if the replay is under way, and that its memory
+  doesn't grow with the period
 
 On a four-core machine it took in and replayed about 10,000 units a second with their results, and
-a download or rerun of 3 million units took up to 15 seconds.
+a download or rerun of 3 million units took up to 15 seconds. A quality report of 2 million took 10.

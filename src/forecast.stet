@@ -78,9 +78,9 @@ pub fn least_clearance(one_in: Count, watch_run: Count, limit: Limit) -> Count? 
 
   var too_short = 0, enough: Count = max_count
   while enough - too_short > 1 {
-    invariant 0 <= too_short < enough
-    invariant meets(Plan { clearance: enough, one_in, watch_run }, limit)
+    // The answer is above `too_short`, and no higher than `enough`.
     invariant too_short == 0 or not meets(Plan { clearance: too_short, one_in, watch_run }, limit)
+    invariant meets(Plan { clearance: enough, one_in, watch_run }, limit)
 
     clearance = (too_short + enough) / 2
     if meets(Plan { clearance, one_in, watch_run }, limit) {

@@ -1,7 +1,14 @@
 # Notes
 
 ## Open questions about the spec
-None.
+1. Should a unit that's lost during full inspection start the clearance count again? It does today.
+   Rule 1 asks for consecutive conforming units, and nobody knows that a lost one conformed. So with a
+   clearance of 2, "conforming, lost, conforming" doesn't clear the line. Skipping it would clear lines
+   sooner, but a station could then keep its count by losing a doubtful unit.
+2. Should a rerun give defect totals in spite of lost units? Today rule 9 comes first. A lost unit is
+   `without_result`, so `defects_missed` is null for good in any period that has one. The rerun's
+   `defects_found` is null too if it selects a lost unit that the line passed, since pulling that unit
+   might have found a defect.
 
 ## Rules that must always hold
 1. During full inspection every unit is selected, and sampling begins only after the plan's count
@@ -10,29 +17,34 @@ None.
 3. One defect during sampling never brings back full inspection. A second within the watch run
    always does, and a run that ends cleanly returns the line to plain sampling.
 4. Once a station is told to pull or pass a posted unit, that is the decision on record.
-5. The record is never lost or rewritten: every unit, result, decision and switch stays as it was
-   saved, through crashes and retries.
+5. The record is never lost or rewritten: every unit, result, loss, decision and switch stays as it
+   was saved, through crashes and retries.
 6. A busy factory's backlog doesn't hold up a small one.
 7. Nobody sees or changes another factory's data, and only engineers change plans and limits. Only a
-   factory's own stations post its units and results.
+   factory's own stations post its units, results and losses.
 8. An engineer's keys outlast their role only if another engineer chose to keep them.
 9. A rerun's defect totals never treat a unit that nobody inspected as good.
 10. A station is told `hold` only when the decision isn't settled.
 11. While a line has a limit, its latest plan meets it, even if two engineers make changes at once.
-12. Once a unit is replayed, no later result or plan changes what it contributes to the quality report.
+12. Once a unit is replayed, no later result, loss or plan changes what it contributes to the quality
+    report.
+13. A lost unit is never counted as a defect, and never keeps its line waiting.
+14. A line with no lost units gets the same answers as before losses could be reported, apart from the
+    `lost` field.
 
 ## Other rules
 - A plan's three counts are each from 1 to 1,000,000, so the fraction is always one in some number.
 - Blocks count from the first unit after the line clears. A second defect or a new plan ends a block
   early, and a new plan may do so before that block's selected unit.
 - A watch run counts inspected units, as in the standard CSP-2 plan, and not units made. So with a run
-  of 5, a defect in any of the next five selected units brings back full inspection.
+  of 5, a defect in any of the next five selected units that aren't lost brings back full inspection.
+- No other unit is selected in place of a lost one, so its block goes uninspected.
 - Results count in the order that the units were made. A later unit is told `hold` for as long as a
-  missing result could switch the line before it. So a selected unit that's lost stops the line's
-  decisions until it's given a result, even if a new plan is set.
+  missing result could switch the line before it. So a selected unit stops the line's decisions until
+  it's given a result or reported lost, even if a new plan is set.
 - A decision is settled when it's on record, or when no result that's still to be replayed could switch
   the line before that unit. So under a plan of 1 in 1, a unit can be told `hold` though it's sure to
-  be pulled.
+  be pulled. Like a result, a loss only settles later units once the replay has reached it.
 - A defect in a unit that wasn't selected is stored, exported and used by reruns, but the plan and the
   quality report only count the units that were chosen.
 - A new plan starts again at full inspection, from the next unit that's posted. That's the only way
@@ -47,7 +59,8 @@ None.
 - A line's seed is random unless one is given, and never changes.
 - A serial names one unit on its line. Posting it again adds nothing, and the reply lists it under
   `repeated`, so a reworked unit needs a new serial.
-- A result is final: a different one gets 409. A batch is saved whole or not at all.
+- A result or a loss is final: a different one gets 409. A batch is saved whole or not at all, and a
+  malformed entry gets 400 before any other entry's 404 or 409.
 - A unit's time is when the server received it. A period includes `from` but not `to`, and a switch
   is in the period of the unit that it goes with.
 - A rerun covers the period's units that had been replayed when it began, as if its plan had been set

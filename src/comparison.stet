@@ -42,14 +42,14 @@ pub fn Rerun.new(decision: Decision, plan: Plan) -> Rerun {
 // Moves past this unit. A rerun can select a unit that nobody inspected, and has no result to wait
 // for, so it takes that unit to conform.
 pub fn Rerun.advance(edit self, unit: Unit) -> Outcome {
-  claim @run == (old @run).after(unit.inspection?.conforms != false)
+  claim @run == (old @run).after(unit.inspection?.finding else :conforming)
   claim result.mode == old @run.mode and result.is_selected == (old @run).selects(old @run.next)
   claim result.switch == (old @run).switch_to(@run)
   claim @has_assumed == (old @has_assumed or (result.is_selected and unit.inspection is none))
   claim result.has_assumed == @has_assumed
 
   // Unless it says that it has assumed, it would be in the same place had the unit been a defect.
-  claim if unit.inspection is none and not result.has_assumed { @run == (old @run).after(false) }
+  claim if unit.inspection is none and not result.has_assumed { @run == (old @run).after(:defect) }
 
   // From where the line stood, it does what the line did, even if the unit has had a result since.
   claim if unit.is_decided_by_its_run()
@@ -60,7 +60,7 @@ pub fn Rerun.advance(edit self, unit: Unit) -> Outcome {
 
   is_selected = @run.selects(@run.next)
   if is_selected and unit.inspection is none { @has_assumed = true }
-  later = @run.after(unit.inspection?.conforms else true)
+  later = @run.after(unit.inspection?.finding else :conforming)
   outcome = Outcome {
     mode: @run.mode,
     is_selected,
@@ -105,7 +105,7 @@ spec fn Tally.counts(
   has_assumed: Bool,
   switches: [Reason],
 ) -> Bool {
-  is_defect = unit.inspection is some(inspection) and not inspection.conforms
+  is_defect = unit.inspection is some(inspection) and inspection.finding is :defect
   @selected == earlier.selected + one_if(is_selected)
     and is_raised(
       @defects_found,
@@ -127,7 +127,7 @@ spec fn Tally.counts(
 
 fn Tally.add_unit(edit self, unit: Unit, is_selected: Bool, has_assumed: Bool) {
   if is_selected { @selected += 1 }
-  if unit.inspection?.conforms == some(false) {
+  if unit.inspection?.finding is some(:defect) {
     edit total = if is_selected { @defects_found } else { @defects_missed }
     total = total.map(count => count + 1)
   }

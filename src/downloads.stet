@@ -57,13 +57,7 @@ pub fn write_unit(edit sheet: csv.Writer, position: Position, unit: Unit, more_c
   sheet.write_row(first_cells + more_cells)
 }
 
-pub fn result_word(unit: Unit) -> Str {
-  match unit.inspection?.conforms {
-    some(true) => "conforming"
-    some(false) => "defect"
-    none => ""
-  }
-}
+pub fn result_word(unit: Unit) -> Str { unit.inspection?.finding.name else "" }
 
 // Passes on the units that `walk` finds in batches, each with the line as it stood just then.
 pub fn read_batches(

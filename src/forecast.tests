@@ -111,7 +111,7 @@ test "a line with a steady defect rate does what's forecast, apart from blocks t
   for _ in 0..million {
     conforms = generator.below(million) >= defect_ppm
     if run.selects(run.next) { inspected += 1 } else if not conforms { missed += 1 }
-    later = run.after(conforms)
+    later = run.after(if conforms { :conforming } else { :defect })
     if run.switch_to(later) == :second_defect { reversions += 1 }
     run = later
   }

@@ -28,7 +28,7 @@ pub fn add_result(edit state: State, line_id: Str, serial: Serial, inspection: I
 
   (position, unit) = state.unit(line_id, serial) else fail Refusal.unknown_serial
   if unit.inspection is some(earlier) {
-    if earlier.conforms != inspection.conforms { fail Refusal.different_result }
+    if earlier.finding != inspection.finding { fail Refusal.different_result }
     return
   }
 

@@ -1,6 +1,6 @@
 import ./production { Advice }
 import ./replay
-import ./sampling { Plan }
+import ./sampling { Finding, Plan }
 
 type Small = Int where 1 <= it <= 3
 type Share = Int where 0 <= it <= 7
@@ -9,7 +9,7 @@ type Share = Int where 0 <= it <= 7
 // turn.
 type Step =
   | post(Small)
-  | inspect(Share, conforms: Bool)
+  | inspect(Share, Finding)
   | inspect_all
   | replay(Small)
   | plan(Small, Small, Small)
@@ -29,11 +29,11 @@ fn take_step(edit state: State, step: Step) {
     :post(count) => for _ in 0..count {
       _ = add_unit(edit state, "press", "u{state.units.size()}", now)
     }
-    :inspect(skipped, conforms) => if uninspected(state).get(skipped) is some(serial) {
-      add_result(edit state, "press", serial, Inspection { conforms, at: now })
+    :inspect(skipped, finding) => if uninspected(state).get(skipped) is some(serial) {
+      add_result(edit state, "press", serial, Inspection { finding, at: now })
     }
     :inspect_all => for serial in uninspected(state) {
-      add_result(edit state, "press", serial, Inspection { conforms: true, at: now })
+      add_result(edit state, "press", serial, Inspection { finding: :conforming, at: now })
     }
     :replay(limit) => if state.line("press").needs_replay {
       replay.replay_units(edit state, "press", now, limit)

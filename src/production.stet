@@ -1,6 +1,7 @@
-// A production line, its plans and its units. Nothing here knows about the store or about HTTP.
+// A production line, its plans and its units. Nothing here reads the store or knows about HTTP.
+import server/store
 import ./forecast { Limit }
-import ./sampling { Plan, Reason, Run, Seed }
+import ./sampling { Finding, Plan, Reason, Run, Seed }
 
 // What people call a factory, a line or a station.
 pub type Name = Text where 1 <= it.char_count() <= 100, not it.is_blank()
@@ -74,7 +75,18 @@ pub fn Line.set_limit(edit self, ppm: Limit?) -> Bool {
 
 pub type Serial = Text where 1 <= it.size <= 100, not it.is_blank()
 
-pub data Inspection { conforms: Bool, at: Moment }
+pub data Inspection { finding: Finding, at: Moment }
+
+pub Inspection is store.Row {
+  version = 2
+  fn upgrade(take old: InspectionV1) -> Inspection {
+    Inspection { finding: if old.conforms { :conforming } else { :defect }, at: old.at }
+  }
+}
+
+// An inspection as earlier releases saved it.
+data InspectionV1 { conforms: Bool, at: Moment }
+pub InspectionV1 is store.Row
 
 pub data Unit {
   serial: Serial,
@@ -92,8 +104,8 @@ pub data Decision { run: Run, is_selected: Bool, switches: List<Reason>, at: Mom
 // Where the plan stood after this unit, or none if the unit hasn't been decided.
 pub spec fn Unit.run_after(self) -> Run? {
   decision = @decision else return none
-  conforms = not decision.is_selected or @inspection?.conforms == true
-  if decision.run.after(conforms) returns _ { decision.run.after(conforms) } else { none }
+  finding = @inspection?.finding else :conforming
+  if decision.run.after(finding) returns _ { decision.run.after(finding) } else { none }
 }
 
 // Whether the unit's decision and switches are those that its saved run gives, and it has a result
@@ -132,7 +144,7 @@ pub fn Progress.replay(edit self, unit: Unit, now: Moment) -> Decision? {
     decision.run == start and decision.is_selected == start.selects(start.next)
   }
 
-  claim if result is not none { @run == start.after(unit.inspection?.conforms else false) }
+  claim if result is not none { @run == start.after(unit.inspection?.finding else :defect) }
   claim if result is some(decision) {
     decided = Unit { ..unit, decision }
     decided.is_decided_by_its_run()
@@ -161,9 +173,10 @@ pub fn Progress.replay(edit self, unit: Unit, now: Moment) -> Decision? {
 
   run = @run_under(unit.plan)
   is_selected = run.selects(run.next)
-  conforms = not is_selected or (try unit.inspection).conforms
-  later = run.after(conforms)
-  proof sampling.a_step_keeps_what_was_foreseen(run, conforms)
+  if is_selected and unit.inspection is none { return none }
+  finding = unit.inspection?.finding else :conforming  // A passed unit's doesn't count.
+  later = run.after(finding)
+  proof sampling.a_step_keeps_what_was_foreseen(run, finding)
 
   var switches = List<Reason>()
   if unit.plan.number != @plan_number and @run.mode is not :full { switches.push(:plan_changed) }

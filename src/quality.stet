@@ -20,7 +20,7 @@ pub spec data Contribution { selected: Int, defects_found: Int, implied_missed: 
 
 pub spec fn contribution(unit: Unit) -> Contribution {
   is_selected = unit.decision?.is_selected == true
-  is_found = is_selected and unit.inspection?.conforms == false
+  is_found = is_selected and unit.inspection?.finding is some(:defect)
   is_sampled = unit.decision?.run.mode is some(:sampling | :watch)
   Contribution {
     selected: if is_selected { 1 } else { 0 },
@@ -43,7 +43,7 @@ pub fn Evidence.add(edit self, unit: Unit) {
 
   @selected += 1
   inspection = unit.inspection else panic("a selected unit is only decided once it has a result")
-  if inspection.conforms { return }
+  if inspection.finding is not :defect { return }
 
   // A sampled defect stands for the rest of its block.
   @defects_found += 1

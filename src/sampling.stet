@@ -20,6 +20,9 @@ pub data Plan {
 
 pub Plan is Json
 
+// What a station reported about a unit.
+pub type Finding = conforming | defect
+
 // `watch` is sampling during a watch run, which selects the same units as plain sampling.
 pub type Mode = full | sampling | watch
 
@@ -102,8 +105,8 @@ pub fn Run.foresee(self, position: Int) -> Bool? {
   if position <= @earliest_switch() { @selects(position) } else { none }
 }
 
-// Returns the run after its next unit. `conforms` only counts if that unit is selected.
-pub fn Run.after(self, conforms: Bool) -> Run {
+// Returns the run after its next unit. `finding` only counts if that unit is selected.
+pub fn Run.after(self, finding: Finding) -> Run {
   claim result.next == @next + 1 and result.plan == @plan and result.seed == @seed
   claim if not @selects(@next) { result.mode == @mode and result.clean == @clean }
 
@@ -113,12 +116,12 @@ pub fn Run.after(self, conforms: Bool) -> Run {
   next = @next + 1
   if not @selects(@next) { return Run { ..self, next } }
 
-  clean = if conforms { @clean + 1 } else { 0 }
+  clean = if finding is :conforming { @clean + 1 } else { 0 }
   moved = Run { ..self, next, clean }
   match @mode {
     :full if clean >= @plan.clearance => Run { ..moved, mode: :sampling, since: next, clean: 0 }
-    :sampling if not conforms => Run { ..moved, mode: :watch }
-    :watch if not conforms => Run { ..moved, mode: :full, since: next }
+    :sampling if finding is :defect => Run { ..moved, mode: :watch }
+    :watch if finding is :defect => Run { ..moved, mode: :full, since: next }
     :watch if clean >= @plan.watch_run => Run { ..moved, mode: :sampling }
     :full | :sampling | :watch => moved
   }

@@ -5,7 +5,7 @@ fn modes(plan: Plan, units: Str, seed: Seed = 7) -> Text {
   for unit in units.bytes {
     letter = run.mode.name[..1]
     letters.add(if run.selects(run.next) { letter.upper_ascii() } else { letter })
-    run = run.after(unit == '.')
+    run = run.after(if unit == '.' { :conforming } else { :defect })
   }
 
   letters
@@ -90,10 +90,10 @@ test "a decision is foreseen unless the results before it could switch the line"
     var quickest = run, has_switched = false
     for position in run.next..run.next + 15 {
       expect (run.foresee(position) is none) == has_switched
-      quickest = quickest.after(run.mode is :full)
+      quickest = quickest.after(if run.mode is :full { :conforming } else { :defect })
       if (quickest.mode is :full) != (run.mode is :full) { has_switched = true }
     }
 
-    run = run.after(quality != 0)
+    run = run.after(if quality == 0 { :defect } else { :conforming })
   }
 }

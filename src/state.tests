@@ -3,7 +3,7 @@
 
 const sample_plan = Plan { clearance: 2, one_in: 2, watch_run: 2 }
 
-const defect = production.Inspection { conforms: false, at: Moment.epoch() }
+const defect = production.Inspection { finding: :defect, at: Moment.epoch() }
 
 fn run_at(position: Int) -> sampling.Run { sampling.Run(sample_plan, 7, position) }
 
@@ -203,7 +203,7 @@ test "what's on record about a unit never changes" {
   expect may_edit_unit(2, unit => unit.inspection = defect)
   expect not may_edit_unit(1, unit => unit.inspection = production.Inspection {
     ..defect,
-    conforms: true,
+    finding: :conforming,
   })
 
   expect not may_edit_unit(1, unit => unit.inspection = none)
@@ -222,7 +222,7 @@ test "a line and its replay only go forward" {
   expect broken_rule("", state => move_end(edit state, 3)) == rule
 
   // The replay's counts can't change while it stands still, either.
-  expect editing_line("", line => line.progress.run = run_at(1).after(true)) == rule
+  expect editing_line("", line => line.progress.run = run_at(1).after(:conforming)) == rule
 }
 
 // Saves a unit at this position of a line, and moves the sample line's end to `end`.

@@ -8,6 +8,7 @@ import ./access
 import ./intake
 import ./paging { PageSize }
 import ./production { Advice, Inspection, Line, Position, Serial, Unit }
+import ./sampling { Finding }
 import ./state { database, State }
 
 pub fn add_routes(edit router: http.Router<Text>) {
@@ -40,7 +41,7 @@ fn view(line: Line, position: Position, unit: Unit?) -> UnitView {
     position,
     serial: unit?.serial,
     decision: line.advice(position, unit),
-    conforms: unit?.inspection?.conforms,
+    conforms: unit?.inspection.map(inspection => inspection.finding is :conforming),
   }
 }
 
@@ -178,7 +179,8 @@ fn add_results(caller: SignedIn<Text>, request: Request, new: NewResults) -> Res
       invariant if before.is_valid() { state.is_valid() and state.adds_to(before) }
       invariant state.has_settings_of(before)
 
-      intake.add_result(edit state, id, serial, Inspection { conforms, at: tx.now }) catch refusal {
+      finding: Finding = if conforms { :conforming } else { :defect }
+      intake.add_result(edit state, id, serial, Inspection { finding, at: tx.now }) catch refusal {
         fail refused(refusal, index)
       }
     }

@@ -28,11 +28,11 @@ pub spec fn Run.foreseen(self, position: Int) -> Bool? {
   if position <= last { @exact_selects(position) } else { none }
 }
 
-pub proof fn a_step_keeps_what_was_foreseen(run: Run, conforms: Bool) {
+pub proof fn a_step_keeps_what_was_foreseen(run: Run, finding: Finding) {
   claim run.foreseen(run.next) == run.selects(run.next)
   claim every position: Int {
     if position > run.next and run.foreseen(position) is some(is_selected) {
-      run.after(conforms).foreseen(position) == is_selected
+      run.after(finding).foreseen(position) == is_selected
     }
   }
 }
@@ -41,10 +41,10 @@ pub proof fn the_next_unit_is_always_foreseen(run: Run) {
   claim run.foresee(run.next) == run.selects(run.next)
 }
 
-pub proof fn no_result_changes_what_was_foreseen(run: Run, conforms: Bool, position: Int) {
+pub proof fn no_result_changes_what_was_foreseen(run: Run, finding: Finding, position: Int) {
   require position > run.next
 
   claim if run.foresee(position) is some(is_selected) {
-    run.after(conforms).foresee(position) == is_selected
+    run.after(finding).foresee(position) == is_selected
   }
 }

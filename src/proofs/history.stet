@@ -1,23 +1,23 @@
 // The rules about switches, stated about the inspectors' results and not about a Run's counters.
-// Here `results` has the result of each selected unit since the last switch, and true is
-// conforming.
+// Here `results` has the result of each selected unit since the last switch.
 part of sampling
 
 // Whether there are `count` results, and the last that many are all conforming.
-spec fn ends_clean(results: [Bool], count: Int) -> Bool {
-  0 <= count <= results.size and every i in results.size - count..results.size { results[i] }
+spec fn ends_clean(results: [Finding], count: Int) -> Bool {
+  0 <= count <= results.size
+    and every i in results.size - count..results.size { results[i] is :conforming }
 }
 
 // Whether there's a defect among the last `count` results.
-spec fn has_recent_defect(results: [Bool], count: Int) -> Bool {
-  any i in 0..results.size { i >= results.size - count and not results[i] }
+spec fn has_recent_defect(results: [Finding], count: Int) -> Bool {
+  any i in 0..results.size { i >= results.size - count and results[i] is :defect }
 }
 
 // Whether the run is where these results should have left it.
-spec fn fits(run: Run, results: [Bool]) -> Bool {
+spec fn fits(run: Run, results: [Finding]) -> Bool {
   has_defect = run.clean < results.size
   ends_clean(results, run.clean)
-    and (not has_defect or not results[results.size - run.clean - 1])
+    and (not has_defect or results[results.size - run.clean - 1] is :defect)
     and (run.mode is not :full or run.clean < run.plan.clearance)
     and (run.mode is :full
       or (run.mode is :watch) == (has_defect and run.clean < run.plan.watch_run))
@@ -29,34 +29,36 @@ pub proof fn a_new_run_fits(plan: Plan, seed: Seed, first: Int) {
   claim fits(Run(plan, seed, first), [])
 }
 
-pub proof fn a_run_goes_on_fitting(run: Run, results: [Bool], conforms: Bool) {
+pub proof fn a_run_goes_on_fitting(run: Run, results: [Finding], finding: Finding) {
   require fits(run, results)
 
-  claim if run.switch_to(run.after(conforms)) is not none {
-    fits(run.after(conforms), [])
+  claim if run.switch_to(run.after(finding)) is not none {
+    fits(run.after(finding), [])
   } else if run.selects(run.next) {
-    fits(run.after(conforms), results + [conforms])
+    fits(run.after(finding), results + [finding])
   } else {
-    fits(run.after(conforms), results)
+    fits(run.after(finding), results)
   }
 }
 
-pub proof fn sampling_begins_after_the_clearance(run: Run, results: [Bool], conforms: Bool) {
+pub proof fn sampling_begins_after_the_clearance(run: Run, results: [Finding], finding: Finding) {
   require fits(run, results), run.mode is :full
 
-  claim (run.after(conforms).mode is :sampling)
-    == ends_clean(results + [conforms], run.plan.clearance)
-  claim run.after(conforms).mode is not :watch
+  claim (run.after(finding).mode is :sampling)
+    == ends_clean(results + [finding], run.plan.clearance)
+  claim run.after(finding).mode is not :watch
 }
 
-pub proof fn only_a_second_defect_reverts(run: Run, results: [Bool], conforms: Bool) {
+pub proof fn only_a_second_defect_reverts(run: Run, results: [Finding], finding: Finding) {
   require fits(run, results), run.mode is not :full
 
-  claim (run.after(conforms).mode is :full)
-    == (run.selects(run.next) and not conforms and has_recent_defect(results, run.plan.watch_run))
+  claim (run.after(finding).mode is :full)
+    == (run.selects(run.next)
+      and finding is :defect
+      and has_recent_defect(results, run.plan.watch_run))
 }
 
-pub proof fn a_watch_lasts_its_stated_run(run: Run, results: [Bool]) {
+pub proof fn a_watch_lasts_its_stated_run(run: Run, results: [Finding]) {
   require fits(run, results), run.mode is not :full
 
   claim (run.mode is :watch) == has_recent_defect(results, run.plan.watch_run)

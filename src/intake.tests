@@ -5,8 +5,8 @@ import ./sampling { Finding, Plan }
 type Small = Int where 1 <= it <= 3
 type Share = Int where 0 <= it <= 7
 
-// `inspect` gives a result to one of the first units that have none, and `replay` takes a short
-// turn.
+// `inspect` gives a result or a loss to one of the first units that have none, and `replay` takes a
+// short turn.
 type Step =
   | post(Small)
   | inspect(Share, Finding)
@@ -66,6 +66,22 @@ test "what a station is told about a posted unit is what goes on record" (
     expect unit.decision is some(decision)
       and told[index] != if decision.is_selected { :pass } else { :pull }
   }
+}
+
+test "a lost unit never keeps its line waiting" (
+  clearance: Small,
+  one_in: Small,
+  watch_run: Small,
+  steps: [Step; 40],
+) {
+  var state = State {}
+  state.lines.insert("press", Line("acme", "Press", 7, Plan { clearance, one_in, watch_run }))
+  for step in steps { take_step(edit state, step) }
+  while not uninspected(state).is_empty() { take_step(edit state, :inspect(0, :lost)) }
+  while state.line("press").needs_replay { take_step(edit state, :replay(3)) }
+
+  line = state.line("press")
+  expect line.waiting_for is none and line.progress.run.next == line.next_position
 }
 
 test "a turn decides no more units than its limit, and asks for another if some are left" {

@@ -75,6 +75,7 @@ pub fn Line.set_limit(edit self, ppm: Limit?) -> Bool {
 
 pub type Serial = Text where 1 <= it.size <= 100, not it.is_blank()
 
+// A unit's result or its loss, and when that was first reported.
 pub data Inspection { finding: Finding, at: Moment }
 
 pub Inspection is store.Row {
@@ -96,6 +97,8 @@ pub data Unit {
   decision: Decision? = none,  // none until the replay has passed this unit
 }
 
+pub fn Unit.is_lost(self) -> Bool { @inspection?.finding is some(:lost) }
+
 // `run` is where the plan stood when it reached the unit, so a rerun can begin at any unit. A
 // switch for a new plan comes before the unit, and any other comes after it, so a unit can have
 // two.
@@ -109,7 +112,7 @@ pub spec fn Unit.run_after(self) -> Run? {
 }
 
 // Whether the unit's decision and switches are those that its saved run gives, and it has a result
-// if it was selected.
+// or a loss if it was selected.
 pub spec fn Unit.is_decided_by_its_run(self) -> Bool {
   Decision { run, is_selected, switches, .. } = @decision else return false
   later = @run_after() else return false
@@ -129,13 +132,21 @@ pub fn Progress.run_under(self, plan: PlanVersion) -> Run {
   if plan.number == @plan_number { @run } else { Run(plan.settings, @run.seed, plan.first) }
 }
 
-// Decides the line's next unit, or returns none if that's selected and has no result yet.
+// Decides the line's next unit, or returns none if that's selected and has no result or loss yet.
 pub fn Progress.replay(edit self, unit: Unit, now: Moment) -> Decision? {
   // A selected unit is never taken to conform for want of a result.
   claim if result is some(decision) and decision.is_selected { unit.inspection is not none }
   claim if result is none { self == old self }
   claim @run.seed == old @run.seed
   claim if result is some(decision) and decision.run.mode is :full { decision.is_selected }
+
+  // A lost unit never keeps its line waiting, and causes no switch.
+  claim if unit.is_lost() {
+    result is some(decision)
+      and @run.mode == decision.run.mode
+      and not decision.switches.has(:cleared)
+      and not decision.switches.has(:second_defect)
+  }
 
   // The decision is the plan's, and the plan goes on from the unit's own result.
   spec start = (old self).run_under(unit.plan)

@@ -37,12 +37,17 @@ pub fn Evidence.add(edit self, unit: Unit) {
   claim @defects_found == old @defects_found + added.defects_found
   claim @implied_missed == old @implied_missed + added.implied_missed
 
+  // A customer is never told of a defect that nobody saw.
+  claim if unit.is_lost() {
+    @defects_found == old @defects_found and @implied_missed == old @implied_missed
+  }
+
   decision = unit.decision else panic("only replayed units are evidence")
   @units += 1
   if not decision.is_selected { return }
 
   @selected += 1
-  inspection = unit.inspection else panic("a selected unit is only decided once it has a result")
+  inspection = unit.inspection else panic("a selected unit is only decided once it's reported")
   if inspection.finding is not :defect { return }
 
   // A sampled defect stands for the rest of its block.

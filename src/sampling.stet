@@ -20,8 +20,8 @@ pub data Plan {
 
 pub Plan is Json
 
-// What a station reported about a unit.
-pub type Finding = conforming | defect
+// What a station reported about a unit. Nobody knows whether a lost one conformed.
+pub type Finding = conforming | defect | lost
 
 // `watch` is sampling during a watch run, which selects the same units as plain sampling.
 pub type Mode = full | sampling | watch
@@ -40,7 +40,9 @@ pub type Run {
   pub readonly next: Int,  // the position of the unit that's decided next
   pub readonly mode: Mode,
   pub readonly since: Int,  // the first position after the last switch, where blocks count from
-  pub readonly clean: Int,  // conforming selected units since the last switch or defect
+
+  // Conforming selected units since the last switch, defect, or loss during full inspection.
+  pub readonly clean: Int,
 }
   claim 1 <= @since <= @next
   claim @clean >= 0
@@ -110,19 +112,31 @@ pub fn Run.after(self, finding: Finding) -> Run {
   claim result.next == @next + 1 and result.plan == @plan and result.seed == @seed
   claim if not @selects(@next) { result.mode == @mode and result.clean == @clean }
 
+  // A lost unit doesn't clear the line, start or end a watch run, or bring back full inspection.
+  claim if finding is :lost { result.mode == @mode }
+
   // Only a switch moves the blocks. The start or the end of a watch run doesn't.
   claim result.since == if @switch_to(result) is none { @since } else { result.next }
 
   next = @next + 1
   if not @selects(@next) { return Run { ..self, next } }
 
-  clean = if finding is :conforming { @clean + 1 } else { 0 }
+  clean = match finding {
+    :conforming => @clean + 1
+    :defect => 0
+    // Clearing takes consecutive conforming units, but a watch run just counts inspected ones.
+    :lost => if @mode is :full { 0 } else { @clean }
+  }
+
   moved = Run { ..self, next, clean }
   match @mode {
     :full if clean >= @plan.clearance => Run { ..moved, mode: :sampling, since: next, clean: 0 }
     :sampling if finding is :defect => Run { ..moved, mode: :watch }
     :watch if finding is :defect => Run { ..moved, mode: :full, since: next }
-    :watch if clean >= @plan.watch_run => Run { ..moved, mode: :sampling }
+    :watch if finding is :conforming and clean >= @plan.watch_run => Run {
+      ..moved,
+      mode: :sampling,
+    }
     :full | :sampling | :watch => moved
   }
 }

@@ -1,11 +1,17 @@
-// Runs a plan over units written as "." for conforming and "x" for a defect. Returns a letter for
-// each unit: the first of its mode, in upper case if it's selected.
+table finding_of(mark: u8) -> Finding {
+  '.'  => :conforming
+  '?'  => :lost
+  else => :defect
+}
+
+// Runs a plan over units written as "." for conforming, "x" for a defect and "?" for lost. Returns
+// a letter for each unit: the first of its mode, in upper case if it's selected.
 fn modes(plan: Plan, units: Str, seed: Seed = 7) -> Text {
   var run = Run(plan, seed, 1), letters = ""
   for unit in units.bytes {
     letter = run.mode.name[..1]
     letters.add(if run.selects(run.next) { letter.upper_ascii() } else { letter })
-    run = run.after(if unit == '.' { :conforming } else { :defect })
+    run = run.after(finding_of(unit))
   }
 
   letters
@@ -25,6 +31,18 @@ test "a second defect reverts on the last unit of the watch run, and not after i
   expect modes(every_unit, "...x..x...") == "FFFSWWSWWS"
 }
 
+test "a lost unit doesn't clear the line, and the count starts again after it" {
+  expect modes(every_unit, "????") == "FFFF"
+  expect modes(every_unit, "..?....") == "FFFFFFS"
+}
+
+test "a lost unit doesn't start a watch run, revert one or use one up" {
+  expect modes(every_unit, "...??.") == "FFFSSS"
+  expect modes(every_unit, "...x???...") == "FFFSWWWWWS"
+  expect modes(every_unit, "...x.?..") == "FFFSWWWS"
+  expect modes(every_unit, "...x.?x.") == "FFFSWWWF"
+}
+
 test "a seed's choices stay the same from one release to the next" {
   plan = Plan { clearance: 1, one_in: 4, watch_run: 1 }
   expect modes(plan, ".".repeat(21)) == "FssSssSssSsssssSssSss"
@@ -39,7 +57,10 @@ test "each place in a block is selected about as often as the others" {
 }
 
 type Small = Int where 1 <= it <= 4
-type Quality = Int where 0 <= it <= 3  // A unit is a defect if this is 0.
+
+// A drawn unit is one of these, so most conform.
+const marks = "x...?"
+type Quality = Int where 0 <= it < marks.size
 
 // This reads the spec's rules off the list of units, a stretch between two switches at a time. It
 // takes only the choice within a block from the code.
@@ -50,7 +71,7 @@ test "a run follows the spec" (
   seed: Seed,
   qualities: [Quality; 60],
 ) {
-  units = qualities.map(quality => if quality == 0 { "x" } else { "." }).join("")
+  units = qualities.map(quality => marks[quality..quality + 1]).join("")
   letters = modes(Plan { clearance, one_in, watch_run }, units, seed)
 
   var at = 0
@@ -69,7 +90,7 @@ test "a run follows the spec" (
         expect block.cut('F').0.bytes.count(letter => letter is 'S' | 'W') == 1
       }
 
-      if letters[at] is 'S' | 'W' { inspected.push(units[at]) }
+      if letters[at] is 'S' | 'W' and units[at] != '?' { inspected.push(units[at]) }
       is_second_defect = letters[at] == 'W' and units[at] == 'x'
       at += 1
       if is_second_defect { break }
@@ -94,6 +115,6 @@ test "a decision is foreseen unless the results before it could switch the line"
       if (quickest.mode is :full) != (run.mode is :full) { has_switched = true }
     }
 
-    run = run.after(if quality == 0 { :defect } else { :conforming })
+    run = run.after(finding_of(marks[quality]))
   }
 }

@@ -216,6 +216,19 @@ test "what's on record about a unit never changes" {
   expect not is_allowed("", state => state.units.remove(("press", 2)))
 }
 
+test "a loss is final, and doesn't replace a result" {
+  loss = production.Inspection { ..defect, finding: :lost }
+  expect may_edit_unit(2, unit => unit.inspection = loss)
+  expect not may_edit_unit(1, unit => unit.inspection = loss)
+
+  var before = sample_state()
+  _ = before.units.update(("press", 2), unit => unit.inspection = loss)
+  later = each(none, some(defect), some(production.Inspection { ..loss, at: loss.at + 1s }))
+  expect broken_from(before, "key:gauge", state => {
+    _ = state.units.update(("press", 2), unit => unit.inspection = later)
+  }) == "what's on record about a unit never changes"
+}
+
 test "a line and its replay only go forward" {
   rule = "a line and its replay only go forward"
   expect broken_rule("", state => move_replay(edit state, 1)) == rule

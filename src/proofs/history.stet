@@ -1,11 +1,16 @@
 // The rules about switches, stated about the inspectors' results and not about a Run's counters.
-// Here `results` has the result of each selected unit since the last switch.
+// Here `results` has the finding of each selected unit since the last switch, even a lost one's.
 part of sampling
 
 // Whether there are `count` results, and the last that many are all conforming.
 spec fn ends_clean(results: [Finding], count: Int) -> Bool {
   0 <= count <= results.size
     and every i in results.size - count..results.size { results[i] is :conforming }
+}
+
+// The results of the units that reached the gauge.
+spec fn inspected(results: [Finding]) -> [Finding] {
+  results.filter(finding => finding is not :lost)
 }
 
 // Whether there's a defect among the last `count` results.
@@ -15,12 +20,13 @@ spec fn has_recent_defect(results: [Finding], count: Int) -> Bool {
 
 // Whether the run is where these results should have left it.
 spec fn fits(run: Run, results: [Finding]) -> Bool {
-  has_defect = run.clean < results.size
-  ends_clean(results, run.clean)
-    and (not has_defect or results[results.size - run.clean - 1] is :defect)
+  counted = if run.mode is :full { results } else { inspected(results) }
+  is_broken = run.clean < counted.size
+  ends_clean(counted, run.clean)
+    and (not is_broken or counted[counted.size - run.clean - 1] is not :conforming)
     and (run.mode is not :full or run.clean < run.plan.clearance)
     and (run.mode is :full
-      or (run.mode is :watch) == (has_defect and run.clean < run.plan.watch_run))
+      or (run.mode is :watch) == (is_broken and run.clean < run.plan.watch_run))
 }
 
 // This lemma and the next show that every run fits its results, which the others require.
@@ -55,11 +61,11 @@ pub proof fn only_a_second_defect_reverts(run: Run, results: [Finding], finding:
   claim (run.after(finding).mode is :full)
     == (run.selects(run.next)
       and finding is :defect
-      and has_recent_defect(results, run.plan.watch_run))
+      and has_recent_defect(inspected(results), run.plan.watch_run))
 }
 
 pub proof fn a_watch_lasts_its_stated_run(run: Run, results: [Finding]) {
   require fits(run, results), run.mode is not :full
 
-  claim (run.mode is :watch) == has_recent_defect(results, run.plan.watch_run)
+  claim (run.mode is :watch) == has_recent_defect(inspected(results), run.plan.watch_run)
 }

@@ -64,20 +64,31 @@ pub fn post_units(station: TestClient, serials: List<Text>) -> Reply {
   station.post("/station/units", json.object().put("serials", serials).finish())
 }
 
-data NewResult is json.Json { serial: Text, conforms: Bool }
+data NewResult is json.Json { serial: Text, conforms: Bool? = none, lost: Bool? = none }
+
+fn post_entries(station: TestClient, entries: List<NewResult>) -> Reply {
+  station.post("/station/results", json.object().put("results", entries).finish())
+}
 
 // Each result is a serial, and whether that unit conforms.
 pub fn post_results(station: TestClient, results: List<(Text, Bool)>) -> Reply {
-  body = results.map(((serial, conforms)) => NewResult { serial, conforms })
-  station.post("/station/results", json.object().put("results", body).finish())
+  post_entries(station, results.map(((serial, conforms)) => NewResult { serial, conforms }))
 }
 
-// Posts a unit and its result for each of `results`, where "." conforms and "x" doesn't, and lets
-// the replay catch up. The serials are "u1", "u2" and so on, from `first`.
+pub fn post_losses(station: TestClient, serials: List<Text>) -> Reply {
+  post_entries(station, serials.map(serial => NewResult { serial, lost: true }))
+}
+
+// Posts a unit and its result for each of `results`, where "." conforms, "x" doesn't and "?" is
+// lost, and lets the replay catch up. The serials are "u1", "u2" and so on, from `first`.
 pub fn Plant.produce(self, results: Str, first: Int = 1) {
-  units = List.filled_by(results.size, i => ("u{first + i}", results[i] == '.'))
-  expect post_units(@station, units.map(unit => unit.0)).status() == 200
-  expect post_results(@station, units).status() == 204
+  entries = List.filled_by(results.size, i => match results[i] {
+    '?' => NewResult { serial: "u{first + i}", lost: true }
+    else => NewResult { serial: "u{first + i}", conforms: results[i] == '.' }
+  })
+
+  expect post_units(@station, entries.map(entry => entry.serial)).status() == 200
+  expect post_entries(@station, entries).status() == 204
   wait(1s)
 }
 
@@ -100,6 +111,15 @@ pub fn start_download(connection: Str, reader: TestClient, path: Str) {
 }
 
 pub fn Plant.status(self) -> Reply { @engineer.get(@line) }
+
+// Lets the replay catch up, and returns the quality report's six figures.
+pub fn report_of(plant: Plant, query: Str = "") -> Text {
+  wait(1s)
+  reply = plant.engineer.get("{plant.line}/quality?{query}")
+  ["units", "selected", "defects_found", "estimated_missed", "defect_ppm", "outgoing_ppm"]
+    .map(name => reply.json_at(name))
+    .join(" ")
+}
 
 // Returns each row of a downloaded sheet, as its cells in these columns.
 pub fn cells(sheet: Reply, names: List<Text>) -> List<List<Text>> {

@@ -21,7 +21,8 @@ pub fn add_unit(edit state: State, line_id: Str, serial: Serial, now: Moment) ->
   (position, true)
 }
 
-// Any unit may have a result, because a station can inspect one before its decision is known.
+// Any unit may have a result or a loss, because a station can inspect or lose one before its
+// decision is known.
 pub fn add_result(edit state: State, line_id: Str, serial: Serial, inspection: Inspection) {
   claim if old state.is_valid() { state.is_valid() and state.adds_to(old state) }
   claim state.has_settings_of(old state)

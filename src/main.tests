@@ -4,8 +4,8 @@ import server/request_search
 import server/scenarios { TestClient, anonymous }
 import server/two_worlds
 import ./helpers {
-  Plant, add_factory, add_line, add_station, give_role, plan, post_results, post_units, put_limit,
-  sign_up, with_server,
+  Plant, add_factory, add_line, add_station, give_role, plan, post_losses, post_results, post_units,
+  put_limit, sign_up, with_server,
 }
 
 with scenarios
@@ -21,6 +21,7 @@ fn set_up_customer(name: Str) -> Customer {
   station = add_station(engineer, line, "{name}-gauge")
   _ = post_units(station, List.filled_by(8, i => "{name} unit {i}"))
   _ = post_results(station, List.filled_by(6, i => ("{name} unit {i}", i == 0)))
+  _ = post_losses(station, ["{name} unit 6"])
   _ = station.get("/station/units?serial={name}+unit+0")
   Customer {
     people: [engineer, auditor, station],

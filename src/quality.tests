@@ -1,21 +1,14 @@
 import tasks
 import server/scenarios { move_clock, wait }
 import ./downloads { batch_size }
-import ./helpers { Plant, columns, give_role, plan, post_results, post_units, sign_up, with_server }
+import ./helpers {
+  Plant, columns, give_role, plan, post_results, post_units, report_of, sign_up, with_server,
+}
 
 with scenarios
 
 expect rate(1, 2_000_000) == 1 and rate(1, 2_000_001) == 0 and rate(5, 2_000_000) == 3
 expect rate(Int.max_value(), Int.max_value()) == million
-
-// Lets the replay catch up, and returns the report's six figures.
-fn report_of(plant: Plant, query: Str = "") -> Text {
-  wait(1s)
-  reply = plant.engineer.get("{plant.line}/quality?{query}")
-  ["units", "selected", "defects_found", "estimated_missed", "defect_ppm", "outgoing_ppm"]
-    .map(name => reply.json_at(name))
-    .join(" ")
-}
 
 fn serials(count: Int) -> List<Text> { List.filled_by(count, i => "u{i + 1}") }
 

@@ -33,15 +33,21 @@ fn show_line(caller: SignedIn<Text>, request: Request) -> StationView {
 }
 
 // A unit that's still to be posted has no serial.
-data UnitView { position: Int, serial: Text?, decision: Advice, conforms: Bool? }
+data UnitView { position: Int, serial: Text?, decision: Advice, conforms: Bool?, lost: Bool }
 UnitView is Json { writes_null = true }
 
 fn view(line: Line, position: Position, unit: Unit?) -> UnitView {
+  finding = unit?.inspection?.finding
   UnitView {
     position,
     serial: unit?.serial,
     decision: line.advice(position, unit),
-    conforms: unit?.inspection.map(inspection => inspection.finding is :conforming),
+    conforms: match finding {
+      some(:conforming) => true
+      some(:defect) => false
+      some(:lost) | none => none
+    },
+    lost: finding is some(:lost),
   }
 }
 
@@ -167,20 +173,36 @@ fn selections_of(state: State, id: Str, wanted: WantedUnits) -> List<UnitView> {
   units
 }
 
-data NewResult { serial: Serial, conforms: Bool }
+data NewResult { serial: Serial, conforms: Bool?, lost: Bool? }
 type Results = List<NewResult> where it.size <= max_batch
 data NewResults is Json { results: Results }
 
+// An entry has either `conforms` or `lost: true`. `index` is its place in the batch.
+fn NewResult.finding(self, index: Int) -> Finding {
+  match (@conforms, @lost) {
+    (some(true), none) => :conforming
+    (some(false), none) => :defect
+    (none, some(true)) => :lost
+    (none, none) =>
+      fail error.with_field(error.bad_request("is needed"), "results[{index}].conforms")
+    (_, some(_)) => fail error.with_field(
+      error.bad_request("must be true, and sent without conforms"),
+      "results[{index}].lost",
+    )
+  }
+}
+
 fn add_results(caller: SignedIn<Text>, request: Request, new: NewResults) -> Response {
+  findings = List.filled_by(new.results.size, index => new.results[index].finding(index))
   id = access.station_line(caller)
   in_turn(new.results.size, () => database.write(request, caller, (state, tx) => {
     spec before = state
-    for index, NewResult { serial, conforms } in new.results {
+    for index, NewResult { serial, .. } in new.results {
       invariant if before.is_valid() { state.is_valid() and state.adds_to(before) }
       invariant state.has_settings_of(before)
 
-      finding: Finding = if conforms { :conforming } else { :defect }
-      intake.add_result(edit state, id, serial, Inspection { finding, at: tx.now }) catch refusal {
+      inspection = Inspection { finding: findings[index], at: tx.now }
+      intake.add_result(edit state, id, serial, inspection) catch refusal {
         fail refused(refusal, index)
       }
     }

@@ -1,6 +1,9 @@
 import tasks
-import server/scenarios { TestClient, kill, set_disk_fault, start, wait }
-import ./helpers { Plant, add_line, add_station, plan, post_results, post_units, with_server }
+import server/scenarios { Reply, TestClient, kill, set_disk_fault, start, wait }
+import ./helpers {
+  Plant, add_line, add_station, cells, columns, plan, post_losses, post_results, post_units,
+  report_of, with_server,
+}
 
 with scenarios
 
@@ -143,5 +146,183 @@ test "a new plan applies from the next unit that's posted" {
     expect selections(plant.station, "?from=3") == "3:pass 4:pull 5:pass 6:pull 7:pull"
     expect plant.status().text_at("mode") == "full"
     expect plant.engineer.get("{plant.line}/plans").int_at("items.1.first_position") == 6
+  })
+}
+
+// Lets the replay catch up, and returns the line's mode, how far it has got and what it waits for.
+fn progress_of(plant: Plant) -> Text {
+  wait(1s)
+  status = plant.status()
+  "{status.text_at("mode")} {status.int_at("replayed")} {status.json_at("waiting_for")}"
+}
+
+// Returns the decision, `conforms` and `lost` of the unit that's at this place in the reply.
+fn told(reply: Reply, place: Str = "") -> Text {
+  decision = reply.text_at("{place}decision")
+  "{decision} {reply.json_at("{place}conforms")} {reply.json_at("{place}lost")}"
+}
+
+fn look_up(plant: Plant, serial: Str) -> Text {
+  told(plant.station.get("/station/units?serial={serial}"))
+}
+
+// This takes JSON, so that a test can send bad entries.
+fn post_entries(plant: Plant, entries: Str) -> Reply {
+  plant.station.post("/station/results", "\{\"results\":[{entries}]\}")
+}
+
+// Returns each unit's result and the time of that, from decisions.csv.
+fn inspections(plant: Plant) -> List<List<Text>> {
+  cells(plant.engineer.get("{plant.line}/decisions.csv"), ["result", "inspected_at"])
+}
+
+// The line has u1 to u8, and selects u1, which conforms, u4, which is lost, and u7.
+fn plant_with_loss() -> Plant {
+  plant = Plant("ann", plan(1, 4, 1))
+  _ = post_units(plant.station, List.filled_by(8, i => "u{i + 1}"))
+  _ = post_results(plant.station, [("u1", true)])
+  expect progress_of(plant) == `sampling 3 "u4"` and look_up(plant, "u8") == "hold null false"
+  expect post_losses(plant.station, ["u4"]).status() == 204
+  plant
+}
+
+test "a line goes on past a lost unit, which isn't a defect" {
+  with_server(() => {
+    plant = plant_with_loss()
+    expect progress_of(plant) == `sampling 6 "u7"`
+    expect ["u1", "u4", "u7", "u8"].map(serial => look_up(plant, serial))
+      == ["pull true false", "pull null true", "pull null false", "pass null false"]
+    expect told(post_units(plant.station, ["u4"]), "units.0.") == "pull null true"
+
+    listed = plant.station.get("/station/selections?from=1")
+    expect told(listed, "units.3.") == "pull null true"
+    expect told(listed, "units.8.") == "pass null false"
+
+    _ = post_results(plant.station, [("u7", false)])
+    expect progress_of(plant) == "watch 8 null" and look_up(plant, "u7") == "pull false false"
+    expect columns(plant.engineer.get("{plant.line}/switches.csv"), ["serial", "reason"])
+      == ["u1 cleared"]
+    expect report_of(plant) == "8 3 1 3 500000 375000"
+  })
+}
+
+test "a loss is final, and a refused batch saves none of its losses" {
+  with_server(() => {
+    plant = plant_with_loss()
+    _ = post_results(plant.station, [("u7", false)])
+    wait(1m)
+    before = inspections(plant)
+    expect post_losses(plant.station, ["u4"]).status() == 204
+
+    for changed in [
+      post_results(plant.station, [("u4", true)]),
+      post_results(plant.station, [("u4", false)]),
+      post_losses(plant.station, ["u5", "u1"]),
+      post_losses(plant.station, ["u7"]),
+      post_entries(plant, `{"serial":"u5","lost":true},{"serial":"u5","conforms":true}`),
+    ] {
+      expect changed.status() == 409 and changed.text_at("error") == "different_result"
+    }
+
+    unknown = post_losses(plant.station, ["u99"])
+    expect unknown.status() == 404 and unknown.text_at("error") == "unknown_serial"
+    expect look_up(plant, "u5") == "pass null false" and inspections(plant) == before
+  })
+}
+
+test "a passed unit may be lost, and the sheet has each loss after a restart" {
+  with_server(() => {
+    plant = plant_with_loss()
+    _ = post_results(plant.station, [("u7", false)])
+    wait(1s)
+    expect post_losses(plant.station, ["u2"]).status() == 204
+    expect look_up(plant, "u2") == "pass null true"
+    expect report_of(plant) == "8 3 1 3 500000 375000"
+
+    kill()
+    start([])
+    rows = inspections(plant)
+    expect rows[1][0] == "lost" and rows[2] == ["", ""] and rows[3][0] == "lost"
+    expect "" < rows[3][1] < rows[1][1]
+  })
+}
+
+test "an entry has either a result or a loss, and null counts as left out" {
+  with_server(() => {
+    plant = plant_with_loss()
+    for (fields, message) in [
+      (`,"lost":true,"conforms":true`, "lost: must be true, and sent without conforms"),
+      (`,"lost":true,"conforms":false`, "lost: must be true, and sent without conforms"),
+      (`,"lost":false,"conforms":true`, "lost: must be true, and sent without conforms"),
+      (`,"lost":false`, "lost: must be true, and sent without conforms"),
+      ("", "conforms: is needed"),
+      (`,"lost":null,"conforms":null`, "conforms: is needed"),
+    ] {
+      entry = "\{\"serial\":\"u5\"{fields}\}"
+      expect post_entries(plant, entry).status() == 400
+
+      // It's refused as malformed even after an entry that has no unit.
+      second = post_entries(plant, `{"serial":"u99","lost":true},` + entry)
+      expect second.status() == 400 and second.text_at("message") == "results[1].{message}"
+    }
+
+    expect look_up(plant, "u5") == "pass null false"
+    expect post_entries(plant, `{"serial":"u5","lost":true,"conforms":null}`).status() == 204
+    expect post_entries(plant, `{"serial":"u6","lost":null,"conforms":true}`).status() == 204
+    expect look_up(plant, "u5") == "pass null true" and look_up(plant, "u6") == "pass true false"
+  })
+}
+
+test "losses and results may share a batch, in any order" {
+  with_server(() => {
+    plant = Plant("ann", plan(1, 4, 1))
+    _ = post_units(plant.station, List.filled_by(9, i => "u{i + 1}"))
+    batch =
+      `{"serial":"u7","lost":true},{"serial":"u4","lost":true},{"serial":"u1","conforms":true}`
+    expect post_entries(plant, batch).status() == 204
+    expect progress_of(plant) == "sampling 9 null"
+    expect report_of(plant) == "9 3 0 0 0 0"
+  })
+}
+
+test "a line goes on past a lost unit in every mode, and stays in that mode" {
+  with_server(() => {
+    plant = Plant("ann", plan(2, 1, 1))
+    for index, (result, mode) in [
+      (".", "full"),
+      ("?", "full"),
+      (".", "full"),
+      (".", "sampling"),
+      ("?", "sampling"),
+      ("x", "watch"),
+      ("?", "watch"),
+      ("x", "full"),
+    ] {
+      plant.produce(result, first: index + 1)
+      expect progress_of(plant) == "{mode} {index + 1} null"
+    }
+
+    expect report_of(plant) == "8 8 2 0 250000 0"
+  })
+}
+
+test "of a loss and a result that are posted at once, only one wins" {
+  with_server(() => {
+    plant = Plant("ann", plan(1, 4, 1))
+    _ = post_units(plant.station, ["u1"])
+    statuses = simulate(
+      only: [],
+      () => tasks.all(
+        () => post_losses(plant.station, ["u1"]).status(),
+        () => post_results(plant.station, [("u1", true)]).status(),
+      ),
+    )
+
+    if statuses == (204, 409) {
+      expect look_up(plant, "u1") == "pull null true" and progress_of(plant) == "full 1 null"
+    } else {
+      expect statuses == (409, 204)
+      expect look_up(plant, "u1") == "pull true false" and progress_of(plant) == "sampling 1 null"
+    }
   })
 }

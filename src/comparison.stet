@@ -3,8 +3,9 @@ import json { Json }
 import ./production { Decision, Unit }
 import ./sampling { Mode, Plan, Reason, Run }
 
-// How far a rerun has got. It `has_assumed` once it has selected a unit that has no result. From
-// then on, which units it selects may be wrong, even if that unit is outside the period.
+// How far a rerun has got. It `has_assumed` once it has selected a unit that the line passed and
+// that has no result. From then on, which units it selects may be wrong, even if that unit is
+// outside the period.
 pub type Rerun { pub readonly run: Run, pub readonly has_assumed: Bool = false }
 
 // What a rerun does with one unit, and whether it has assumed a result for that or an earlier one.
@@ -40,16 +41,22 @@ pub fn Rerun.new(decision: Decision, plan: Plan) -> Rerun {
 }
 
 // Moves past this unit. A rerun can select a unit that nobody inspected, and has no result to wait
-// for, so it takes that unit to conform.
+// for, so it takes that unit to conform. A lost unit is lost under any plan. That's a fact if the
+// line pulled it, but an assumption if not, since pulling it might have got it to the gauge.
 pub fn Rerun.advance(edit self, unit: Unit) -> Outcome {
   claim @run == (old @run).after(unit.inspection?.finding else :conforming)
   claim result.mode == old @run.mode and result.is_selected == (old @run).selects(old @run.next)
   claim result.switch == (old @run).switch_to(@run)
-  claim @has_assumed == (old @has_assumed or (result.is_selected and unit.inspection is none))
+  spec is_unknown = unit.inspection is none
+    or (unit.inspection?.finding == :lost and unit.decision?.is_selected != true)
+  claim @has_assumed == (old @has_assumed or (result.is_selected and is_unknown))
   claim result.has_assumed == @has_assumed
 
   // Unless it says that it has assumed, it would be in the same place had the unit been a defect.
-  claim if unit.inspection is none and not result.has_assumed { @run == (old @run).after(:defect) }
+  claim if is_unknown and not result.has_assumed { @run == (old @run).after(:defect) }
+
+  // Under no plan does a lost unit cause a switch or a watch run.
+  claim if unit.is_lost() { result.switch is none and @run.mode == result.mode }
 
   // From where the line stood, it does what the line did, even if the unit has had a result since.
   claim if unit.is_decided_by_its_run()
@@ -59,7 +66,8 @@ pub fn Rerun.advance(edit self, unit: Unit) -> Outcome {
   }
 
   is_selected = @run.selects(@run.next)
-  if is_selected and unit.inspection is none { @has_assumed = true }
+  was_pulled_and_lost = unit.is_lost() and unit.decision?.is_selected == true
+  if is_selected and not unit.has_result() and not was_pulled_and_lost { @has_assumed = true }
   later = @run.after(unit.inspection?.finding else :conforming)
   outcome = Outcome {
     mode: @run.mode,
@@ -85,6 +93,8 @@ pub data Tally {
 spec fn one_if(condition: Bool) -> Int {
   if condition { 1 } else { 0 }
 }
+
+spec fn is_uninspected(unit: Unit) -> Bool { unit.inspection?.finding is none | some(:lost) }
 
 // Whether a total has gone up by `more`, or else is none because it can't be known or wasn't
 // before.
@@ -117,7 +127,7 @@ spec fn Tally.counts(
       @defects_missed,
       earlier.defects_missed,
       one_if(is_defect and not is_selected),
-      not has_assumed and unit.inspection is not none,
+      not has_assumed and not is_uninspected(unit),
     )
     and @switches_to_fractional
       == earlier.switches_to_fractional + switches.count(reason => reason.to == "fractional")
@@ -133,7 +143,7 @@ fn Tally.add_unit(edit self, unit: Unit, is_selected: Bool, has_assumed: Bool) {
   }
 
   if has_assumed { @defects_found = none }
-  if has_assumed or unit.inspection is none { @defects_missed = none }
+  if has_assumed or not unit.has_result() { @defects_missed = none }
 }
 
 fn Tally.add_switch(edit self, reason: Reason) {
@@ -156,7 +166,7 @@ pub Comparison is Json { writes_null = true }
 
 pub fn Comparison.add(edit self, unit: Unit, decision: Decision, outcome: Outcome) {
   claim @units == old @units + 1
-  claim @without_result == old @without_result + one_if(unit.inspection is none)
+  claim @without_result == old @without_result + one_if(is_uninspected(unit))
   claim @recorded.counts(
     old @recorded,
     unit,
@@ -176,8 +186,16 @@ pub fn Comparison.add(edit self, unit: Unit, decision: Decision, outcome: Outcom
   claim @assumed_conforming
     == old @assumed_conforming + one_if(outcome.is_selected and unit.inspection is none)
 
+  // A lost unit is never counted as a defect, or as a good unit that wasn't missed.
+  claim if unit.is_lost() {
+    @recorded.defects_found == old @recorded.defects_found
+      and (@rerun.defects_found is none or @rerun.defects_found == old @rerun.defects_found)
+      and @recorded.defects_missed is none
+      and @rerun.defects_missed is none
+  }
+
   @units += 1
-  if unit.inspection is none { @without_result += 1 }
+  if not unit.has_result() { @without_result += 1 }
   @recorded.add_unit(unit, decision.is_selected, has_assumed: false)
   for reason in decision.switches { @recorded.add_switch(reason) }
   @rerun.add_unit(unit, outcome.is_selected, outcome.has_assumed)

@@ -99,6 +99,9 @@ pub data Unit {
 
 pub fn Unit.is_lost(self) -> Bool { @inspection?.finding is some(:lost) }
 
+// A lost unit has none, since nobody inspected it.
+pub fn Unit.has_result(self) -> Bool { @inspection?.finding is some(:conforming | :defect) }
+
 // `run` is where the plan stood when it reached the unit, so a rerun can begin at any unit. A
 // switch for a new plan comes before the unit, and any other comes after it, so a unit can have
 // two.

@@ -236,6 +236,43 @@ test "a rerun gives no defect totals if it selects an uninspected unit from outs
   })
 }
 
+test "a rerun takes a lost unit as neither a defect nor a good unit" {
+  with_server(() => {
+    // The line pulls u1, u4 and u7.
+    plant = Plant("ann", plan(1, 4, 1))
+    plant.produce("...?..x")
+    rerun = "{plant.line}/rerun?clearance=1&watch_run=1"
+    same = plant.engineer.get("{rerun}&one_in=4")
+    expect defect_totals(same) == ["1", "null", "1", "null"]
+    expect same.int_at("units") == 7 and same.int_at("recorded.selected") == 3
+    expect same.int_at("without_result") == 1 and same.int_at("assumed_conforming") == 0
+    expect defect_totals(plant.engineer.get("{rerun}&one_in=1")) == ["1", "null", "1", "null"]
+
+    // The line passes u8, so nobody knows what a plan that pulled it would have found.
+    plant.produce("?", first: 8)
+    expect defect_totals(plant.engineer.get("{rerun}&one_in=4")) == ["1", "null", "1", "null"]
+    stricter = plant.engineer.get("{rerun}&one_in=1")
+    expect defect_totals(stricter) == ["1", "null", "null", "null"]
+    expect stricter.int_at("without_result") == 2 and stricter.int_at("assumed_conforming") == 0
+
+    sheet = plant.engineer.get("{plant.line}/rerun.csv?clearance=4&one_in=1&watch_run=1")
+    expect columns(sheet, ["result"]).join(" ")
+      == "conforming conforming conforming lost conforming conforming defect lost"
+    expect columns(sheet, ["rerun_mode", "rerun_switch"]).all(row => row == "full ")
+  })
+}
+
+test "a plan's own settings repeat a record that has lost units" {
+  with_server(() => {
+    plant = Plant("ann", plan(2, 2, 2))
+    plant.produce("?.?...??..xx??..??xx.?..x?.....".repeat(10))
+    totals = plant.engineer.get("{plant.line}/rerun?clearance=2&one_in=2&watch_run=2")
+    expect totals.int_at("units") == 310 and totals.int_at("different_decisions") == 0
+    expect totals.json_at("rerun") == totals.json_at("recorded")
+    expect totals.int_at("rerun.switches_to_full") > 0 and totals.int_at("rerun.defects_found") > 0
+  })
+}
+
 // A late unit is posted while the clock is a day ahead.
 data Made { conforms: Bool, is_inspected: Bool, is_late: Bool }
 

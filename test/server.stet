@@ -11,7 +11,7 @@ data Joined is Json { token: Text }
 data Created is Json { id: Text }
 data Key is Json { key: Text }
 data Status is Json { replayed: Int }
-pub data Inspected { serial: Text, conforms: Bool }
+pub data Inspected { serial: Text, conforms: Bool? = none, lost: Bool? = none }
 pub Inspected is Json
 
 // Starts the server, and waits until it says that it's ready.

@@ -13,6 +13,9 @@ and what was decided where the brief is silent.
 It listens on `HOST`:`PORT` (127.0.0.1:8080), and keeps its data in the folder `DATA` (data/). Anyone
 who can reach it may sign up, and a line may store any number of units, so watch the disk.
 
+Take a backup before you upgrade from a release that couldn't report losses, since that release refuses
+the data afterward. The first start takes about 2 seconds for each million units.
+
 This sets up a line that clears after 2 good units, and then inspects 1 in 4:
 
 ```sh
@@ -105,17 +108,23 @@ text. With `serials=exact`, each serial is written just as it was posted, with o
 **Such a sheet is for programs or for importing as text, since a spreadsheet that opens it may run its
 serials as formulas, or convert them to numbers or dates.** Any other value gets 400, even an empty one.
 
-A rerun's totals give the number of `units`, and how many of those are `without_result`. A total of
-defects that would depend on a missing result is null:
+In decisions.csv and rerun.csv, a unit's `result` is `conforming`, `defect`, `lost` or empty. A lost
+unit's `inspected_at` is when its loss was first reported.
+
+A rerun's totals give the number of `units`, and how many of those are `without_result`, which includes
+the lost ones. A total of defects that would depend on a missing result is null:
 - If `without_result` is above 0, `defects_missed` is null on both the `recorded` and the `rerun` side.
-- `assumed_conforming` counts the units without a result that the rerun selected. If that's above 0,
-  the rerun's `defects_found` is null too.
+- `assumed_conforming` counts the units that the rerun selected and that have neither a result nor a
+  loss. If that's above 0, the rerun's `defects_found` is null too.
+- The rerun's `defects_found` is also null if it selects a lost unit that the line passed. One that the
+  line pulled just adds nothing to it.
 - If the clock was set back, a rerun may select an uninspected unit from outside the period. Both of
   its defect totals are then null, even if those two counts are 0.
 
-To go on past such a unit, the rerun still takes it as conforming. So its `selected`,
-`switches_to_fractional` and `switches_to_full`, the `different_decisions`, and rerun.csv's three
-`rerun_` columns all assume that, as does `assumed_conforming` itself. The record's side assumes nothing.
+To go on past such a unit, the rerun still takes it as conforming, or as lost if it was reported lost.
+So its `selected`, `switches_to_fractional` and `switches_to_full`, the `different_decisions`, and
+rerun.csv's three `rerun_` columns all assume that, as does `assumed_conforming` itself. The record's
+side assumes nothing.
 
 A rerun can cover some 30 million units. A longer one gets a 500 or a 504, so ask for it in shorter
 periods.
@@ -150,7 +159,7 @@ A station sends its key as a bearer token, and the key says which line it's on.
 |-|-|-|
 | `GET /station` | | Shows the line, and the position that its next unit will get |
 | `POST /station/units` | `{serials}` | Adds units in the order they were made, and returns their decisions |
-| `POST /station/results` | `{results: [{serial, conforms}]}` | Records results, in any order |
+| `POST /station/results` | `{results: [{serial, conforms}]}` | Records results and losses, in any order |
 | `GET /station/units` | `serial` | Shows one unit's decision |
 | `GET /station/selections` | `from?`, `limit?` | Lists decisions from a position on, including those of coming units that are already known. By default it starts where the replay has got to |
 
@@ -158,30 +167,50 @@ A decision is `pull`, `pass` or `hold`. `hold` means that it isn't settled, beca
 missing or hasn't been replayed yet could switch the line before that unit, so ask again. Both posts
 are safe to repeat.
 
-If a selected unit is lost, the line's decisions wait for its result. To get the line going again,
-post that unit as a defect.
+**If a unit is dropped or scrapped before it's inspected, report it lost,** or the line may wait for its
+result. Send `{serial, lost: true}` in place of `{serial, conforms}`, in any batch of results:
+
+```sh
+curl $api/station/units -H "$station" --json '{"serials": ["A3"]}'
+curl $api/station/results -H "$station" --json '{"results": [{"serial": "A3", "lost": true}]}'
+```
+
+- Any posted unit without a result may be reported lost, and the line goes on without it.
+- An entry with both fields, with neither, or with `lost: false` gets 400. Null counts as left out.
+- A loss is final. A result for a lost unit, or a loss for one that has a result, gets 409
+  `different_result`.
+- Every unit that a station is shown has `lost`, true or false. A lost unit's `conforms` is null.
+- A lost unit keeps its position and its decision, and counts in `units`, and in `selected` if it was
+  selected.
+- It isn't a defect. It never starts a watch run or brings back full inspection, and adds nothing to
+  `defects_found` or `estimated_missed`.
+- Nor is it a conforming unit. It doesn't count toward a watch run, and during full inspection the
+  count of consecutive conforming units starts again after it.
 
 ## What's proved
 
-These are proved of the code that decides a line's next unit, for every plan, seed and result:
+These are proved of the code that decides a line's next unit, for every plan, seed, result and loss:
 - During full inspection every unit is selected, and sampling begins exactly when the last
-  `clearance` units of that inspection all conform.
+  `clearance` units of that inspection all conform. A lost unit doesn't conform.
 - While sampling, each block has exactly one unit selected, and a watch run doesn't move the blocks.
 - Under one plan, full inspection resumes exactly when a selected unit is a defect and there was
-  another among the `watch_run` units selected before it since the line cleared. A watch run lasts
-  exactly that long.
-- Once a unit's decision is foreseen, no result can change it.
-- A selected unit is never decided without its result, and a decision lists each switch that goes
-  with it, and the reason.
+  another among the `watch_run` units selected before it since the line cleared, leaving out lost ones.
+  A watch run lasts exactly that long.
+- Once a unit's decision is foreseen, no result or loss can change it.
+- A selected unit is never decided without its result or its loss, and a decision lists each switch
+  that goes with it, and the reason.
+- A lost unit is always decided when the replay reaches it. It never clears the line, starts or ends a
+  watch run, or brings back full inspection.
 
 These are proved of the saved data, for every route and job, including any that's added later:
 - A line's units have the positions from 1 on, with no gaps. Its decisions and switches are what that
   code gives when it's run over them once, in order, and begun afresh at each new plan's first unit.
-- Saved units, results, decisions and past plans never change. A line keeps its factory and its seed,
+- Saved units, results, losses, decisions and past plans never change. A line keeps its factory and its seed,
   and its replay never goes backward.
 - Once a unit's decision is settled, it stands, and is the one that goes on record. Only a new plan
   can change it, and only for a unit that hasn't been posted.
-- A line that the replay could take further is always marked as needing a turn.
+- A line that the replay could take further is always marked as needing a turn, so it never rests at
+  a lost unit.
 - Only an engineer of the factory sets a plan or gives a role, apart from a founder's own. Each plan
   is recorded with who set it.
 - Only an engineer sets or lifts a limit. Each change is recorded with who made it, and that record
@@ -199,9 +228,11 @@ And these are proved of single functions:
   the line's next change of plan, if it's given the saved units in order. Of the units that it's
   given, it reports just those in the period, and each adds the right amounts to its totals. Each
   batch of its rows is only read for someone who still has a role.
-- A rerun flags the first unit that it selects without a result, and every unit after that. Adding a
-  flagged unit to the totals makes both of the rerun's defect totals null, and adding any unit without
-  a result makes `defects_missed` null on both sides. A total stays null, and nothing else makes it so.
+- A rerun flags the first unit that it selects without a result, unless the line pulled that unit and
+  lost it, and then flags every unit after that. Adding a flagged unit to the totals makes both of the
+  rerun's defect totals null, and adding any unit without a result, even a lost one, makes
+  `defects_missed` null on both sides. A total stays null, and nothing else makes it so.
+- A lost unit adds no defect to a rerun's totals or to a quality report, and causes no switch in a rerun.
 - Each unit that's given to a quality report adds the right amounts. The report caps the estimate, and
   rounds its rates exactly. It never has more defects than units, or any outgoing if none was passed.
 - A new plan or limit is refused as over the limit exactly when the plan's `aoql_ppm` would be above
@@ -216,12 +247,15 @@ a call that panics, which saves nothing. Those about saved data start from an em
 don't cover files that were edited by hand. They don't show that a post is accepted, or that what's
 saved is what was posted, and they end before a reply becomes JSON or CSV.
 
-**Checked on every write, but not proved:** only a factory's own stations post its units and results,
-a factory keeps an engineer, and the quotas. The proved rules about positions, about what never
+**Checked on every write, but not proved:** only a factory's own stations post its units, results and
+losses, a factory keeps an engineer, and the quotas. The proved rules about positions, about what never
 changes, about engineers and about limits are checked on every write too.
 
 **Only tested:**
 - that posts are saved as they were sent, and survive crashes, power failures and a full disk
+- which entries are refused, and the `conforms` and `lost` that a station is shown
+- that results from before losses could be reported are read as they were saved, and that a line with
+  no lost units gets the same answers as it did then
 - that a marked line gets its turn, that turns are short, and that factories take fair turns
 - that a decision counts as settled as soon as no result could switch the line before it, and that a
   reply leaves out no posted unit

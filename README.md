@@ -189,52 +189,56 @@ curl $api/station/results -H "$station" --json '{"results": [{"serial": "A3", "l
 
 ## What's proved
 
+The replay is the background job that decides a line's units in order, a short turn at a time. A
+decision is settled once it's on record, or no result that's still to be replayed could switch the line
+before that unit.
+
 These are proved of the code that decides a line's next unit, for every plan, seed, result and loss:
 - During full inspection every unit is selected, and sampling begins exactly when the last
   `clearance` units of that inspection all conform. A lost unit doesn't conform.
 - While sampling, each block has exactly one unit selected, and a watch run doesn't move the blocks.
-- Under one plan, full inspection resumes exactly when a selected unit is a defect and there was
-  another among the `watch_run` units selected before it since the line cleared, leaving out lost ones.
-  A watch run lasts exactly that long.
-- Once a unit's decision is foreseen, no result or loss can change it.
+  A block still goes uninspected if its selected unit is lost, or if a new plan begins before that unit.
+- A selected defect during sampling starts a watch run, which covers the next `watch_run` selected units
+  that aren't lost. Under one plan, full inspection resumes exactly when one of those is a defect.
+- No result or loss can change a settled decision.
 - A selected unit is never decided without its result or its loss, and a decision lists each switch
   that goes with it, and the reason.
 - A lost unit is always decided when the replay reaches it. It never clears the line, starts or ends a
   watch run, or brings back full inspection.
 
 These are proved of the saved data, for every route and job, including any that's added later:
-- A line's units have the positions from 1 on, with no gaps. Its decisions and switches are what that
-  code gives when it's run over them once, in order, and begun afresh at each new plan's first unit.
+- A line's units have the positions from 1 on, with no gaps. Its decisions and switches follow the
+  rules above, unit by unit, and start afresh at each new plan's first unit.
 - Saved units, results, losses, decisions and past plans never change. A line keeps its factory and its seed,
   and its replay never goes backward.
 - Once a unit's decision is settled, it stands, and is the one that goes on record. Only a new plan
   can change it, and only for a unit that hasn't been posted.
-- A line that the replay could take further is always marked as needing a turn, so it never rests at
-  a lost unit.
+- A line that the replay could take further, as at a lost unit, is always marked as needing a turn.
 - Only an engineer of the factory sets a plan or gives a role, apart from a founder's own. Each plan
   is recorded with who set it.
 - Only an engineer sets or lifts a limit. Each change is recorded with who made it, and that record
   never changes.
-- While a line has a limit, its latest plan's `aoql_ppm` is no greater. Working out `aoql_ppm` is only
-  tested.
+- While a line has a limit, its latest plan's `aoql_ppm` is no greater. That doesn't bound what's
+  really shipped, since the figure assumes that no unit is lost, and units that were posted earlier
+  keep their own plan.
 - Once a unit is replayed, nothing changes its time or what it adds to a quality report before the cap.
 
 And these are proved of single functions:
 - The three replies that give a station decisions say `pull` or `pass` only if that's settled, and
   `hold` only if neither is. They never put another unit's serial beside a decision. A list of
   selections stops short of its limit only at a coming unit that isn't settled.
-- A turn decides no more units than the limit that it's given, and fewer only if it can't go on.
-- A rerun with a line's own settings repeats each decision, each clearing and each reversion until
-  the line's next change of plan, if it's given the saved units in order. Of the units that it's
-  given, it reports just those in the period, and each adds the right amounts to its totals. Each
-  batch of its rows is only read for someone who still has a role.
-- A rerun flags the first unit that it selects without a result, unless the line pulled that unit and
-  lost it, and then flags every unit after that. Adding a flagged unit to the totals makes both of the
-  rerun's defect totals null, and adding any unit without a result, even a lost one, makes
-  `defects_missed` null on both sides. A total stays null, and nothing else makes it so.
+- A turn of the replay decides no more than its share of units, and fewer only if it can't go on.
+- A rerun with the settings that were in force at its first unit repeats each decision, clearing and
+  reversion, until the line's next change of plan.
+- A rerun leaves out any unit that it reads from outside the period. Each of its rows adds the right
+  amounts to its totals, and rows are only read for someone who still has a role.
+- A rerun's defect totals are null in just two cases. Any unit without a result, even a lost one, makes
+  `defects_missed` null on both sides. Selecting such a unit makes both of the rerun's own totals null,
+  unless the line pulled that unit and lost it.
 - A lost unit adds no defect to a rerun's totals or to a quality report, and causes no switch in a rerun.
-- Each unit that's given to a quality report adds the right amounts. The report caps the estimate, and
-  rounds its rates exactly. It never has more defects than units, or any outgoing if none was passed.
+- A quality report adds up its units, caps its estimate and rounds its rates just as described above.
+  It never has more defects than units, or any outgoing if none was passed. That doesn't make the
+  estimate accurate: a lost unit adds no defect, so many losses make a line look better than it is.
 - A new plan or limit is refused as over the limit exactly when the plan's `aoql_ppm` would be above
   it, and the line then stays as it was. Setting a limit changes nothing else about the line.
 - `least_clearance` meets the limit, and the clearance just below it doesn't. With a limit, it's null
@@ -244,8 +248,13 @@ And these are proved of single functions:
 
 **Where the proofs stop.** They take the store's word for what it saves and reads, and say nothing of
 a call that panics, which saves nothing. Those about saved data start from an empty server, so they
-don't cover files that were edited by hand. They don't show that a post is accepted, or that what's
-saved is what was posted, and they end before a reply becomes JSON or CSV.
+don't cover data that an earlier release saved, or files that were edited by hand. They don't show that
+a post is accepted, that what's saved is what was posted, or that a long rerun finishes. They end before
+a reply becomes JSON or CSV.
+
+For reruns and quality reports, each step is proved, but joining the steps is only tested. That means
+finding the period's units, taking each once and in order, and carrying what a rerun did with each
+into its totals.
 
 **Checked on every write, but not proved:** only a factory's own stations post its units, results and
 losses, a factory keeps an engineer, and the quotas. The proved rules about positions, about what never
@@ -258,15 +267,13 @@ changes, about engineers and about limits are checked on every write too.
   no lost units gets the same answers as it did then
 - that a marked line gets its turn, that turns are short, and that factories take fair turns
 - that a decision counts as settled as soon as no result could switch the line before it, and that a
-  reply leaves out no posted unit
+  reply is about the units that were asked for, and leaves out no posted one
 - that the choice within a block is even
 - that each route makes its permission check, and that no reply to another factory depends on a
   line's existence, units or plans. Timing isn't tested
 - that a station's key reaches only its own line, and outlasts its maker's role only if another
   engineer kept it
-- the sheets, finding a period's units, handing them to a rerun in order, and handing each of its
-  rows to the totals with its flag
-- finding the units for a quality report
+- the three sheets
 - a forecast's figures and the AOQL, against the standard formulas and a simulated line, and that a
   longer clearance never raises the AOQL, which is what makes `least_clearance` the smallest
 - that a download or a quality report has no holes if the replay is under way, and that its memory

@@ -58,3 +58,63 @@ NOTES.md is slightly off in two places, and neither did harm:
   each data file cut in half. The server gave the whole record, or visibly refused or broke off.
 
 Not tried: setting the clock back, filling the disk, keys from before rule 8, and a real spreadsheet.
+
+## 2027-01-07, of commit 131488c
+This second review looked where the first didn't, and found one more bug. The code hasn't changed, so the
+first one is still open. With UUIDs for serials, rerun.csv's first byte took 37 seconds at only 5.8 million
+units, beside one other rerun, so try those too when fixing it.
+
+### Bug: a stranger can hold up every factory's posts, by repeating a request that's refused
+- **Input:** sign up as Eve, and create a factory with 1,000 lines and 100 keys for each. That's within the
+  quotas, and takes a minute or less. Then send `DELETE /factories/:id/people/:eve?keys=revoke` over and over,
+  one at a time. Meanwhile a station of another factory, with plan (5, 10, 5), posts 1,000 units and then
+  their results.
+- **Right answer:** Eve gets 409, since she's the last engineer, and the other factory hardly notices. SPEC.md
+  and rule 6 say that one factory mustn't hold up another. NOTES.md allows other writes to wait 2 seconds
+  "while a leaver's keys are revoked", but here nobody leaves and no key ends, so it can go on for ever.
+- **What it did:** each 409 took about 2 seconds, and the other factory's posts waited for it. Its answers
+  were right, and nothing was lost. On four cores:
+
+  | Accounts doing this | A post of 1,000 units | Those units, their results and the replay | Five such posts at once |
+  |-|-|-|-|
+  | 0 | 0.02 s | 0.1 s | 0.2 s |
+  | 1 | 0.9 s | 4.5 s | 7 s |
+  | 4 | 7.6 s | 16 s | 12 s |
+
+  With one such account, a station that posted single units with short pauses typically waited 1.7 seconds
+  for a decision, in place of 2 ms. Without `keys=revoke`, even 200 callers at once added under 0.1 seconds.
+
+### For the owner to decide
+Each of these was tried.
+1. **A misspelled query name is ignored.** `decisions.csv?form=…` gave 200 and the line's whole record. A
+   quality report or a rerun's totals don't say what period they cover, so there the slip would be hard to
+   see. A misspelled field in a body gets 400.
+2. **A post that's repeated with an `Idempotency-Key` header gets its old `hold`.** Under plan (1, 4, 1), u1
+   and u2 were posted, and u1 conformed. The repeat still said `hold` for u2, with `x-already-done: 1`, but
+   without the header it said `pass`. That's what the header is for, but rule 10 has no such exception, and
+   README.md only says to ask again.
+3. **After the clock is set back, decisions.csv and switches.csv aren't in the line's order.** They go by
+   time, so the switches came at positions 7, 4, 5, 1, 10, 11 and 8, with two `cleared` in a row. rerun.csv
+   goes by position. Units that were posted while the clock said 1970 or 2127 stay in those years' periods.
+4. **Slow downloads can use up a factory's two reruns.** An auditor read two rerun.csv sheets at 2 KB a
+   second, and the engineer's quality report got 429. That went on for 78 seconds after she removed him.
+5. **Lookalikes are distinct, with no warning.** The serials `A`, `A ` and `A` with a scanner's carriage
+   return are three units. And anyone can sign up as `аnn`, with a Cyrillic а, beside `ann`.
+
+### Tried, with nothing found
+- Setting the clock back by 30 seconds, an hour and 57 years, once across a kill, and a century ahead and
+  back. The sheets had every unit and switch, and reruns and quality reports had the right ones for their
+  periods. This was on a simulated clock.
+- A full disk, also simulated, with a kill and a start while it was full. Writes got 507 and left no trace,
+  reads worked, and posts worked again once there was room.
+- Upgrading from the first release, from the one before rule 8 and from the one before losses, each with a
+  waiting line and several plans. The record and the keys were the same, an earlier leaver's key behaved as
+  NOTES.md says, and the old releases refused the data afterward without harming it. Upgrading 1.5 million
+  units in the middle of a replay took 4 seconds, with 256 MB of memory.
+- 5.8 million units with UUIDs for serials, then 200 downloads at once, and 19 factories uploading from 57
+  lines. A small factory's unit was posted and replayed within 0.4 seconds throughout.
+- Revoking a key while 30 callers were posting with it. No unit was added after the 204.
+- Repeated JSON fields, half a surrogate pair, Latin-1, serials such as `null` in a query, times with
+  offsets or parts of a millisecond, HEAD, and sheets that break off over HTTP/1.0.
+
+Not tried: a real spreadsheet, and a disk that's really full.

@@ -1,7 +1,7 @@
 import tasks
 import server/scenarios { TestClient, anonymous }
 import ./helpers {
-  add_factory, add_line, add_station, give_role, named, plan, sign_up, with_server,
+  Plant, add_factory, add_line, add_station, give_role, named, plan, sign_up, with_server,
 }
 
 with scenarios
@@ -186,5 +186,34 @@ test "any other choice about keys is a bad query, even where there's nothing to 
 
     expect works.role_of(works.bob) == "engineer"
     expect works.key_statuses() == [200, 200, 200, 200]
+  })
+}
+
+test "the last engineer is asked about her keys first, and can leave once there's another" {
+  is_leaving = each(true, false)
+  with_server(() => {
+    (plant, _) = (Plant("eve"), sign_up("bob"))
+    (eve, people) = (plant.engineer, "{plant.factory}/people")
+    herself = "{people}/{eve.get(people).text_at("items.0.id")}"
+    for (query, status, code, message) in [
+      ("", 409, "has_keys", "This engineer made 1 of the working keys."),
+      ("?keys=keep", 403, "own_keys", "Only another engineer may keep your keys."),
+      ("?keys=revoke", 409, "conflict", "A factory needs an engineer."),
+    ] {
+      refusal = if is_leaving {
+        eve.delete("{herself}{query}")
+      } else {
+        give_role(eve, plant.factory, "eve", "auditor", query)
+      }
+
+      expect refusal.status() == status and refusal.text_at("error") == code
+      expect refusal.text_at("message").starts_with(message)
+      expect eve.get(people).text_at("items.0.role") == "engineer"
+      expect plant.station.get("/station").status() == 200
+    }
+
+    _ = give_role(eve, plant.factory, "bob", "engineer")
+    expect eve.delete("{herself}?keys=revoke").status() == 204
+    expect plant.station.get("/station").status() == 401
   })
 }

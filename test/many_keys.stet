@@ -3,18 +3,9 @@ import exec
 import json { Json }
 import tasks
 import web
-import ./server { Plant }
-
-const line_count = 1_000
-const keys_per_line = 100
+import ./server { add_keys, keys_per_line, line_count, Plant }
 
 data Person is Json { id: Text }
-
-// Returns the station of the last key.
-fn add_keys(engineer: web.Client, line: Str, count: Int) -> web.Client {
-  for _ in 1..count { _ = server.add_station(engineer, line) }
-  server.add_station(engineer, line)
-}
 
 fn status_of(station: web.Client) -> Int? { station.send("/station", web.Request {}).status() }
 

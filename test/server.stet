@@ -7,6 +7,10 @@ import web
 
 pub const batch_size = 1_000
 
+// These are as many as a factory may have.
+pub const line_count = 1_000
+pub const keys_per_line = 100
+
 data Joined is Json { token: Text }
 data Created is Json { id: Text }
 data Key is Json { key: Text }
@@ -57,6 +61,12 @@ pub fn add_line(
 
 pub fn add_station(engineer: web.Client, line: Str) -> web.Client {
   signed_in(engineer.post_json<Key>("/lines/{line}/keys", `{"label":"Gauge"}`).key)
+}
+
+// Returns the station of the last key.
+pub fn add_keys(engineer: web.Client, line: Str, count: Int) -> web.Client {
+  for _ in 1..count { _ = add_station(engineer, line) }
+  add_station(engineer, line)
 }
 
 // A factory that has one engineer, one line and one station.

@@ -1,6 +1,7 @@
 // The routes for factories and the people who work in them.
 import error
 import json { Json }
+import server/api_keys
 import server/http { Created, Reply, Request, Response, SignedIn }
 import server/saved_state { Tx }
 import server/verbs { Verbs }
@@ -67,6 +68,10 @@ fn change_role(
   }
 }
 
+// Other factories' writes wait while keys are revoked, and a refused request can be sent again and
+// again. So once that has begun, nothing else may refuse the request.
+spec fn is_refused_in_time() -> Bool { api_keys.revoke never called or api_keys.revoke failed }
+
 data NewRole is Json { name: Text, role: Role }
 data Person is Json { id: Text, name: Text, role: Role }
 
@@ -79,6 +84,8 @@ fn set_role(
   query: KeysQuery,
 ) -> Response {
   database.write(request, caller, (state, tx) => {
+    claim if fails { is_refused_in_time() }
+
     access.permit(state, tx.user_id, factory, :manage)
     member = tx.members.by_name(new.name) else fail error.new(404, code: "unknown_member")
     change_role(edit state, edit tx, factory, member.id, new.role, query.keys)
@@ -116,6 +123,8 @@ fn remove_person(
   query: KeysQuery,
 ) -> Response {
   database.write(request, caller, (state, tx) => {
+    claim if fails { is_refused_in_time() }
+
     access.permit_removal(state, tx.user_id, factory, member)
     _ = error.found(state.roles.get((factory, member)))
     change_role(edit state, edit tx, factory, member, none, query.keys)

@@ -135,6 +135,16 @@ pub State is saved_state.Stored {
     )
     proved require roles_are_by_engineers
 
+    // A rule only refuses a change once its work is done, and ending a role may take seconds. So a
+    // route has to refuse the last engineer itself.
+    engineers_stay = keeps_engineers(before, after)
+    tx.guard_rule(
+      "a factory keeps an engineer",
+      engineers_stay,
+      message: "A factory needs an engineer.",
+    )
+    proved require engineers_stay or tx.skips_proof
+
     lines_stay = tx.keeps_rule("a line keeps its factory and its seed", keeps_lines(before, after))
     proved require lines_stay
 
@@ -203,6 +213,14 @@ pub State is saved_state.Stored {
 
 pub fn State.is_engineer(self, member: Str, factory: Str) -> Bool {
   @roles.get((factory, member)) == some(:engineer)
+}
+
+pub fn State.has_engineer(self, factory: Str) -> Bool {
+  @roles.count_by(it => it.engineer_of, factory) > 0
+}
+
+fn keeps_engineers(before: State, after: State) -> Bool {
+  after.roles.all_changes(before.roles, ((factory, _), _, _) => after.has_engineer(factory))
 }
 
 fn may_set_roles(before: State, after: State, user: Str) -> Bool {
@@ -313,16 +331,6 @@ fn decides_in_turn(before: State, after: State) -> Bool {
 
 // An honest request can break these, and then gets 409 with the message.
 fn guard_limits(before: State, after: State, edit tx: Tx) {
-  has_engineer = after.roles.all_changes(before.roles, ((factory, _), _, _) => {
-    after.roles.count_by(it => it.engineer_of, factory) > 0
-  })
-
-  tx.guard_rule(
-    "a factory keeps an engineer",
-    has_engineer,
-    message: "A factory needs an engineer.",
-  )
-
   few_factories = after.factories.all_new_values(
     before.factories,
     factory => factory.founder,

@@ -31,6 +31,7 @@
 13. A lost unit is never counted as a defect, and never keeps its line waiting.
 14. A line with no lost units gets the same answers as before losses could be reported, apart from the
     `lost` field.
+15. A refused change of role doesn't hold up another factory.
 
 ## Other rules
 - A plan's three counts are each from 1 to 1,000,000, so the fraction is always one in some number.
@@ -89,7 +90,8 @@
   engineer again and then loses the role.
 - The keys of engineers who left before rule 8 keep working. To find them, compare each key's `creator`
   in a line's list with the factory's people.
-- Other writes wait while a leaver's keys are revoked, which takes about 2 seconds for 100,000.
+- Other writes wait while a leaver's keys are revoked, which takes about 2 seconds for 100,000. A
+  refused change of role only counts them, which takes some 25 ms.
 - An engineer may give a role to any account, which doesn't have to accept it. So someone can be made
   a factory's last engineer, and then can't leave without naming another.
 - Making a station's key needs the password, unless the engineer logged in during the last ten

@@ -216,6 +216,7 @@ These are proved of the saved data, for every route and job, including any that'
 - A line that the replay could take further, as at a lost unit, is always marked as needing a turn.
 - Only an engineer of the factory sets a plan or gives a role, apart from a founder's own. Each plan
   is recorded with who set it.
+- No change of role leaves a factory without an engineer.
 - Only an engineer sets or lifts a limit. Each change is recorded with who made it, and that record
   never changes.
 - While a line has a limit, its latest plan's `aoql_ppm` is no greater. That doesn't bound what's
@@ -243,6 +244,7 @@ And these are proved of single functions:
   it, and the line then stays as it was. Setting a limit changes nothing else about the line.
 - `least_clearance` meets the limit, and the clearance just below it doesn't. With a limit, it's null
   exactly when a clearance of 1,000,000 doesn't meet that.
+- Neither route that changes a role makes a refusal of its own once it has begun to revoke keys.
 - The permission check passes an engineer of the factory, an auditor who only reads, and nobody else.
   Its refusal tells a stranger nothing, not even whether the factory or line exists.
 
@@ -257,8 +259,8 @@ finding the period's units, taking each once and in order, and carrying what a r
 into its totals.
 
 **Checked on every write, but not proved:** only a factory's own stations post its units, results and
-losses, a factory keeps an engineer, and the quotas. The proved rules about positions, about what never
-changes, about engineers and about limits are checked on every write too.
+losses, and the quotas. The proved rules about positions, about what never changes, about engineers
+and about limits are checked on every write too.
 
 **Only tested:**
 - that posts are saved as they were sent, and survive crashes, power failures and a full disk
@@ -273,6 +275,8 @@ changes, about engineers and about limits are checked on every write too.
   line's existence, units or plans. Timing isn't tested
 - that a station's key reaches only its own line, and outlasts its maker's role only if another
   engineer kept it
+- that a refused change of role keeps another factory waiting about as little with `keys=revoke` as
+  without
 - the three sheets
 - a forecast's figures and the AOQL, against the standard formulas and a simulated line, and that a
   longer clearance never raises the AOQL, which is what makes `least_clearance` the smallest

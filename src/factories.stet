@@ -58,14 +58,19 @@ fn change_role(
   role: Role?,
   choice: KeyChoice?,
 ) {
-  if state.is_engineer(member, factory) and role != some(:engineer) {
-    station_keys.apply_choice(edit state, edit tx, factory, member, choice)
+  ending = if state.is_engineer(member, factory) and role != some(:engineer) {
+    station_keys.chosen_to_end(state, tx, factory, member, choice)
+  } else {
+    []
   }
 
   match role {
     some(given) => state.roles.put((factory, member), given)
     none => state.roles.remove((factory, member))
   }
+
+  if not state.has_engineer(factory) { fail error.conflict("A factory needs an engineer.") }
+  for (line, key) in ending { station_keys.end_key(edit state, edit tx, line, key) }
 }
 
 // Other factories' writes wait while keys are revoked, and a refused request can be sent again and

@@ -137,13 +137,8 @@ pub State is saved_state.Stored {
 
     // A rule only refuses a change once its work is done, and ending a role may take seconds. So a
     // route has to refuse the last engineer itself.
-    engineers_stay = keeps_engineers(before, after)
-    tx.guard_rule(
-      "a factory keeps an engineer",
-      engineers_stay,
-      message: "A factory needs an engineer.",
-    )
-    proved require engineers_stay or tx.skips_proof
+    engineers_stay = tx.keeps_rule("a factory keeps an engineer", keeps_engineers(before, after))
+    proved require engineers_stay
 
     lines_stay = tx.keeps_rule("a line keeps its factory and its seed", keeps_lines(before, after))
     proved require lines_stay

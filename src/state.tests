@@ -83,6 +83,12 @@ test "only an engineer gives or takes a role, but anyone may leave" {
   expect is_allowed("audrey", state => state.roles.remove(("acme", "audrey")))
 }
 
+test "a factory keeps an engineer" {
+  rule = "a factory keeps an engineer"
+  expect broken_rule("ann", state => state.roles.remove(("acme", "ann"))) == rule
+  expect broken_rule("ann", state => state.roles.put(("acme", "ann"), :auditor)) == rule
+}
+
 test "a factory has at most 10,000 people" {
   count = each(10_000, 10_001)
   expect (count == 10_000) == is_allowed("ann", state => {

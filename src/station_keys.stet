@@ -61,7 +61,7 @@ fn revoke(caller: SignedIn<Text>, request: Request, id: Str, key: Str) -> Respon
   })
 }
 
-fn end_key(edit state: State, edit tx: Tx, line: Str, key: Str) {
+pub fn end_key(edit state: State, edit tx: Tx, line: Str, key: Str) {
   api_keys.revoke(edit tx, :team(line), key)
   state.key_factories.remove(key)
 }
@@ -69,9 +69,16 @@ fn end_key(edit state: State, edit tx: Tx, line: Str, key: Str) {
 // What becomes of an engineer's keys when they lose the role.
 pub type KeyChoice = revoke | keep
 
-// Carries out the caller's choice for the keys that `maker` made for the factory's lines. It fails
-// if there are any and no choice was made, since ending them could stop a line.
-pub fn apply_choice(edit state: State, edit tx: Tx, factory: Str, maker: Str, choice: KeyChoice?) {
+// Of the keys that `maker` made for the factory's lines, returns the line and id of each that the
+// caller's choice ends. It fails if there are any and no choice was made, since ending them could
+// stop a line.
+pub fn chosen_to_end(
+  state: State,
+  tx: Tx,
+  factory: Str,
+  maker: Str,
+  choice: KeyChoice?,
+) -> List<(Text, Text)> {
   var made = List<(Text, Text)>()
   for line in state.lines.all_with_key(it => it.factory, factory).keys() {
     for key in api_keys.list(tx.members, :team(line)) {
@@ -79,14 +86,17 @@ pub fn apply_choice(edit state: State, edit tx: Tx, factory: Str, maker: Str, ch
     }
   }
 
-  if made.is_empty() { return }
+  if made.is_empty() { return [] }
   chosen = choice else fail error.conflict(
     "This engineer made {made.size} of the working keys. Add keys=revoke or keys=keep.",
     code: "has_keys",
   )
 
   match chosen {
-    :revoke => for (line, key) in made { end_key(edit state, edit tx, line, key) }
-    :keep => access.permit_keeping_keys(tx.user_id, maker)
+    :revoke => made
+    :keep => {
+      access.permit_keeping_keys(tx.user_id, maker)
+      []
+    }
   }
 }

@@ -112,11 +112,14 @@ pub fn start_download(connection: Str, reader: TestClient, path: Str) {
 
 pub fn Plant.status(self) -> Reply { @engineer.get(@line) }
 
-// Lets the replay catch up, and returns the quality report's six figures.
+// Lets the replay catch up, and returns the quality report's seven figures.
 pub fn report_of(plant: Plant, query: Str = "") -> Text {
   wait(1s)
   reply = plant.engineer.get("{plant.line}/quality?{query}")
-  ["units", "selected", "defects_found", "estimated_missed", "defect_ppm", "outgoing_ppm"]
+  [
+    "units", "selected", "selected_lost", "defects_found", "estimated_missed", "defect_ppm",
+    "outgoing_ppm",
+  ]
     .map(name => reply.json_at(name))
     .join(" ")
 }

@@ -2,7 +2,8 @@ import tasks
 import server/scenarios { move_clock, wait }
 import ./downloads { batch_size }
 import ./helpers {
-  Plant, columns, give_role, plan, post_results, post_units, report_of, sign_up, with_server,
+  Plant, columns, give_role, plan, post_losses, post_results, post_units, report_of, sign_up,
+  with_server,
 }
 
 with scenarios
@@ -15,25 +16,25 @@ fn serials(count: Int) -> List<Text> { List.filled_by(count, i => "u{i + 1}") }
 test "a report estimates from the selected units alone, each by its own plan" {
   with_server(() => {
     plant = Plant("ann", plan(1, 4, 1))
-    expect report_of(plant) == "0 0 0 0 null null"
+    expect report_of(plant) == "0 0 0 0 0 null null"
 
     _ = post_units(plant.station, serials(7))
     _ = post_results(plant.station, [("u1", true), ("u4", false)])
-    expect report_of(plant) == "6 2 1 3 666667 500000"
+    expect report_of(plant) == "6 2 0 1 3 666667 500000"
 
     _ = post_results(plant.station, [("u7", true)])
-    expect report_of(plant) == "7 3 1 3 571429 428571"
+    expect report_of(plant) == "7 3 0 1 3 571429 428571"
 
     expect post_results(plant.station, [("u2", false), ("u3", false)]).status() == 204
-    expect report_of(plant) == "7 3 1 3 571429 428571"
+    expect report_of(plant) == "7 3 0 1 3 571429 428571"
 
     _ = plant.engineer.put("{plant.line}/plan", plan(1, 2, 1))
     plant.produce("x", first: 8)
-    expect report_of(plant) == "8 4 2 3 625000 375000"
+    expect report_of(plant) == "8 4 0 2 3 625000 375000"
 
     times = columns(plant.engineer.get("{plant.line}/decisions.csv"), ["posted_at"])
-    expect report_of(plant, "from={times[7]}") == "1 1 1 0 1000000 0"
-    expect report_of(plant, "to={times[7]}") == "7 3 1 3 571429 428571"
+    expect report_of(plant, "from={times[7]}") == "1 1 0 1 0 1000000 0"
+    expect report_of(plant, "to={times[7]}") == "7 3 0 1 3 571429 428571"
   })
 }
 
@@ -48,7 +49,7 @@ test "no more defects are estimated to be missed than there are passed units" {
       ("u8", false),
       ("u9", true),
     ])
-    expect report_of(plant) == "9 5 3 4 777778 444444"
+    expect report_of(plant) == "9 5 0 3 4 777778 444444"
   })
 }
 
@@ -110,5 +111,47 @@ test "a report that overlaps the replay has no holes" {
       ),
     )
     expect report.int_at("defects_found") == min(report.int_at("units"), 1)
+  })
+}
+
+test "a report shows that every sampled unit was lost" {
+  with_server(() => {
+    plant = Plant("ann", plan(74, 10, 50))
+    plant.produce(".".repeat(74))
+    _ = post_units(plant.station, serials(1_000))
+    for _ in 0..93 {
+      wait(1s)
+      expect post_losses(plant.station, [plant.status().text_at("waiting_for")]).status() == 204
+    }
+
+    expect report_of(plant) == "1000 167 93 0 0 0 0"
+    expect plant.status().text_at("mode") == "sampling"
+  })
+}
+
+test "a lost unit that the line passed isn't among a report's losses" {
+  with_server(() => {
+    plant = Plant("ann", plan(1, 4, 1))
+    _ = post_units(plant.station, serials(9))
+    _ = post_results(plant.station, [("u1", true), ("u7", false)])
+    for lost in ["u4", "u2"] {
+      expect post_losses(plant.station, [lost]).status() == 204
+      expect report_of(plant) == "9 3 1 1 3 444444 333333"
+    }
+
+    expect report_of(plant, "from=2999-01-01T00:00:00Z") == "0 0 0 0 0 null null"
+  })
+}
+
+test "a report counts a loss during full inspection, once the replay has reached it" {
+  with_server(() => {
+    plant = Plant("ann", plan(2, 4, 1))
+    _ = post_units(plant.station, serials(4))
+    _ = post_results(plant.station, [("u1", true)])
+    _ = post_losses(plant.station, ["u2", "u4"])
+    expect report_of(plant) == "2 2 1 0 0 0 0" and plant.status().text_at("waiting_for") == "u3"
+
+    _ = post_results(plant.station, [("u3", true)])
+    expect report_of(plant) == "4 4 2 0 0 0 0" and plant.status().text_at("mode") == "full"
   })
 }

@@ -202,7 +202,7 @@ test "a line goes on past a lost unit, which isn't a defect" {
     expect progress_of(plant) == "watch 8 null" and look_up(plant, "u7") == "pull false false"
     expect columns(plant.engineer.get("{plant.line}/switches.csv"), ["serial", "reason"])
       == ["u1 cleared"]
-    expect report_of(plant) == "8 3 1 3 500000 375000"
+    expect report_of(plant) == "8 3 1 1 3 500000 375000"
   })
 }
 
@@ -237,7 +237,7 @@ test "a passed unit may be lost, and the sheet has each loss after a restart" {
     wait(1s)
     expect post_losses(plant.station, ["u2"]).status() == 204
     expect look_up(plant, "u2") == "pass null true"
-    expect report_of(plant) == "8 3 1 3 500000 375000"
+    expect report_of(plant) == "8 3 1 1 3 500000 375000"
 
     kill()
     start([])
@@ -281,7 +281,7 @@ test "losses and results may share a batch, in any order" {
       `{"serial":"u7","lost":true},{"serial":"u4","lost":true},{"serial":"u1","conforms":true}`
     expect post_entries(plant, batch).status() == 204
     expect progress_of(plant) == "sampling 9 null"
-    expect report_of(plant) == "9 3 0 0 0 0"
+    expect report_of(plant) == "9 3 2 0 0 0 0"
   })
 }
 
@@ -302,7 +302,7 @@ test "a line goes on past a lost unit in every mode, and stays in that mode" {
       expect progress_of(plant) == "{mode} {index + 1} null"
     }
 
-    expect report_of(plant) == "8 8 2 0 250000 0"
+    expect report_of(plant) == "8 8 3 2 0 250000 0"
   })
 }
 

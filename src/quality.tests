@@ -5,6 +5,7 @@ import ./helpers {
   Plant, columns, give_role, plan, post_losses, post_results, post_units, report_of, sign_up,
   with_server,
 }
+import ./sampling
 
 with scenarios
 
@@ -153,5 +154,43 @@ test "a report counts a loss during full inspection, once the replay has reached
 
     _ = post_results(plant.station, [("u3", true)])
     expect report_of(plant) == "4 4 2 0 0 0 0" and plant.status().text_at("mode") == "full"
+  })
+}
+
+// A late unit is posted while the clock is a day ahead.
+data Made { finding: sampling.Finding, is_late: Bool }
+
+table mark_of(finding: sampling.Finding) -> Str {
+  :conforming => "."
+  :defect     => "x"
+  :lost       => "?"
+}
+
+type Small = Int where 1 <= it <= 3
+
+test "a report accounts for every pulled unit in its period's sheet" (
+  made: [Made; 24],
+  counts: [Small; 3],
+) {
+  set_time_limit(120s)
+  with_server(() => {
+    plant = Plant("ann", plan(counts[0], counts[1], counts[2]))
+    split = Moment.from_ms(scenarios.checkpoint().at) + 12h
+    for i, unit in made {
+      if unit.is_late { move_clock(24h) }
+      plant.produce(mark_of(unit.finding), first: i + 1)
+      if unit.is_late { move_clock(-24h) }
+    }
+
+    for period in ["", "from={split}", "to={split}"] {
+      report = plant.engineer.get("{plant.line}/quality?{period}")
+      sheet = plant.engineer.get("{plant.line}/decisions.csv?{period}")
+      rows = columns(sheet, ["decision", "result"])
+      (lost, defects) = (report.int_at("selected_lost"), report.int_at("defects_found"))
+      expect lost == rows.count(row => row == "pull lost")
+      expect defects == rows.count(row => row == "pull defect")
+      expect report.int_at("selected") - lost - defects
+        == rows.count(row => row == "pull conforming")
+    }
   })
 }

@@ -1,14 +1,7 @@
 # Notes
 
 ## Open questions about the spec
-1. Should a unit that's lost during full inspection start the clearance count again? It does today.
-   Rule 1 asks for consecutive conforming units, and nobody knows that a lost one conformed. So with a
-   clearance of 2, "conforming, lost, conforming" doesn't clear the line. Skipping it would clear lines
-   sooner, but a station could then keep its count by losing a doubtful unit.
-2. Should a rerun give defect totals in spite of lost units? Today rule 9 comes first. A lost unit is
-   `without_result`, so `defects_missed` is null for good in any period that has one. The rerun's
-   `defects_found` is null too if it selects a lost unit that the line passed, since pulling that unit
-   might have found a defect.
+None.
 
 ## Rules that must always hold
 1. During full inspection every unit is selected, and sampling begins only after the plan's count
@@ -30,8 +23,9 @@
     report.
 13. A lost unit is never counted as a defect, and never keeps its line waiting.
 14. A line with no lost units gets the same answers as before losses could be reported, apart from the
-    `lost` field.
+    `lost` and `selected_lost` fields.
 15. A refused change of role doesn't hold up another factory.
+16. A quality report always shows how many of its selected units were lost.
 
 ## Other rules
 - A plan's three counts are each from 1 to 1,000,000, so the fraction is always one in some number.

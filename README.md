@@ -133,10 +133,17 @@ The quality report covers the units that a rerun would, for periods as long, and
 factory's two reruns. It ignores the results of units that weren't selected, since people check the
 units that they suspect.
 - `units`, `selected` and `defects_found` are as on a rerun's `recorded` side.
+- `selected_lost` is how many of the `selected` units are lost, in any mode. A lost unit that the line
+  passed doesn't count.
 - `estimated_missed` adds `one_in` − 1, by the unit's own plan, for each defect that was selected during
   sampling or a watch run. It's capped at the number of passed units.
 - `defect_ppm` is the defects found and estimated missed, over `units`, and `outgoing_ppm` is just the
   estimated missed, over `units`. Both are null without units.
+
+**Read the estimates beside `selected_lost`.** They rest on just the `selected` − `selected_lost` units
+that were inspected. A lost unit adds no defect, for itself or for the rest of its block, so losses can
+make `estimated_missed` and both rates too low. With 167 selected and 93 lost, 0 ppm only says that 74
+units conformed, and those may all have come before sampling began. decisions.csv shows which were lost.
 
 A forecast gives the standard CSP-2 figures:
 - `inspected_ppm` is the share of units inspected, and `outgoing_ppm` is the defect rate after that.
@@ -180,8 +187,8 @@ curl $api/station/results -H "$station" --json '{"results": [{"serial": "A3", "l
 - A loss is final. A result for a lost unit, or a loss for one that has a result, gets 409
   `different_result`.
 - Every unit that a station is shown has `lost`, true or false. A lost unit's `conforms` is null.
-- A lost unit keeps its position and its decision, and counts in `units`, and in `selected` if it was
-  selected.
+- A lost unit keeps its position and its decision, and counts in `units`, and in `selected` and
+  `selected_lost` if it was selected.
 - It isn't a defect. It never starts a watch run or brings back full inspection, and adds nothing to
   `defects_found` or `estimated_missed`.
 - Nor is it a conforming unit. It doesn't count toward a watch run, and during full inspection the
@@ -237,9 +244,9 @@ And these are proved of single functions:
   `defects_missed` null on both sides. Selecting such a unit makes both of the rerun's own totals null,
   unless the line pulled that unit and lost it.
 - A lost unit adds no defect to a rerun's totals or to a quality report, and causes no switch in a rerun.
-- A quality report adds up its units, caps its estimate and rounds its rates just as described above.
-  It never has more defects than units, or any outgoing if none was passed. That doesn't make the
-  estimate accurate: a lost unit adds no defect, so many losses make a line look better than it is.
+- A quality report adds up its units, counts the selected ones that are lost, caps its estimate and
+  rounds its rates just as described above. It never has more defects than units, or any outgoing if
+  none was passed. That doesn't make the estimate accurate, least of all when `selected_lost` is high.
 - A new plan or limit is refused as over the limit exactly when the plan's `aoql_ppm` would be above
   it, and the line then stays as it was. Setting a limit changes nothing else about the line.
 - `least_clearance` meets the limit, and the clearance just below it doesn't. With a limit, it's null

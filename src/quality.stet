@@ -7,16 +7,23 @@ import ./production { Unit }
 pub type Evidence {
   pub readonly units: Int = 0,
   pub readonly selected: Int = 0,
+  pub readonly selected_lost: Int = 0,
   pub readonly defects_found: Int = 0,
   pub readonly implied_missed: Int = 0,
 }
   claim 0 <= @defects_found <= @selected <= @units
+  claim 0 <= @selected_lost <= @selected - @defects_found
   claim @implied_missed >= 0
 
 pub fn Evidence.new() -> Evidence { Evidence {} }
 
 // What one replayed unit adds to a report, before the cap.
-pub spec data Contribution { selected: Int, defects_found: Int, implied_missed: Int }
+pub spec data Contribution {
+  selected: Int,
+  selected_lost: Int,
+  defects_found: Int,
+  implied_missed: Int,
+}
 
 pub spec fn contribution(unit: Unit) -> Contribution {
   is_selected = unit.decision?.is_selected == true
@@ -24,6 +31,7 @@ pub spec fn contribution(unit: Unit) -> Contribution {
   is_sampled = unit.decision?.run.mode is some(:sampling | :watch)
   Contribution {
     selected: if is_selected { 1 } else { 0 },
+    selected_lost: if is_selected and unit.inspection?.finding is some(:lost) { 1 } else { 0 },
     defects_found: if is_found { 1 } else { 0 },
     implied_missed: if is_found and is_sampled { unit.plan.settings.one_in - 1 } else { 0 },
   }
@@ -34,6 +42,7 @@ pub fn Evidence.add(edit self, unit: Unit) {
   spec added = contribution(unit)
   claim @units == old @units + 1
   claim @selected == old @selected + added.selected
+  claim @selected_lost == old @selected_lost + added.selected_lost
   claim @defects_found == old @defects_found + added.defects_found
   claim @implied_missed == old @implied_missed + added.implied_missed
 
@@ -48,6 +57,7 @@ pub fn Evidence.add(edit self, unit: Unit) {
 
   @selected += 1
   inspection = unit.inspection else panic("a selected unit is only decided once it's reported")
+  if inspection.finding is :lost { @selected_lost += 1 }
   if inspection.finding is not :defect { return }
 
   // A sampled defect stands for the rest of its block.
@@ -58,6 +68,7 @@ pub fn Evidence.add(edit self, unit: Unit) {
 pub data Report {
   units: Int,
   selected: Int,
+  selected_lost: Int,
   defects_found: Int,
   estimated_missed: Int,
   defect_ppm: Ppm?,
@@ -75,7 +86,7 @@ spec fn is_rate(ppm: Ppm?, count: Int, units: Int) -> Bool {
 
 pub fn Evidence.report(self) -> Report {
   claim result.units == @units and result.selected == @selected
-  claim result.defects_found == @defects_found
+  claim result.selected_lost == @selected_lost and result.defects_found == @defects_found
   claim result.estimated_missed == min(@implied_missed, @units - @selected)
   claim is_rate(result.defect_ppm, result.defects_found + result.estimated_missed, result.units)
   claim is_rate(result.outgoing_ppm, result.estimated_missed, result.units)
@@ -88,6 +99,7 @@ pub fn Evidence.report(self) -> Report {
   Report {
     units: @units,
     selected: @selected,
+    selected_lost: @selected_lost,
     defects_found: @defects_found,
     estimated_missed,
     defect_ppm: rate(@defects_found + estimated_missed, @units),

@@ -21,12 +21,17 @@ fn post_backlog(plant: Plant) {
   plant.post_results([Inspected { serial: serial(0), conforms: true }])
 }
 
-data Report is Json { selected: Int, defects_found: Int, estimated_missed: Int }
+data Report is Json { selected: Int, selected_lost: Int, defects_found: Int, estimated_missed: Int }
 data Comparison is Json { without_result: Int, different_decisions: Int }
 
 fn check_record(plant: Plant) {
   report = plant.engineer.get_json<Report>("/lines/{plant.line}/quality")
-  if report != Report { selected: 1 + unit_count / 10, defects_found: 0, estimated_missed: 0 } {
+  if report != Report {
+    selected: 1 + unit_count / 10,
+    selected_lost: unit_count / 10,
+    defects_found: 0,
+    estimated_missed: 0,
+  } {
     panic("the report is wrong")
   }
 

@@ -335,3 +335,30 @@ test "a long sheet of switches breaks off too, if its reader is removed" {
     expect rest.body.ends_with("\r\n0\r\n\r\n") == not is_removed
   })
 }
+
+test "a misspelled query name is refused, and named" {
+  with_server(() => {
+    plant = Plant("ann", plan(1, 4, 1))
+    plant.produce("...?..x..")
+    (counts, far) = ("clearance=1&one_in=4&watch_run=1", "2999-01-01T00:00:00Z")
+    slips: List<(Text, Text)> = [
+      ("quality?form={far}", "form"),
+      ("quality?From={far}", "From"),
+      ("quality?serials=exact", "serials"),
+      ("switches.csv?too=", "too"),
+      ("decisions.csv?serial=exact", "serial"),
+      ("rerun?{counts}&form={far}", "form"),
+      ("rerun.csv?{counts}&form={far}", "form"),
+      ("rerun?clearence=1&one_in=4&watch_run=1", "clearence"),
+    ]
+    for (path, name) in slips {
+      refusal = plant.engineer.get("{plant.line}/{path}")
+      expect refusal.status() == 400 and refusal.text_at("message").starts_with("{name}: ")
+    }
+
+    all_names = "{counts}&from=2000-01-01T00:00:00Z&to={far}&serials=exact"
+    expect serial_cells(plant.engineer.get("{plant.line}/rerun.csv?{all_names}")).size == 9
+    expect plant.engineer.get("{plant.line}/quality?&%66rom={far}&").int_at("units") == 0
+    expect plant.engineer.get("{plant.line}/plans?limt=1").status() == 200
+  })
+}

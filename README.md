@@ -94,6 +94,10 @@ following in their factory, and auditors may read.
 Times look like `2027-01-07T08:00:00Z`. Lists other than keys come in pages: pass `limit`, and the
 last page's `next` as `cursor`.
 
+On `/quality`, `/rerun` and the three sheets, a query name that isn't listed above for that route gets
+400, with a message that names the first such. Case matters, and an empty value doesn't excuse it. Other
+routes ignore a name that they don't know.
+
 To take away an engineer's role, by removal, by leaving or by making them an auditor, the query has to
 say what becomes of any working keys that they made for the factory's lines:
 - `keys=revoke` ends just those keys, together with the role.
@@ -284,7 +288,7 @@ and about limits are checked on every write too.
   engineer kept it
 - that a refused change of role keeps another factory waiting about as little with `keys=revoke` as
   without
-- the three sheets
+- the three sheets, and which query names are refused
 - a forecast's figures and the AOQL, against the standard formulas and a simulated line, and that a
   longer clearance never raises the AOQL, which is what makes `least_clearance` the smallest
 - that a download or a quality report has no holes if the replay is under way, and that its memory

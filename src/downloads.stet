@@ -7,6 +7,7 @@ import server/verbs { Verbs }
 import ./access
 import ./period { Period, UnitWalk }
 import ./production { Line, Position, Unit }
+import ./query_names { OnlyNamesOf }
 import ./state { database, State, UnitKey }
 
 pub fn add_routes(edit router: http.Router<Text>) {
@@ -84,6 +85,7 @@ fn send_decisions(
   edit out: Stream,
   request: Request,
   id: Str,
+  _: OnlyNamesOf<WantedPeriod, WantedFormat>,
   wanted: WantedPeriod,
   format: WantedFormat,
 ) {
@@ -123,6 +125,7 @@ fn send_switches(
   edit out: Stream,
   request: Request,
   id: Str,
+  _: OnlyNamesOf<WantedPeriod, WantedFormat>,
   wanted: WantedPeriod,
   format: WantedFormat,
 ) {

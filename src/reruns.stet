@@ -13,6 +13,7 @@ import ./downloads { batch_size, WantedFormat, WantedPeriod }
 import ./period { Period }
 import ./production { Decision, Line, Position, Unit }
 import ./quality { Evidence, Report }
+import ./query_names { OnlyNamesOf }
 import ./sampling { Count, Plan, Run }
 import ./state { database, State }
 
@@ -137,7 +138,13 @@ fn rerun(
   })
 }
 
-fn compare(caller: SignedIn<Text>, request: Request, id: Str, wanted: Wanted) -> Comparison {
+fn compare(
+  caller: SignedIn<Text>,
+  request: Request,
+  id: Str,
+  _: OnlyNamesOf<Wanted>,
+  wanted: Wanted,
+) -> Comparison {
   var totals = Comparison {}
   rerun(caller, request, id, wanted, rows => {
     for row in rows { totals.add(row.unit, row.decision, row.outcome) }
@@ -151,6 +158,7 @@ fn send_sheet(
   edit out: Stream,
   request: Request,
   id: Str,
+  _: OnlyNamesOf<Wanted, WantedFormat>,
   wanted: Wanted,
   format: WantedFormat,
 ) {
@@ -188,6 +196,7 @@ fn report_quality(
   caller: SignedIn<Text>,
   request: Request,
   id: Str,
+  _: OnlyNamesOf<WantedPeriod>,
   wanted: WantedPeriod,
 ) -> Report {
   at_start = access.line(database.state(), caller.id, id, :read)

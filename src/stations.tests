@@ -326,3 +326,37 @@ test "of a loss and a result that are posted at once, only one wins" {
     }
   })
 }
+
+test "a post that's repeated with an idempotency key isn't left on hold" {
+  with_server(() => {
+    plant = Plant("ann", plan(1, 4, 1))
+    repeater = plant.station.with_header("idempotency-key", "0123456789abcdef")
+    expect told(post_units(repeater, ["u1", "u2"]), "units.1.") == "hold null false"
+    _ = post_results(plant.station, [("u1", true)])
+    wait(1s)
+
+    again = post_units(repeater, ["u1", "u2"])
+    expect told(again, "units.0.") == "pull true false"
+    expect told(again, "units.1.") == "pass null false"
+    expect again.status() == 200 and again.json_at("repeated") == `["u1","u2"]`
+    expect again.body == post_units(plant.station, ["u1", "u2"]).body
+
+    next = post_units(repeater, ["u3"])
+    expect next.status() == 200 and told(next, "units.0.") == "pass null false"
+    expect next.int_at("units.0.position") == 3 and plant.status().int_at("posted") == 3
+  })
+}
+
+test "a post of units ignores even a malformed or used idempotency key, but one of results doesn't" {
+  with_server(() => {
+    station = Plant("ann").station
+    for key in ["", "two words", "k".repeat(1_000)] {
+      expect post_units(station.with_header("idempotency-key", key), ["a", "b"]).status() == 200
+    }
+
+    repeater = station.with_header("idempotency-key", "0123456789abcdef")
+    expect post_results(repeater, [("a", true)]).status() == 204
+    expect post_units(repeater, ["c"]).status() == 200
+    expect post_results(repeater, [("b", true)]).text_at("error") == "key_reused"
+  })
+}

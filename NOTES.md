@@ -17,7 +17,7 @@ None.
    factory's own stations post its units, results and losses.
 8. An engineer's keys outlast their role only if another engineer chose to keep them.
 9. A rerun's defect totals never treat a unit that nobody inspected as good.
-10. A station is told `hold` only when the decision isn't settled.
+10. A station is told `hold` only when the decision isn't settled, even when it repeats a post.
 11. While a line has a limit, its latest plan meets it, even if two engineers make changes at once.
 12. Once a unit is replayed, no later result, loss or plan changes what it contributes to the quality
     report.

@@ -176,7 +176,8 @@ A station sends its key as a bearer token, and the key says which line it's on.
 
 A decision is `pull`, `pass` or `hold`. `hold` means that it isn't settled, because a result that's
 missing or hasn't been replayed yet could switch the line before that unit, so ask again. Both posts
-are safe to repeat.
+are safe to repeat. `POST /station/units` ignores an `Idempotency-Key` header, so a repeat gets the
+decisions as they now stand.
 
 **If a unit is dropped or scrapped before it's inspected, report it lost,** or the line may wait for its
 result. Send `{serial, lost: true}` in place of `{serial, conforms}`, in any batch of results:
@@ -281,6 +282,7 @@ and about limits are checked on every write too.
 - that a marked line gets its turn, that turns are short, and that factories take fair turns
 - that a decision counts as settled as soon as no result could switch the line before it, and that a
   reply is about the units that were asked for, and leaves out no posted one
+- that a repeated post of units gets a fresh reply, even with an `Idempotency-Key`
 - that the choice within a block is even
 - that each route makes its permission check, and that no reply to another factory depends on a
   line's existence, units or plans. Timing isn't tested

@@ -2,6 +2,7 @@
 import error
 import json { Json }
 import server/http { Request, Response, SignedIn }
+import server/rules
 import server/slots
 import server/verbs { Verbs }
 import ./access
@@ -87,7 +88,11 @@ data PostedUnits is Json { units: List<UnitView>, repeated: List<Text> }
 
 fn add_units(caller: SignedIn<Text>, request: Request, new: NewUnits) -> Response {
   id = access.station_line(caller)
-  in_turn(new.serials.size, () => database.write(request, caller, (state, tx) => {
+
+  // A stored reply could have a `hold` that's since been settled. Serials make a repeat safe
+  // anyway.
+  station = rules.caller(caller).ignore_idempotency_key()
+  in_turn(new.serials.size, () => database.write(request, station, (state, tx) => {
     http.json_of(200, save_units(edit state, id, new.serials, tx.now))
   }))
 }

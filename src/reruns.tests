@@ -317,3 +317,22 @@ test "no result that's posted later makes a defect total false" (made: [Made; 16
     }
   })
 }
+
+test "a refused rerun.csv gets its status and an error, and no part of a sheet" {
+  with_server(() => {
+    (plant, stranger) = (Plant("ann"), sign_up("bo"))
+    _ = plant.produce_batch()
+    path = "{plant.line}/rerun.csv?clearance=1&one_in=2&watch_run=1"
+    for connection in ["first", "second"] { start_download(connection, plant.engineer, path) }
+
+    backward = "from=2027-01-02T00:00:00Z&to=2027-01-01T00:00:00Z"
+    for (refusal, status, code) in [
+      (stranger.get(path), 404, "not_found"),
+      (plant.engineer.get("{path}&{backward}"), 400, "bad_period"),
+      (plant.engineer.get(path), 429, "too_many_reruns"),
+    ] {
+      expect refusal.status() == status and refusal.text_at("error") == code
+      expect not refusal.contains("position") and not refusal.contains("csv")
+    }
+  })
+}

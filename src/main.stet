@@ -10,6 +10,7 @@ import server/http
 import server/members
 import server/saved_state
 import server/saved_state_disk
+import server/verbs
 import ./accounts
 import ./downloads
 import ./factories
@@ -19,6 +20,10 @@ import ./reruns
 import ./state { database }
 import ./station_keys
 import ./stations
+
+// A stream's CPU limit counts from the last bytes that it sent, and a sheet may have to pass any
+// number of units with nothing to send. So under any such limit, some long period would fail.
+claim before verbs.Verbs.stream inside http.Router.any_cpu { true }
 
 fn add_routes(edit router: http.Router<Text>) {
   accounts.add_routes(edit router)

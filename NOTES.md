@@ -65,7 +65,6 @@ None.
   rerun leaves them out of its rows and totals, but their results still count toward its switches.
   So if it selects one that has no result, both of its defect totals are null, though `without_result`
   and `assumed_conforming` don't count that unit.
-- A rerun of more than some 30 million units gets a 500 or a 504.
 - A quality report caps `estimated_missed` once, for its whole period. So the reports of two periods
   may add up to less than the report of both.
 - Forecasts count whole blocks, as the standard figures do, but a second defect ends its block early.

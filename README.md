@@ -130,8 +130,8 @@ So its `selected`, `switches_to_fractional` and `switches_to_full`, the `differe
 rerun.csv's three `rerun_` columns all assume that, as does `assumed_conforming` itself. The record's
 side assumes nothing.
 
-A rerun can cover some 30 million units. A longer one gets a 500 or a 504, so ask for it in shorter
-periods.
+`/rerun` has ten minutes, which is enough for some 30 million units. One that takes longer gets a 5xx,
+so ask for it in shorter periods. rerun.csv has no limit on its time, so it covers any period.
 
 The quality report covers the units that a rerun would, for periods as long, and counts toward the
 factory's two reruns. It ignores the results of units that weren't selected, since people check the
@@ -295,6 +295,7 @@ and about limits are checked on every write too.
   longer clearance never raises the AOQL, which is what makes `least_clearance` the smallest
 - that a download or a quality report has no holes if the replay is under way, and that its memory
   doesn't grow with the period
+- that `/rerun` and rerun.csv cover 28 million units. That's slow/long_rerun.stet, which is run by hand
 
 On a four-core machine it took in and replayed about 10,000 units a second with their results, and
 a download or rerun of 3 million units took up to 15 seconds. A quality report of 2 million took 10.

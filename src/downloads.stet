@@ -11,10 +11,8 @@ import ./query_names { OnlyNamesOf }
 import ./state { database, State, UnitKey }
 
 pub fn add_routes(edit router: http.Router<Text>) {
-  router.stream("GET /lines/:id/decisions.csv", send_decisions)
-
-  // This may pass over many newer switches with nothing to send, which a stream's CPU limit counts.
-  router.with(http.Options { cpu: 60s }, group => {
+  router.any_cpu(group => {
+    group.stream("GET /lines/:id/decisions.csv", send_decisions)
     group.stream("GET /lines/:id/switches.csv", send_switches)
   })
 }

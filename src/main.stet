@@ -23,6 +23,7 @@ import ./stations
 
 // A stream's CPU limit counts from the last bytes that it sent, and a sheet may have to pass any
 // number of units with nothing to send. So under any such limit, some long period would fail.
+// Sheets read a batch at a time, so they share their core without one.
 claim before verbs.Verbs.stream inside http.Router.any_cpu { true }
 
 fn add_routes(edit router: http.Router<Text>) {

@@ -19,12 +19,10 @@ import ./state { database, State }
 
 pub fn add_routes(edit router: http.Router<Text>) {
   // A long period has millions of units, which the default limits on a request would cut short.
-  router.with(http.Options { cpu: 60s }, group => {
-    group.stream("GET /lines/:id/rerun.csv", send_sheet)
-    group.with(http.Options { time_limit: 10m }, timed => {
-      timed.read("GET /lines/:id/rerun", compare)
-      timed.read("GET /lines/:id/quality", report_quality)
-    })
+  router.any_cpu(group => group.stream("GET /lines/:id/rerun.csv", send_sheet))
+  router.with(http.Options { cpu: 60s, time_limit: 10m }, group => {
+    group.read("GET /lines/:id/rerun", compare)
+    group.read("GET /lines/:id/quality", report_quality)
   })
 }
 

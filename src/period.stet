@@ -32,3 +32,18 @@ pub fn Period.units(self, state: State, line: Str) -> UnitWalk {
 pub fn Period.units_with_switches(self, state: State, line: Str) -> UnitWalk {
   state.units.all_by(it => it.switched).from((line, @from)).before((line, @to))
 }
+
+// Returns the keys of the next `count` of `units`, after `previous` or else from the start. It
+// reads just the index, which is many times faster than looking up each unit.
+pub fn Period.keys_after(
+  self,
+  state: State,
+  line: Str,
+  previous: UnitKey?,
+  count: Int,
+) -> List<UnitKey> {
+  key = previous else return @units(state, line).limit(count).keys()
+  at = state.units.get(key)?.posted_at else panic("a unit is never removed")
+  tied = state.units.all_with_key(it => it.posted, (line, at)).after(key).limit(count).keys()
+  tied + @units(state, line).after((line, at)).limit(count - tied.size).keys()
+}

@@ -15,7 +15,7 @@ import ./production { Decision, Line, Position, Unit }
 import ./quality { Evidence, Report }
 import ./query_names { OnlyNamesOf }
 import ./sampling { Count, Plan, Run }
-import ./state { database, State }
+import ./state { database, State, UnitKey }
 
 pub fn add_routes(edit router: http.Router<Text>) {
   // A long period has millions of units, which the default limits on a request would cut short.
@@ -48,22 +48,21 @@ data Wanted is http.Query {
 // overtake a search for any unit that has a decision. This looks at them all, as they're out of
 // order if the clock was set back.
 fn span_of(request: Request, id: Str, line: Line, period: Period) -> (Decision, Position)? {
-  var span: (Decision, Position)? = none, cursor = ""
+  var span: (Position, Position)? = none, previous: UnitKey? = none
   loop {
-    page = database.read(request, state => {
-      period.units(state, id)
-        .page(cursor, batch_size, ((_, position), unit) => (position, unit.decision))
-    })
-
-    for (position, decided) in page.items {
+    keys = database.read(request, state => period.keys_after(state, id, previous, batch_size))
+    for (_, position) in keys {
       if not line.has_replayed(position) { continue }
-      decision = decided else panic("units are decided in order")
-      (first, last) = span else (decision, position)
-      span = (if position < first.run.next { decision } else { first }, max(last, position))
+      (first, last) = span else (position, position)
+      span = (min(first, position), max(last, position))
     }
 
-    cursor = page.next else return span
+    previous = keys.last() else break
   }
+
+  (first, last) = try span
+  decision = database.read(request, state => state.units.get((id, first))?.decision)
+  (decision else panic("units are decided in order"), last)
 }
 
 data Row { position: Position, unit: Unit, decision: Decision, outcome: Outcome }

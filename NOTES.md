@@ -23,7 +23,8 @@ None.
     report.
 13. A lost unit is never counted as a defect, and never keeps its line waiting.
 14. A line with no lost units gets the same answers as before losses could be reported, apart from the
-    `lost` and `selected_lost` fields.
+    `lost` and `selected_lost` fields, and what README.md says of unknown query names, long sheets and
+    a station's `Idempotency-Key`.
 15. A refused change of role doesn't hold up another factory.
 16. A quality report always shows how many of its selected units were lost.
 

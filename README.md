@@ -278,7 +278,7 @@ and about limits are checked on every write too.
 - that posts are saved as they were sent, and survive crashes, power failures and a full disk
 - which entries are refused, and the `conforms` and `lost` that a station is shown
 - that results from before losses could be reported are read as they were saved, and that a line with
-  no lost units gets the same answers as it did then
+  no lost units gets the same decisions and figures as it did then
 - that a marked line gets its turn, that turns are short, and that factories take fair turns
 - that a decision counts as settled as soon as no result could switch the line before it, and that a
   reply is about the units that were asked for, and leaves out no posted one

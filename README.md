@@ -297,5 +297,5 @@ and about limits are checked on every write too.
   doesn't grow with the period
 - that `/rerun` and rerun.csv cover 28 million units. That's slow/long_rerun.stet, which is run by hand
 
-On a four-core machine it took in and replayed about 10,000 units a second with their results, and
-a download or rerun of 3 million units took up to 15 seconds. A quality report of 2 million took 10.
+On a four-core machine it took in and replayed about 10,000 units a second with their results. With 28
+million units, `/rerun` took 14 seconds, rerun.csv up to 35, decisions.csv 71 and a quality report up to 87.

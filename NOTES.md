@@ -1,62 +1,48 @@
 # Notes
 
-## Open questions about the spec
-None.
-
 ## Rules that must always hold
 1. During full inspection every unit is selected, and sampling begins only after the plan's count
    of consecutive conforming units.
 2. While sampling, each block has exactly one unit selected, and a rerun selects the same one.
 3. One defect during sampling never brings back full inspection. A second within the watch run
    always does, and a run that ends cleanly returns the line to plain sampling.
-4. Once a station is told to pull or pass a posted unit, that is the decision on record.
+4. A station is told `hold` only when the decision isn't settled, even when it repeats a post. Once
+   it's told to pull or pass a posted unit, that is the decision on record.
 5. The record is never lost or rewritten: every unit, result, loss, decision and switch stays as it
-   was saved, through crashes and retries.
-6. A busy factory's backlog doesn't hold up a small one.
+   was saved, through crashes and retries. Once a unit is replayed, no later result, loss or plan
+   changes what it contributes to the quality report.
+6. One factory doesn't hold up another, whether by a backlog or by a change of role that's refused.
 7. Nobody sees or changes another factory's data, and only engineers change plans and limits. Only a
    factory's own stations post its units, results and losses.
 8. An engineer's keys outlast their role only if another engineer chose to keep them.
-9. A rerun's defect totals never treat a unit that nobody inspected as good.
-10. A station is told `hold` only when the decision isn't settled, even when it repeats a post.
-11. While a line has a limit, its latest plan meets it, even if two engineers make changes at once.
-12. Once a unit is replayed, no later result, loss or plan changes what it contributes to the quality
-    report.
-13. A lost unit is never counted as a defect, and never keeps its line waiting.
-14. A line with no lost units gets the same answers as before losses could be reported, apart from the
-    `lost` and `selected_lost` fields, and what README.md says of unknown query names, long sheets and
-    a station's `Idempotency-Key`.
-15. A refused change of role doesn't hold up another factory.
-16. A quality report always shows how many of its selected units were lost.
+9. While a line has a limit, its latest plan meets it, even if two engineers make changes at once.
+10. A rerun's defect totals never treat a unit that nobody inspected as good.
+11. A lost unit is never counted as a defect, and never keeps its line waiting. A quality report always
+    shows how many of its selected units were lost.
 
 ## Other rules
 - A plan's three counts are each from 1 to 1,000,000, so the fraction is always one in some number.
 - Blocks count from the first unit after the line clears. A second defect or a new plan ends a block
   early, and a new plan may do so before that block's selected unit.
-- A watch run counts inspected units, as in the standard CSP-2 plan, and not units made. So with a run
-  of 5, a defect in any of the next five selected units that aren't lost brings back full inspection.
-- No other unit is selected in place of a lost one, so its block goes uninspected.
 - Results count in the order that the units were made. A later unit is told `hold` for as long as a
   missing result could switch the line before it. So a selected unit stops the line's decisions until
   it's given a result or reported lost, even if a new plan is set.
-- A decision is settled when it's on record, or when no result that's still to be replayed could switch
-  the line before that unit. So under a plan of 1 in 1, a unit can be told `hold` though it's sure to
-  be pulled. Like a result, a loss only settles later units once the replay has reached it.
+- Under a plan of 1 in 1, a unit can be told `hold` though it's sure to be pulled.
+- Like a result, a loss only settles later units once the replay has reached it.
 - A defect in a unit that wasn't selected is stored, exported and used by reruns, but the plan and the
   quality report only count the units that were chosen.
 - A new plan starts again at full inspection, from the next unit that's posted. That's the only way
   back to full inspection apart from a second defect, and its reason is `plan_changed`.
-- A new plan's switch goes on record once the plan's first unit has its result. Until then stations
-  are told to pull, but the sheet of switches doesn't show why.
+- A new plan's switch goes on record once the plan's first unit has its result or its loss. Until then
+  stations are told to pull, but the sheet of switches doesn't show why.
 - Setting the plan that a line already has changes nothing. A different one may change what was
   foreseen for units that haven't been posted, so the reply to a unit's post is what counts.
-- A limit binds only the latest plan. Units that were posted under an earlier one are still decided by
-  that, even if it doesn't meet the limit.
 - A limit that's left out of the body, or is out of range, gets 400 before any 403 or 404.
 - A line's seed is random unless one is given, and never changes.
 - A serial names one unit on its line. Posting it again adds nothing, and the reply lists it under
   `repeated`, so a reworked unit needs a new serial.
-- A result or a loss is final: a different one gets 409. A batch is saved whole or not at all, and a
-  malformed entry gets 400 before any other entry's 404 or 409.
+- A batch is saved whole or not at all, and a malformed entry gets 400 before any other entry's 404 or
+  409.
 - A unit's time is when the server received it. A period includes `from` but not `to`, and a switch
   is in the period of the unit that it goes with.
 - A rerun covers the period's units that had been replayed when it began, as if its plan had been set
@@ -64,8 +50,6 @@ None.
   until its next change of plan, and other settings begin with full inspection.
 - If the clock was set back, units from outside a period may lie between its first and its last. A
   rerun leaves them out of its rows and totals, but their results still count toward its switches.
-  So if it selects one that has no result, both of its defect totals are null, though `without_result`
-  and `assumed_conforming` don't count that unit.
 - A quality report caps `estimated_missed` once, for its whole period. So the reports of two periods
   may add up to less than the report of both.
 - Forecasts count whole blocks, as the standard figures do, but a second defect ends its block early.
@@ -82,8 +66,8 @@ None.
 - A factory always keeps an engineer. If its last one has keys, the choice about them is checked first.
 - Keys that were kept still count as their maker's, so they need a new choice if that person becomes an
   engineer again and then loses the role.
-- The keys of engineers who left before rule 8 keep working. To find them, compare each key's `creator`
-  in a line's list with the factory's people.
+- Older releases let an engineer leave without a choice about their keys, and those keys keep working.
+  To find them, compare each key's `creator` in a line's list with the factory's people.
 - Other writes wait while a leaver's keys are revoked, which takes about 2 seconds for 100,000. A
   refused change of role only counts them, which takes some 25 ms.
 - An engineer may give a role to any account, which doesn't have to accept it. So someone can be made

@@ -41,6 +41,8 @@
 - A line's seed is random unless one is given, and never changes.
 - A serial names one unit on its line. Posting it again adds nothing, and the reply lists it under
   `repeated`, so a reworked unit needs a new serial.
+- Serials and account names that only look alike are distinct. So `A` is another unit if a space or a
+  scanner's carriage return follows it, and `ann` is another account if its first letter is Cyrillic.
 - A batch is saved whole or not at all, and a malformed entry gets 400 before any other entry's 404 or
   409.
 - A unit's time is when the server received it. A period includes `from` but not `to`, and a switch
@@ -48,6 +50,8 @@
 - A rerun covers the period's units that had been replayed when it began, as if its plan had been set
   at the first of them. So the line's own settings carry on from where it stood and repeat the record
   until its next change of plan, and other settings begin with full inspection.
+- After the clock is set back, decisions.csv and switches.csv go by time, which is then not the line's
+  order. rerun.csv goes by position.
 - If the clock was set back, units from outside a period may lie between its first and its last. A
   rerun leaves them out of its rows and totals, but their results still count toward its switches.
 - A quality report caps `estimated_missed` once, for its whole period. So the reports of two periods
@@ -55,15 +59,20 @@
 - Forecasts count whole blocks, as the standard figures do, but a second defect ends its block early.
   So a line that often reverts inspects somewhat more than is forecast, and lets fewer defects through.
 - Without `serials=exact`, a sheet puts a `'` before a serial that has a digit or looks like a formula.
-  Only a plain number of up to 11 digits goes without. Excel shows the mark.
+  Only a plain number of up to 11 digits goes without. It may put one inside a serial too, where a
+  formula could begin after a separator, so `a;=1` is written `'a;'=1`. Excel shows the marks.
 - Every sheet is UTF-8 and begins with a byte-order mark, even with `serials=exact`.
-- A sheet, a rerun or a quality report breaks off at its next batch if its reader is removed.
-- A factory may have two reruns or quality reports going at once, and a third of either gets 429.
+- A sheet, a rerun or a quality report breaks off at its next batch if its reader is removed. But a
+  rerun first finds its period's ends, and may go on with that before it breaks off.
+- A factory may have two reruns or quality reports going at once, and a third of either gets 429. A slow
+  download of rerun.csv keeps one of the two for as long as it lasts.
 - A long sheet of decisions is read as it's sent, so its later rows may include newer results. A sheet
   of switches has those of the units that had been replayed when it began.
 - A factory's posts take turns with other factories'. One that waits 20 seconds gets 503, and can be
   sent again.
 - A factory always keeps an engineer. If its last one has keys, the choice about them is checked first.
+- The service knows accounts and not people, so the other engineer who keeps someone's keys may be
+  that person's second account.
 - Keys that were kept still count as their maker's, so they need a new choice if that person becomes an
   engineer again and then loses the role.
 - Older releases let an engineer leave without a choice about their keys, and those keys keep working.

@@ -1,8 +1,8 @@
 import tasks
 import server/scenarios { Reply, becomes_true, move_clock, wait, write_bytes_until }
 import ./helpers {
-  Plant, cells, columns, give_role, plan, post_results, post_units, sign_up, start_download,
-  with_server,
+  Plant, cells, columns, give_role, parse_sheet, plan, post_results, post_units, sign_up,
+  start_download, with_server,
 }
 
 with scenarios
@@ -179,18 +179,12 @@ const every_sheet: List<Text> = [
   "decisions.csv?", "switches.csv?", "rerun.csv?clearance=1&one_in=1&watch_run=1&",
 ]
 
-fn produce_conforming(plant: Plant, serials: List<Text>) {
-  expect post_units(plant.station, serials).status() == 200
-  expect post_results(plant.station, serials.map(serial => (serial, true))).status() == 204
-  wait(1s)
-}
-
 test "a sheet has each serial as it was posted if that's asked for, and otherwise has its marks" {
   with_server(() => {
     plant = Plant("ann", plan(1, 1, 1))
     serials: List<Text> = ["SN-000123", "ABC", "'ABC", "007", "=1+1", "a,\"b\""]
     marked: List<Text> = ["'SN-000123", "ABC", "'ABC", "'007", "'=1+1", "a,\"b\""]
-    produce_conforming(plant, serials)
+    plant.produce_conforming(serials)
     for sheet in every_sheet {
       count = if sheet.starts_with("switches") { 1 } else { serials.size }
       exact = plant.engineer.get("{plant.line}/{sheet}serials=exact")
@@ -198,7 +192,7 @@ test "a sheet has each serial as it was posted if that's asked for, and otherwis
       expect serial_cells(exact) == serials[..count]
       expect serial_cells(usual) == marked[..count]
 
-      others = csv.rows(usual.body.trim_prefix("\u{feff}"), ',')[0].filter(name => name != "serial")
+      others = parse_sheet(usual).heading.filter(name => name != "serial")
       expect cells(exact, others) == cells(usual, others)
     }
   })
@@ -209,7 +203,7 @@ test "any serial comes back exactly" (drawn: List<production.Serial>) {
     plant = Plant("ann", plan(1, 1, 1))
     var serials: List<Text> = ["\u{feff}a", " a ", "a\r\nb", "a\r", "\tb", "-1", "@é", "\"", "''1"]
     for serial in drawn { serials.push_unique(serial) }
-    produce_conforming(plant, serials)
+    plant.produce_conforming(serials)
     for sheet in every_sheet {
       count = if sheet.starts_with("switches") { 1 } else { serials.size }
       expect serial_cells(plant.engineer.get("{plant.line}/{sheet}serials=exact"))
@@ -260,10 +254,8 @@ fn produce_many_switches(plant: Plant, first: Int) {
 }
 
 // Returns each row of a sheet, with its unit's position.
-fn rows_of(sheet: Reply) -> List<(Int, Text)> {
-  expect sheet.status() == 200
-  rows = csv.rows(sheet.body.trim_prefix("\u{feff}"), ',')
-  rows[1..].map(row => (row[0].to_int() else panic("no position"), row.join(" ")))
+fn rows_of(sheet: Reply) -> List<(Int, List<Text>)> {
+  parse_sheet(sheet).rows.map(row => (row[0].to_int() else panic("no position"), row))
 }
 
 // Asks for the decisions, the switches, a rerun's sheet and its totals, all at once.

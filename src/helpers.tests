@@ -5,6 +5,7 @@ import json
 import server/scenarios { Reply, TestClient, anonymous, as_user, wait, write_bytes_until }
 import ./downloads
 import ./main
+import ./sampling { Finding }
 
 pub fn with_server(scenario: fn()) { scenarios.run(main.main, scenario) }
 
@@ -60,45 +61,69 @@ pub fn Plant.new(name: Str, settings: Text = plan(2, 4, 2)) -> Plant {
   Plant { engineer, factory, line, station }
 }
 
+// Returns serials such as "u1" and "u2", for the positions from `first` through `last`.
+pub fn numbered(first: Int, last: Int) -> List<Text> {
+  List.filled_by(last - first + 1, i => "u{first + i}")
+}
+
 pub fn post_units(station: TestClient, serials: List<Text>) -> Reply {
   station.post("/station/units", json.object().put("serials", serials).finish())
 }
 
-data NewResult is json.Json { serial: Text, conforms: Bool? = none, lost: Bool? = none }
+// Each entry is JSON, so that a test can send bad ones.
+pub fn post_entries(station: TestClient, entries: List<Text>) -> Reply {
+  station.post("/station/results", "\{\"results\":[{entries.join(",")}]\}")
+}
 
-fn post_entries(station: TestClient, entries: List<NewResult>) -> Reply {
-  station.post("/station/results", json.object().put("results", entries).finish())
+fn entry(serial: Str, finding: Finding) -> Text {
+  unit = json.object().put("serial", serial)
+  match finding {
+    :conforming => unit.put("conforms", true).finish()
+    :defect => unit.put("conforms", false).finish()
+    :lost => unit.put("lost", true).finish()
+  }
 }
 
 // Each result is a serial, and whether that unit conforms.
 pub fn post_results(station: TestClient, results: List<(Text, Bool)>) -> Reply {
-  post_entries(station, results.map(((serial, conforms)) => NewResult { serial, conforms }))
+  post_entries(station, results.map(((serial, conforms)) => {
+    entry(serial, if conforms { :conforming } else { :defect })
+  }))
 }
 
 pub fn post_losses(station: TestClient, serials: List<Text>) -> Reply {
-  post_entries(station, serials.map(serial => NewResult { serial, lost: true }))
+  post_entries(station, serials.map(serial => entry(serial, :lost)))
 }
 
-// Posts a unit and its result for each of `results`, where "." conforms, "x" doesn't and "?" is
-// lost, and lets the replay catch up. The serials are "u1", "u2" and so on, from `first`.
-pub fn Plant.produce(self, results: Str, first: Int = 1) {
-  entries = List.filled_by(results.size, i => match results[i] {
-    '?' => NewResult { serial: "u{first + i}", lost: true }
-    else => NewResult { serial: "u{first + i}", conforms: results[i] == '.' }
-  })
-
-  expect post_units(@station, entries.map(entry => entry.serial)).status() == 200
+// Posts these units and then their findings, and lets the replay catch up.
+fn Plant.produce_units(self, serials: List<Text>, finding_at: fn(Int) -> Finding) {
+  expect post_units(@station, serials).status() == 200
+  entries: List<Text> = List.filled_by(serials.size, i => entry(serials[i], finding_at(i)))
   expect post_entries(@station, entries).status() == 204
   wait(1s)
+}
+
+// Tests write a stream of units as marks, where "." conforms, "x" is a defect and "?" is lost.
+pub table finding_of(mark: u8) -> Finding {
+  '.'  => :conforming
+  '?'  => :lost
+  else => :defect
+}
+
+// Produces a unit for each mark, with serials that are numbered from `first`.
+pub fn Plant.produce(self, marks: Str, first: Int = 1) {
+  @produce_units(numbered(first, first + marks.size - 1), i => finding_of(marks[i]))
+}
+
+pub fn Plant.produce_conforming(self, serials: List<Text>) {
+  @produce_units(serials, _ => :conforming)
 }
 
 // Makes a sheet's first batch of units. Their long serials overfill a connection, so the server
 // stops after that batch until it has been read.
 pub fn Plant.produce_batch(self) -> List<Text> {
   serials: List<Text> = List.filled_by(downloads.batch_size, i => "{i}".pad_end(100, '-'))
-  expect post_units(@station, serials).status() == 200
-  expect post_results(@station, serials.map(serial => (serial, true))).status() == 204
-  wait(1s)
+  @produce_conforming(serials)
   serials
 }
 
@@ -124,12 +149,20 @@ pub fn report_of(plant: Plant, query: Str = "") -> Text {
     .join(" ")
 }
 
+pub data ParsedSheet { heading: List<Text>, rows: List<List<Text>> }
+
+pub fn parse_sheet(sheet: Reply) -> ParsedSheet {
+  expect sheet.status() == 200
+  var rows = csv.rows(sheet.body.trim_prefix("\u{feff}"), ',')
+  heading = rows.remove(0)
+  ParsedSheet { heading, rows }
+}
+
 // Returns each row of a downloaded sheet, as its cells in these columns.
 pub fn cells(sheet: Reply, names: List<Text>) -> List<List<Text>> {
-  expect sheet.status() == 200
-  rows = csv.rows(sheet.body.trim_prefix("\u{feff}"), ',')
-  places = names.map(name => rows[0].find(name) else panic("there's no such column"))
-  rows[1..].map(row => places.map(place => row[place]))
+  ParsedSheet { heading, rows } = parse_sheet(sheet)
+  places = names.map(name => heading.find(name) else panic("there's no such column"))
+  rows.map(row => places.map(place => row[place]))
 }
 
 // The same with spaces between a row's cells, and without the marks that are for spreadsheets.

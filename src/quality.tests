@@ -2,8 +2,8 @@ import tasks
 import server/scenarios { move_clock, wait }
 import ./downloads { batch_size }
 import ./helpers {
-  Plant, columns, give_role, plan, post_losses, post_results, post_units, report_of, sign_up,
-  with_server,
+  Plant, columns, give_role, numbered, plan, post_losses, post_results, post_units, report_of,
+  sign_up, with_server,
 }
 import ./sampling
 
@@ -12,14 +12,12 @@ with scenarios
 expect rate(1, 2_000_000) == 1 and rate(1, 2_000_001) == 0 and rate(5, 2_000_000) == 3
 expect rate(Int.max_value(), Int.max_value()) == million
 
-fn serials(count: Int) -> List<Text> { List.filled_by(count, i => "u{i + 1}") }
-
 test "a report estimates from the selected units alone, each by its own plan" {
   with_server(() => {
     plant = Plant("ann", plan(1, 4, 1))
     expect report_of(plant) == "0 0 0 0 0 null null"
 
-    _ = post_units(plant.station, serials(7))
+    _ = post_units(plant.station, numbered(1, 7))
     _ = post_results(plant.station, [("u1", true), ("u4", false)])
     expect report_of(plant) == "6 2 0 1 3 666667 500000"
 
@@ -42,7 +40,7 @@ test "a report estimates from the selected units alone, each by its own plan" {
 test "no more defects are estimated to be missed than there are passed units" {
   with_server(() => {
     plant = Plant("ann", plan(1, 4, 1))
-    _ = post_units(plant.station, serials(9))
+    _ = post_units(plant.station, numbered(1, 9))
     _ = post_results(plant.station, [
       ("u1", true),
       ("u4", false),
@@ -119,7 +117,7 @@ test "a report shows that every sampled unit was lost" {
   with_server(() => {
     plant = Plant("ann", plan(74, 10, 50))
     plant.produce(".".repeat(74))
-    _ = post_units(plant.station, serials(1_000))
+    _ = post_units(plant.station, numbered(1, 1_000))
     for _ in 0..93 {
       wait(1s)
       expect post_losses(plant.station, [plant.status().text_at("waiting_for")]).status() == 204
@@ -133,7 +131,7 @@ test "a report shows that every sampled unit was lost" {
 test "a lost unit that the line passed isn't among a report's losses" {
   with_server(() => {
     plant = Plant("ann", plan(1, 4, 1))
-    _ = post_units(plant.station, serials(9))
+    _ = post_units(plant.station, numbered(1, 9))
     _ = post_results(plant.station, [("u1", true), ("u7", false)])
     for lost in ["u4", "u2"] {
       expect post_losses(plant.station, [lost]).status() == 204
@@ -147,7 +145,7 @@ test "a lost unit that the line passed isn't among a report's losses" {
 test "a report counts a loss during full inspection, once the replay has reached it" {
   with_server(() => {
     plant = Plant("ann", plan(2, 4, 1))
-    _ = post_units(plant.station, serials(4))
+    _ = post_units(plant.station, numbered(1, 4))
     _ = post_results(plant.station, [("u1", true)])
     _ = post_losses(plant.station, ["u2", "u4"])
     expect report_of(plant) == "2 2 1 0 0 0 0" and plant.status().text_at("waiting_for") == "u3"

@@ -1,5 +1,7 @@
 import server/scenarios { becomes_true, power_loss, set_disk_fault, start, wait }
-import ./helpers { Plant, add_line, add_station, plan, post_results, post_units, with_server }
+import ./helpers {
+  Plant, add_line, add_station, numbered, plan, post_results, post_units, with_server,
+}
 
 with scenarios
 
@@ -82,7 +84,7 @@ test "a backlog that a full disk stops is finished once there's room, with no fu
 
 // Posts 1,000 units, and every result but the first, which will release them all.
 fn hold_backlog(plant: Plant) {
-  backlog: List<Text> = List.filled_by(1_000, i => "u{i + 1}")
+  backlog = numbered(1, 1_000)
   _ = post_units(plant.station, backlog)
   _ = post_results(plant.station, backlog[1..].map(serial => (serial, true)))
   wait(1s)

@@ -3,7 +3,8 @@ import tasks
 import server/scenarios { close, move_clock, wait }
 import ./comparison { Tally }
 import ./helpers {
-  Plant, add_line, columns, plan, post_results, post_units, sign_up, start_download, with_server,
+  Plant, add_line, columns, numbered, plan, post_results, post_units, sign_up, start_download,
+  with_server,
 }
 
 with scenarios
@@ -15,7 +16,7 @@ test "a rerun compares another plan with the record, and changes nothing" {
     expect plant.engineer.get("{plant.line}/rerun?{query}").int_at("units") == 0
 
     // The line selects 1, 4 and 7, and waits for 7. Nobody inspects 2 or 6.
-    _ = post_units(plant.station, List.filled_by(8, i => "u{i + 1}"))
+    _ = post_units(plant.station, numbered(1, 8))
     _ = post_results(plant.station, [("u1", true), ("u3", false), ("u4", true), ("u5", false)])
     wait(1s)
     before = plant.engineer.get("{plant.line}/decisions.csv").body
@@ -187,7 +188,7 @@ fn defect_totals(totals: scenarios.Reply) -> List<Text> {
 test "a defect total is null until the results that it needs have been posted" {
   with_server(() => {
     plant = Plant("ann", plan(1, 4, 1))
-    _ = post_units(plant.station, List.filled_by(5, i => "u{i + 1}"))
+    _ = post_units(plant.station, numbered(1, 5))
     _ = post_results(plant.station, [("u1", true), ("u4", false)])
     wait(1s)
     expect plant.status().int_at("replayed") == 5

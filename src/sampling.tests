@@ -1,8 +1,4 @@
-table finding_of(mark: u8) -> Finding {
-  '.'  => :conforming
-  '?'  => :lost
-  else => :defect
-}
+import ./helpers { finding_of }
 
 // Runs a plan over units written as "." for conforming, "x" for a defect and "?" for lost. Returns
 // a letter for each unit: the first of its mode, in upper case if it's selected.

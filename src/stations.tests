@@ -1,8 +1,8 @@
 import tasks
 import server/scenarios { Reply, TestClient, kill, set_disk_fault, start, wait }
 import ./helpers {
-  Plant, add_line, add_station, cells, columns, plan, post_losses, post_results, post_units,
-  report_of, with_server,
+  Plant, add_line, add_station, cells, columns, numbered, plan, post_entries, post_losses,
+  post_results, post_units, report_of, with_server,
 }
 
 with scenarios
@@ -103,7 +103,7 @@ test "a station sees coming units as far as the first result that could switch t
     expect selections(plant.station, "?from={Int.max_value()}") == ""
 
     // Units 4 and 7 could both be defects, so 8 has to wait.
-    posted = post_units(plant.station, List.filled_by(7, i => "u{i + 2}"))
+    posted = post_units(plant.station, numbered(2, 8))
     expect posted.text_at("units.5.decision") == "pull"
     expect posted.text_at("units.6.decision") == "hold"
 
@@ -123,7 +123,7 @@ test "each reply holds a unit only if its decision isn't settled" {
   with_server(() => {
     plant = Plant("ann", plan(1, 4, 1))
     plant.produce(".")
-    serials: List<Text> = List.filled_by(7, i => "u{i + 2}")
+    serials = numbered(2, 8)
     decisions: List<Text> = ["pass", "pass", "pull", "pass", "pass", "pull", "hold"]
     posted = post_units(plant.station, serials)
     expect List.filled_by(7, i => posted.text_at("units.{i}.decision")) == decisions
@@ -166,11 +166,6 @@ fn look_up(plant: Plant, serial: Str) -> Text {
   told(plant.station.get("/station/units?serial={serial}"))
 }
 
-// This takes JSON, so that a test can send bad entries.
-fn post_entries(plant: Plant, entries: Str) -> Reply {
-  plant.station.post("/station/results", "\{\"results\":[{entries}]\}")
-}
-
 // Returns each unit's result and the time of that, from decisions.csv.
 fn inspections(plant: Plant) -> List<List<Text>> {
   cells(plant.engineer.get("{plant.line}/decisions.csv"), ["result", "inspected_at"])
@@ -179,7 +174,7 @@ fn inspections(plant: Plant) -> List<List<Text>> {
 // The line has u1 to u8, and selects u1, which conforms, u4, which is lost, and u7.
 fn plant_with_loss() -> Plant {
   plant = Plant("ann", plan(1, 4, 1))
-  _ = post_units(plant.station, List.filled_by(8, i => "u{i + 1}"))
+  _ = post_units(plant.station, numbered(1, 8))
   _ = post_results(plant.station, [("u1", true)])
   expect progress_of(plant) == `sampling 3 "u4"` and look_up(plant, "u8") == "hold null false"
   expect post_losses(plant.station, ["u4"]).status() == 204
@@ -219,7 +214,10 @@ test "a loss is final, and a refused batch saves none of its losses" {
       post_results(plant.station, [("u4", false)]),
       post_losses(plant.station, ["u5", "u1"]),
       post_losses(plant.station, ["u7"]),
-      post_entries(plant, `{"serial":"u5","lost":true},{"serial":"u5","conforms":true}`),
+      post_entries(plant.station, [
+        `{"serial":"u5","lost":true}`,
+        `{"serial":"u5","conforms":true}`,
+      ]),
     ] {
       expect changed.status() == 409 and changed.text_at("error") == "different_result"
     }
@@ -259,16 +257,18 @@ test "an entry has either a result or a loss, and null counts as left out" {
       (`,"lost":null,"conforms":null`, "conforms: is needed"),
     ] {
       entry = "\{\"serial\":\"u5\"{fields}\}"
-      expect post_entries(plant, entry).status() == 400
+      expect post_entries(plant.station, [entry]).status() == 400
 
       // It's refused as malformed even after an entry that has no unit.
-      second = post_entries(plant, `{"serial":"u99","lost":true},` + entry)
+      second = post_entries(plant.station, [`{"serial":"u99","lost":true}`, entry])
       expect second.status() == 400 and second.text_at("message") == "results[1].{message}"
     }
 
     expect look_up(plant, "u5") == "pass null false"
-    expect post_entries(plant, `{"serial":"u5","lost":true,"conforms":null}`).status() == 204
-    expect post_entries(plant, `{"serial":"u6","lost":null,"conforms":true}`).status() == 204
+    expect post_entries(plant.station, [`{"serial":"u5","lost":true,"conforms":null}`]).status()
+      == 204
+    expect post_entries(plant.station, [`{"serial":"u6","lost":null,"conforms":true}`]).status()
+      == 204
     expect look_up(plant, "u5") == "pass null true" and look_up(plant, "u6") == "pass true false"
   })
 }
@@ -276,10 +276,13 @@ test "an entry has either a result or a loss, and null counts as left out" {
 test "losses and results may share a batch, in any order" {
   with_server(() => {
     plant = Plant("ann", plan(1, 4, 1))
-    _ = post_units(plant.station, List.filled_by(9, i => "u{i + 1}"))
-    batch =
-      `{"serial":"u7","lost":true},{"serial":"u4","lost":true},{"serial":"u1","conforms":true}`
-    expect post_entries(plant, batch).status() == 204
+    _ = post_units(plant.station, numbered(1, 9))
+    batch: List<Text> = [
+      `{"serial":"u7","lost":true}`,
+      `{"serial":"u4","lost":true}`,
+      `{"serial":"u1","conforms":true}`,
+    ]
+    expect post_entries(plant.station, batch).status() == 204
     expect progress_of(plant) == "sampling 9 null"
     expect report_of(plant) == "9 3 2 0 0 0 0"
   })

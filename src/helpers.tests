@@ -2,12 +2,16 @@
 // clock.
 import csv
 import json
-import server/scenarios { Reply, TestClient, anonymous, as_user, wait, write_bytes_until }
+import server/scenarios {
+  Reply, TestClient, anonymous, as_user, move_clock, wait, write_bytes_until,
+}
 import ./downloads
 import ./main
 import ./sampling { Finding }
 
 pub fn with_server(scenario: fn()) { scenarios.run(main.main, scenario) }
+
+pub fn server_time() -> Moment { Moment.from_ms(scenarios.checkpoint().at) }
 
 pub fn sign_up(name: Str) -> TestClient {
   as_user(name).with_login(anonymous().post("/join", "name={name}&password={name}+password", :form))
@@ -95,11 +99,15 @@ pub fn post_losses(station: TestClient, serials: List<Text>) -> Reply {
   post_entries(station, serials.map(serial => entry(serial, :lost)))
 }
 
+fn Plant.report_findings(self, serials: List<Text>, finding_at: fn(Int) -> Finding) {
+  entries: List<Text> = List.filled_by(serials.size, i => entry(serials[i], finding_at(i)))
+  expect post_entries(@station, entries).status() == 204
+}
+
 // Posts these units and then their findings, and lets the replay catch up.
 fn Plant.produce_units(self, serials: List<Text>, finding_at: fn(Int) -> Finding) {
   expect post_units(@station, serials).status() == 200
-  entries: List<Text> = List.filled_by(serials.size, i => entry(serials[i], finding_at(i)))
-  expect post_entries(@station, entries).status() == 204
+  @report_findings(serials, finding_at)
   wait(1s)
 }
 
@@ -125,6 +133,41 @@ pub fn Plant.produce_batch(self) -> List<Text> {
   serials: List<Text> = List.filled_by(downloads.batch_size, i => "{i}".pad_end(100, '-'))
   @produce_conforming(serials)
   serials
+}
+
+// Leaves the line waiting for u1. By time, that's in a period's first batch and u2 is in its
+// second, so one turn of the replay between those two reads is enough to decide both.
+pub fn Plant.hold_across_batches(self) {
+  _ = post_units(@station, ["u1"])
+  move_clock(48h)
+  @produce(".", first: 2)
+  move_clock(-24h)
+  @produce(".".repeat(downloads.batch_size), first: 3)
+}
+
+// A unit for a test to draw. A late one is posted while the clock is a day ahead.
+pub data Made { finding: Finding, is_reported_if_passed: Bool, is_late: Bool }
+
+// Posts the units one at a time and some of their findings, including all that the line waits for.
+// Returns a time that divides the late units from the others.
+pub fn Plant.make(self, made: [Made]) -> Moment {
+  divide = server_time() + 12h
+  for i, serial in numbered(1, made.size) {
+    Made { finding, is_reported_if_passed, is_late } = made[i]
+    if is_late { move_clock(24h) }
+    decision = post_units(@station, [serial]).text_at("units.0.decision")
+    if is_reported_if_passed or decision == "pull" { @report_findings([serial], _ => finding) }
+    wait(100ms)
+    if is_late { move_clock(-24h) }
+  }
+
+  expect @status().int_at("replayed") == made.size
+  divide
+}
+
+// Posts every finding, including those that `make` left out.
+pub fn Plant.report_all(self, made: [Made]) {
+  @report_findings(numbered(1, made.size), i => made[i].finding)
 }
 
 // Asks for a sheet on a connection with this name, and reads none of it.

@@ -2,10 +2,9 @@ import tasks
 import server/scenarios { move_clock, wait }
 import ./downloads { batch_size }
 import ./helpers {
-  Plant, columns, give_role, numbered, plan, post_losses, post_results, post_units, report_of,
-  sign_up, with_server,
+  Made, Plant, columns, give_role, numbered, plan, post_losses, post_results, post_units, report_of,
+  server_time, sign_up, with_server,
 }
-import ./sampling
 
 with scenarios
 
@@ -69,7 +68,7 @@ test "a report covers the units that a rerun would, even if the clock was set ba
   set_time_limit(120s)
   with_server(() => {
     plant = Plant("ann", plan(2, 3, 2))
-    start = Moment.from_ms(scenarios.checkpoint().at)
+    start = server_time()
     pattern = ".......x.x...xx....x"
     plant.produce(pattern.repeat(45))
     move_clock(48h)
@@ -93,14 +92,9 @@ test "a report covers the units that a rerun would, even if the clock was set ba
 test "a report that overlaps the replay has no holes" {
   set_time_limit(120s)
   with_server(() => {
-    // By time, unit 1 is in the period's first batch and unit 2 is in its second. Only unit 1 is a
-    // defect, so a report that has any units has to have found it.
+    // Only unit 1 is a defect, so a report that has any units has to have found it.
     plant = Plant("ann")
-    _ = post_units(plant.station, ["u1"])
-    move_clock(48h)
-    plant.produce(".", first: 2)
-    move_clock(-24h)
-    plant.produce(".".repeat(batch_size), first: 3)
+    plant.hold_across_batches()
 
     (report, _) = simulate(
       only: [],
@@ -155,15 +149,6 @@ test "a report counts a loss during full inspection, once the replay has reached
   })
 }
 
-// A late unit is posted while the clock is a day ahead.
-data Made { finding: sampling.Finding, is_late: Bool }
-
-table mark_of(finding: sampling.Finding) -> Str {
-  :conforming => "."
-  :defect     => "x"
-  :lost       => "?"
-}
-
 type Small = Int where 1 <= it <= 3
 
 test "a report accounts for every pulled unit in its period's sheet" (
@@ -173,12 +158,8 @@ test "a report accounts for every pulled unit in its period's sheet" (
   set_time_limit(120s)
   with_server(() => {
     plant = Plant("ann", plan(counts[0], counts[1], counts[2]))
-    split = Moment.from_ms(scenarios.checkpoint().at) + 12h
-    for i, unit in made {
-      if unit.is_late { move_clock(24h) }
-      plant.produce(mark_of(unit.finding), first: i + 1)
-      if unit.is_late { move_clock(-24h) }
-    }
+    split = plant.make(made)
+    plant.report_all(made)
 
     for period in ["", "from={split}", "to={split}"] {
       report = plant.engineer.get("{plant.line}/quality?{period}")

@@ -3,8 +3,8 @@ import tasks
 import server/scenarios { close, move_clock, wait }
 import ./comparison { Tally }
 import ./helpers {
-  Plant, add_line, columns, numbered, plan, post_results, post_units, sign_up, start_download,
-  with_server,
+  Made, Plant, add_line, columns, numbered, plan, post_results, post_units, server_time, sign_up,
+  start_download, with_server,
 }
 
 with scenarios
@@ -65,7 +65,7 @@ test "a plan's own settings repeat the record, for a period that starts partway 
     _ = plant.engineer.put("{plant.line}/plan", plan(5, 4, 3))
     pattern = "...........x.x......x.xx."
     plant.produce(pattern + ".".repeat(25), first: 4)
-    from = Moment.from_ms(scenarios.checkpoint().at)
+    from = server_time()
     for first in [54, 579] { plant.produce(pattern.repeat(21), first) }
 
     totals = plant.engineer.get("{plant.line}/rerun?clearance=5&one_in=4&watch_run=3&from={from}")
@@ -157,14 +157,8 @@ test "a factory may have two reruns going, whatever other factories have" {
 test "a rerun begins at the period's first unit, even if the replay passes that meanwhile" {
   set_time_limit(120s)
   with_server(() => {
-    // By time, unit 1 is in the period's first batch and unit 2 is in its second. So one turn of
-    // the replay between those two reads is enough to decide both.
     plant = Plant("ann")
-    _ = post_units(plant.station, ["u1"])
-    move_clock(48h)
-    plant.produce(".", first: 2)
-    move_clock(-24h)
-    plant.produce(".".repeat(batch_size), first: 3)
+    plant.hold_across_batches()
 
     (sheet, _) = simulate(
       only: [],
@@ -221,7 +215,7 @@ test "a rerun gives no defect totals if it selects an uninspected unit from outs
     // The line passes unit 2, which is outside the period. The rerun selects it, so its result
     // decides whether the rerun clears there, and so whether it finds the defect in unit 3.
     plant = Plant("ann", plan(1, 4, 1))
-    to = Moment.from_ms(scenarios.checkpoint().at) + 12h
+    to = server_time() + 12h
     plant.produce(".")
     move_clock(24h)
     _ = post_units(plant.station, ["u2"])
@@ -274,31 +268,19 @@ test "a plan's own settings repeat a record that has lost units" {
   })
 }
 
-// A late unit is posted while the clock is a day ahead.
-data Made { conforms: Bool, is_inspected: Bool, is_late: Bool }
-
-// Posts the units and some of their results, including all that the line waits for.
-fn make_partly_inspected(plant: Plant, made: [Made]) {
-  for i, unit in made {
-    if unit.is_late { move_clock(24h) }
-    decision = post_units(plant.station, ["u{i}"]).text_at("units.0.decision")
-    if unit.is_late { move_clock(-24h) }
-    if unit.is_inspected or decision == "pull" {
-      _ = post_results(plant.station, [("u{i}", unit.conforms)])
-    }
-
-    wait(100ms)
-  }
-
-  expect plant.status().int_at("replayed") == made.size
-}
-
-test "no result that's posted later makes a defect total false" (made: [Made; 16]) {
+test "no result that's posted later makes a defect total false" (drawn: [Made; 16]) {
   set_time_limit(120s)
+
+  // A loss would leave some totals null for good, so each of these units gets a result in the end.
+  made = drawn.map(unit => if unit.finding is :lost {
+    Made { ..unit, finding: :conforming }
+  } else {
+    unit
+  })
+
   with_server(() => {
     plant = Plant("ann", plan(1, 3, 1))
-    to = Moment.from_ms(scenarios.checkpoint().at) + 12h
-    make_partly_inspected(plant, made)
+    to = plant.make(made)
 
     var paths = List<Text>()
     for clearance in 1..=3 {
@@ -309,8 +291,7 @@ test "no result that's posted later makes a defect total false" (made: [Made; 16
     }
 
     early = paths.map(path => defect_totals(plant.engineer.get(path)))
-    results: List<(Text, Bool)> = List.filled_by(made.size, i => ("u{i}", made[i].conforms))
-    expect post_results(plant.station, results).status() == 204
+    plant.report_all(made)
     for i, path in paths {
       for j, total in defect_totals(plant.engineer.get(path)) {
         expect total != "null" and (early[i][j] == total or early[i][j] == "null")

@@ -83,15 +83,3 @@ test "a lost unit never keeps its line waiting" (
   line = state.line("press")
   expect line.waiting_for is none and line.progress.run.next == line.next_position
 }
-
-test "a turn decides no more units than its limit, and asks for another if some are left" {
-  var state = State {}
-  plan = Plan { clearance: 2, one_in: 2, watch_run: 2 }
-  state.lines.insert("press", Line("acme", "Press", 7, plan))
-  for step in [Step.post(3), :post(2), :inspect_all] { take_step(edit state, step) }
-  for (decided, needs_replay) in [(2, true), (4, true), (5, false)] {
-    take_step(edit state, :replay(2))
-    expect state.units.all().values().count(unit => unit.decision is not none) == decided
-    expect state.line("press").needs_replay == needs_replay
-  }
-}

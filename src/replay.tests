@@ -2,6 +2,9 @@ import server/scenarios { becomes_true, power_loss, set_disk_fault, start, wait 
 import ./helpers {
   Plant, add_line, add_station, numbered, plan, post_results, post_units, with_server,
 }
+import ./intake
+import ./production { Inspection }
+import ./sampling { Plan }
 
 with scenarios
 
@@ -37,6 +40,24 @@ test "results count in the order that their units were made" {
     expect plant.status().text_at("mode") == "sampling" and plant.status().int_at("replayed") == 3
     expect plant.status().json_at("waiting_for") == "null"
   })
+}
+
+test "a turn decides no more units than its limit, and asks for another if some are left" {
+  var state = State {}
+  now = Moment.epoch()
+  settings = Plan { clearance: 2, one_in: 2, watch_run: 2 }
+  state.lines.insert("press", Line("acme", "Press", 7, settings))
+  for serial in numbered(1, 5) {
+    _ = intake.add_unit(edit state, "press", serial, now)
+    intake.add_result(edit state, "press", serial, Inspection { finding: :conforming, at: now })
+  }
+
+  for (decided, needs_replay) in [(2, true), (4, true), (5, false)] {
+    expect state.line("press").needs_replay
+    replay_units(edit state, "press", now, 2)
+    expect state.units.all().values().count(unit => unit.decision is not none) == decided
+    expect state.line("press").needs_replay == needs_replay
+  }
 }
 
 test "a backlog of several turns is worked off" {

@@ -1,8 +1,8 @@
 import tasks
 import server/scenarios { Reply, becomes_true, move_clock, wait, write_bytes_until }
 import ./helpers {
-  Plant, cells, columns, give_role, parse_sheet, plan, post_results, post_units, sign_up,
-  start_download, with_server,
+  Plant, cells, columns, give_role, parse_sheet, plan, post_losses, post_results, post_units,
+  sign_up, start_download, with_server,
 }
 
 with scenarios
@@ -51,6 +51,23 @@ test "a new plan is a switch only if the line was sampling" {
       "u4 fractional full plan_changed 4",
       "u4 full fractional cleared 5",
     ]
+  })
+}
+
+test "a new plan's switch goes on record once its first unit has a result or a loss" {
+  with_server(() => {
+    plant = Plant("ann", plan(1, 4, 1))
+    plant.produce(".")
+    _ = plant.engineer.put("{plant.line}/plan", plan(2, 4, 1))
+    expect post_units(plant.station, ["u2"]).text_at("units.0.decision") == "pull"
+    wait(1s)
+    path = "{plant.line}/switches.csv"
+    expect columns(plant.engineer.get(path), switch_columns) == ["u1 full fractional cleared 2"]
+
+    _ = post_losses(plant.station, ["u2"])
+    wait(1s)
+    expect columns(plant.engineer.get(path), switch_columns)
+      == ["u1 full fractional cleared 2", "u2 fractional full plan_changed 2"]
   })
 }
 
@@ -156,6 +173,15 @@ test "a serial can't run as a formula or lose its zeros" {
   })
 }
 
+test "a number is marked from 12 digits on, and so is a formula inside a serial" {
+  with_server(() => {
+    plant = Plant("ann", plan(1, 4, 1))
+    _ = post_units(plant.station, ["12345678901", "123456789012", "a;=1"])
+    expect serial_cells(plant.engineer.get("{plant.line}/decisions.csv"))
+      == ["12345678901", "'123456789012", "'a;'=1"]
+  })
+}
+
 test "no sheet lets a spreadsheet take a serial for a date or a time" {
   with_server(() => {
     plant = Plant("ann", plan(1, 1, 1))
@@ -178,6 +204,28 @@ test "no sheet lets a spreadsheet take a serial for a date or a time" {
 const every_sheet: List<Text> = [
   "decisions.csv?", "switches.csv?", "rerun.csv?clearance=1&one_in=1&watch_run=1&",
 ]
+
+test "a sheet of an empty period is a byte-order mark and its heading" {
+  with_server(() => {
+    plant = Plant("ann", plan(1, 4, 1))
+    plant.produce(each("", "."))
+    own_columns = [
+      "plan_number,mode,decision,decided_at,result,inspected_at",
+      "plan_number,from,to,reason,applies_from_position,decided_at",
+      "result,recorded_mode,recorded_decision,rerun_mode,rerun_decision,rerun_switch",
+    ]
+    for i, sheet in every_sheet {
+      for format in ["", "&serials=exact"] {
+        reply = plant.engineer.get("{plant.line}/{sheet}from=2999-01-01T00:00:00Z{format}")
+        expect reply.bytes().starts_with([0xEF, 0xBB, 0xBF])
+
+        parsed = parse_sheet(reply)
+        expect parsed.heading.join(",") == "position,serial,posted_at,{own_columns[i]}"
+        expect parsed.rows.is_empty() and reply.body.count("\n") == 1
+      }
+    }
+  })
+}
 
 test "a sheet has each serial as it was posted if that's asked for, and otherwise has its marks" {
   with_server(() => {

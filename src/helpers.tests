@@ -42,10 +42,13 @@ pub fn put_limit(engineer: TestClient, line: Str, ppm: Int?) -> Reply {
   engineer.put("{line}/quality_limit", "\{\"limit_ppm\":{json.encode(ppm)}\}")
 }
 
+pub fn new_line(name: Str, settings: Str, seed: Int = 7) -> Text {
+  "\{\"name\":{json.quote(name)},\"seed\":{seed},\"plan\":{settings}\}"
+}
+
 // Returns the new line's path.
 pub fn add_line(engineer: TestClient, factory: Str, settings: Str, name: Str = "Press") -> Text {
-  body = "\{\"name\":{json.quote(name)},\"seed\":7,\"plan\":{settings}\}"
-  "/lines/{engineer.post("{factory}/lines", body).text_at("id")}"
+  "/lines/{engineer.post("{factory}/lines", new_line(name, settings)).text_at("id")}"
 }
 
 // Returns a client that signs in with a new key for the line.

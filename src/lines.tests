@@ -1,7 +1,8 @@
 import tasks
 import server/scenarios { kill, start }
 import ./helpers {
-  Plant, add_factory, add_line, give_role, plan, post_units, put_limit, sign_up, with_server,
+  Plant, add_factory, add_line, give_role, new_line, plan, post_units, put_limit, sign_up,
+  with_server,
 }
 
 with scenarios
@@ -52,6 +53,26 @@ test "each line gets a seed of its own, and lines are listed in pages" {
     second = ann.get("{lines}?limit=1&cursor={first.text_at("next")}")
     expect first.int_at("items.0.seed") != second.int_at("items.0.seed")
     expect second.json_at("next") == "null"
+  })
+}
+
+test "a line's seed has at most 15 digits, and its name at most 100 characters" {
+  with_server(() => {
+    ann = sign_up("ann")
+    lines = "{add_factory(ann, "Acme")}/lines"
+    settings = plan(1, 4, 1)
+    for seed in [0, 999_999_999_999_999] {
+      created = ann.post(lines, new_line("Press", settings, seed))
+      expect created.status() == 201 and created.int_at("seed") == seed
+      expect ann.get("/lines/{created.text_at("id")}").int_at("seed") == seed
+    }
+
+    for seed in [-1, 1_000_000_000_000_000] {
+      expect ann.post(lines, new_line("Press", settings, seed)).status() == 400
+    }
+
+    expect ann.post(lines, new_line("é".repeat(100), settings)).status() == 201
+    expect ann.post(lines, new_line("é".repeat(101), settings)).status() == 400
   })
 }
 

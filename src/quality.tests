@@ -51,6 +51,21 @@ test "no more defects are estimated to be missed than there are passed units" {
   })
 }
 
+test "a whole record may be estimated to have missed more than its two parts" {
+  with_server(() => {
+    plant = Plant("ann", plan(1, 4, 1))
+    _ = post_units(plant.station, numbered(1, 4))
+    wait(1m)
+    _ = post_units(plant.station, numbered(5, 9))
+    _ = post_results(plant.station, [("u1", true), ("u4", false), ("u7", true)])
+
+    later = columns(plant.engineer.get("{plant.line}/decisions.csv"), ["posted_at"])[4]
+    expect report_of(plant, "to={later}") == "4 2 0 1 2 750000 500000"
+    expect report_of(plant, "from={later}") == "5 1 0 0 0 0 0"
+    expect report_of(plant) == "9 3 0 1 3 444444 333333"
+  })
+}
+
 test "a report needs a role in the factory and a valid period" {
   with_server(() => {
     (plant, bo) = (Plant("ann"), sign_up("bo"))

@@ -33,6 +33,18 @@ test "a batch with a bad serial or too many is refused" {
   })
 }
 
+test "a batch may be empty, and a serial's size is counted in bytes" {
+  with_server(() => {
+    station = Plant("ann", plan(1, 4, 1)).station
+    empty = post_units(station, [])
+    expect empty.status() == 200 and empty.body == `{"units":[],"repeated":[]}`
+    expect post_results(station, []).status() == 204
+
+    expect post_units(station, ["é".repeat(51)]).status() == 400
+    expect post_units(station, ["é".repeat(50)]).int_at("units.0.position") == 1
+  })
+}
+
 test "a result can't be changed, and a refused batch saves none of its results" {
   with_server(() => {
     station = Plant("ann").station

@@ -2,20 +2,20 @@
 // save nothing.
 part proofs/repetition
 
-import csv
 import error
 import server/http { Request, SignedIn, Stream }
 import server/slots
 import server/verbs { Verbs }
 import ./access
 import ./comparison { Comparison, Outcome, Rerun }
-import ./downloads { batch_size, WantedFormat, WantedPeriod }
+import ./downloads { batch_size, WantedPeriod }
 import ./period { Period }
 import ./production { Decision, Line, Position, Unit }
 import ./quality { Evidence, Report }
 import ./query_names { OnlyNamesOf }
 import ./sampling { Count, Plan, Run }
 import ./state { database, State, UnitKey }
+import ./unit_sheet { UnitSheet, WantedFormat }
 
 pub fn add_routes(edit router: http.Router<Text>) {
   // A long period has millions of units, which the default limits on a request would cut short.
@@ -159,8 +159,8 @@ fn send_sheet(
   wanted: Wanted,
   format: WantedFormat,
 ) {
-  downloads.stream_sheet(edit out, "rerun.csv", body => {
-    var sheet = downloads.new_sheet(format, [
+  unit_sheet.stream(edit out, "rerun.csv", body => {
+    var sheet = UnitSheet(format, [
       "result",
       "recorded_mode",
       "recorded_decision",
@@ -168,17 +168,17 @@ fn send_sheet(
       "rerun_decision",
       "rerun_switch",
     ])
-    downloads.flush(edit sheet, edit body)
+    sheet.flush(edit body)
     rerun(caller, request, id, wanted, rows => {
       for row in rows { write_row(edit sheet, row) }
-      downloads.flush(edit sheet, edit body)
+      sheet.flush(edit body)
     })
   })
 }
 
-fn write_row(edit sheet: csv.Writer, row: Row) {
-  downloads.write_unit(edit sheet, row.position, row.unit, [
-    downloads.result_word(row.unit),
+fn write_row(edit sheet: UnitSheet, row: Row) {
+  sheet.add_row(row.position, row.unit, [
+    unit_sheet.result_word(row.unit),
     row.decision.run.mode.name,
     production.advice_for(row.decision.is_selected).name,
     row.outcome.mode.name,

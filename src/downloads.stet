@@ -3,7 +3,7 @@ import error
 import server/http { Request, SignedIn, Stream }
 import server/verbs { Verbs }
 import ./access
-import ./period { Period, UnitWalk }
+import ./period { Period, UnitWalk, WantedPeriod }
 import ./production { Line, Position, Unit }
 import ./query_names { OnlyNamesOf }
 import ./state { database, State, UnitKey }
@@ -19,8 +19,6 @@ pub fn add_routes(edit router: http.Router<Text>) {
 // Units are read a batch at a time, so memory doesn't grow with the period, and other work gets its
 // turns. Each read checks the caller's role again, so that a download ends if they lose it.
 pub const batch_size = 1_000
-
-pub data WantedPeriod is http.Query { from: Moment?, to: Moment? }
 
 // Passes on the units that `walk` finds in batches, each with the line as it stood just then.
 pub fn read_batches(
@@ -51,7 +49,7 @@ fn send_decisions(
   wanted: WantedPeriod,
   format: WantedFormat,
 ) {
-  period = Period(wanted.from, wanted.to)
+  period = Period(wanted)
   unit_sheet.stream(edit out, "decisions.csv", body => {
     var sheet =
       UnitSheet(format, ["plan_number", "mode", "decision", "decided_at", "result", "inspected_at"])
@@ -91,7 +89,7 @@ fn send_switches(
   wanted: WantedPeriod,
   format: WantedFormat,
 ) {
-  period = Period(wanted.from, wanted.to)
+  period = Period(wanted)
   at_start = access.line(database.state(), caller.id, id, :read)
   unit_sheet.stream(edit out, "switches.csv", body => {
     var sheet = UnitSheet(format, [

@@ -7,6 +7,7 @@ import server/verbs { Verbs }
 import ./access
 import ./forecast { Limit, Ppm }
 import ./paging { Page }
+import ./plan_query { WantedPlan }
 import ./production { Line, Name, OverLimit }
 import ./sampling { Count, Plan, Seed }
 import ./state { database, LimitChange, PlanChange, State }
@@ -132,26 +133,25 @@ fn list_plans(
   })
 }
 
-data WantedForecast is http.Query {
-  clearance: Count,
-  one_in: Count,
-  watch_run: Count,
-  defect_ppm: Ppm,
-}
+data WantedRate is http.Query { defect_ppm: Ppm }
 
 data Forecast { inspected_ppm: Ppm, outgoing_ppm: Ppm, aoql_ppm: Ppm, least_clearance: Count? }
 Forecast is Json { writes_null = true }
 
-fn show_forecast(caller: SignedIn<Text>, id: Str, wanted: WantedForecast) -> Forecast {
+fn show_forecast(
+  caller: SignedIn<Text>,
+  id: Str,
+  settings: WantedPlan,
+  wanted: WantedRate,
+) -> Forecast {
   line = access.line(database.state(), caller.id, id, :read)
-  WantedForecast { clearance, one_in, watch_run, defect_ppm } = wanted
-  plan = Plan { clearance, one_in, watch_run }
+  plan = settings.plan()
   Forecast {
-    inspected_ppm: forecast.inspected_ppm(plan, defect_ppm),
-    outgoing_ppm: forecast.outgoing_ppm(plan, defect_ppm),
+    inspected_ppm: forecast.inspected_ppm(plan, wanted.defect_ppm),
+    outgoing_ppm: forecast.outgoing_ppm(plan, wanted.defect_ppm),
     aoql_ppm: forecast.aoql_ppm(plan),
     least_clearance: if line.limit.ppm is some(limit) {
-      forecast.least_clearance(one_in, watch_run, limit)
+      forecast.least_clearance(plan.one_in, plan.watch_run, limit)
     } else {
       none
     },

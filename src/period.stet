@@ -1,5 +1,6 @@
 // A span of time that an auditor asks about. A unit is in it if it was posted then.
 import error
+import server/http
 import server/store
 import ./production { Unit }
 import ./state { State, UnitKey }
@@ -7,13 +8,15 @@ import ./state { State, UnitKey }
 // It includes `from` but not `to`, so that consecutive periods share no units.
 pub data Period { from: Moment, to: Moment }
 
-// An end that's left out is as far away as a Moment can be.
+// A period as a query gives it. An end that's left out is as far away as a Moment can be.
+pub data WantedPeriod is http.Query { from: Moment?, to: Moment? }
+
 const farthest_second = 576_460_752_303
 
-pub fn Period.new(from: Moment?, to: Moment?) -> Period {
+pub fn Period.new(wanted: WantedPeriod) -> Period {
   period = Period {
-    from: from else Moment.from_seconds(-farthest_second),
-    to: to else Moment.from_seconds(farthest_second),
+    from: wanted.from else Moment.from_seconds(-farthest_second),
+    to: wanted.to else Moment.from_seconds(farthest_second),
   }
 
   error.check(period.from <= period.to, "The period ends before it starts.", code: "bad_period")

@@ -32,7 +32,7 @@ test "batches of keys have each of a period's units once, however the clock move
   count: BatchSize,
 ) {
   (state, from, to) = (state_with(times), min(ends[0], ends[1]), max(ends[0], ends[1]))
-  period = Period(Moment.from_seconds(from), Moment.from_seconds(to))
+  period = Period { from: Moment.from_seconds(from), to: Moment.from_seconds(to) }
   var found = List<UnitKey>()
   for _ in 0..=times.size {
     batch = period.keys_after(state, "press", found.last(), count)

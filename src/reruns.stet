@@ -8,12 +8,13 @@ import server/slots
 import server/verbs { Verbs }
 import ./access
 import ./comparison { Comparison, Outcome, Rerun }
-import ./downloads { batch_size, WantedPeriod }
-import ./period { Period }
+import ./downloads { batch_size }
+import ./period { Period, WantedPeriod }
+import ./plan_query { WantedPlan }
 import ./production { Decision, Line, Position, Unit }
 import ./quality { Evidence, Report }
 import ./query_names { OnlyNamesOf }
-import ./sampling { Count, Plan, Run }
+import ./sampling { Plan, Run }
 import ./state { database, State, UnitKey }
 import ./unit_sheet { UnitSheet, WantedFormat }
 
@@ -33,14 +34,6 @@ fn as_rerun(factory: Str, work: fn() fails error.Error) {
   if slots.try_run(reruns_per_factory, factory, work) is none {
     fail error.new(429, "The factory already has two reruns going.", code: "too_many_reruns")
   }
-}
-
-data Wanted is http.Query {
-  clearance: Count,
-  one_in: Count,
-  watch_run: Count,
-  from: Moment?,
-  to: Moment?,
 }
 
 // Of the period's units that `line` had replayed, returns the decision of the first and the
@@ -118,15 +111,15 @@ fn rerun(
   caller: SignedIn<Text>,
   request: Request,
   id: Str,
-  wanted: Wanted,
+  settings: WantedPlan,
+  wanted: WantedPeriod,
   add: fn([Row]) fails error.Error,
 ) {
   line = access.line(database.state(), caller.id, id, :read)
-  period = Period(wanted.from, wanted.to)
-  plan = Plan { clearance: wanted.clearance, one_in: wanted.one_in, watch_run: wanted.watch_run }
+  period = Period(wanted)
   as_rerun(line.factory, () => {
     (first, last) = span_of(request, id, line, period) else return
-    var progress = Rerun(first, plan)
+    var progress = Rerun(first, settings.plan())
     while progress.run.next <= last {
       units =
         database.read(request, state => read_batch(state, caller.id, id, progress.run.next, last))
@@ -139,11 +132,12 @@ fn compare(
   caller: SignedIn<Text>,
   request: Request,
   id: Str,
-  _: OnlyNamesOf<Wanted>,
-  wanted: Wanted,
+  _: OnlyNamesOf<WantedPlan, WantedPeriod>,
+  settings: WantedPlan,
+  wanted: WantedPeriod,
 ) -> Comparison {
   var totals = Comparison {}
-  rerun(caller, request, id, wanted, rows => {
+  rerun(caller, request, id, settings, wanted, rows => {
     for row in rows { totals.add(row.unit, row.decision, row.outcome) }
   })
 
@@ -155,8 +149,9 @@ fn send_sheet(
   edit out: Stream,
   request: Request,
   id: Str,
-  _: OnlyNamesOf<Wanted, WantedFormat>,
-  wanted: Wanted,
+  _: OnlyNamesOf<WantedPlan, WantedPeriod, WantedFormat>,
+  settings: WantedPlan,
+  wanted: WantedPeriod,
   format: WantedFormat,
 ) {
   unit_sheet.stream(edit out, "rerun.csv", body => {
@@ -169,7 +164,7 @@ fn send_sheet(
       "rerun_switch",
     ])
     sheet.flush(edit body)
-    rerun(caller, request, id, wanted, rows => {
+    rerun(caller, request, id, settings, wanted, rows => {
       for row in rows { write_row(edit sheet, row) }
       sheet.flush(edit body)
     })
@@ -197,7 +192,7 @@ fn report_quality(
   wanted: WantedPeriod,
 ) -> Report {
   at_start = access.line(database.state(), caller.id, id, :read)
-  period = Period(wanted.from, wanted.to)
+  period = Period(wanted)
   var evidence = Evidence()
   as_rerun(at_start.factory, () => {
     downloads.read_batches(

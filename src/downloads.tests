@@ -2,9 +2,10 @@ import tasks
 import server/scenarios { Reply, becomes_true, move_clock, wait, write_bytes_until }
 import server/sheets
 import ./helpers {
-  Plant, cells, columns, give_role, parse_sheet, plan, post_losses, post_results, post_units,
-  sign_up, start_download, with_server,
+  Plant, columns, give_role, parse_sheet, plan, post_losses, post_results, post_units, sign_up,
+  start_download, with_server,
 }
+import ./reading { batch_size }
 
 with scenarios
 

@@ -5,8 +5,8 @@ import json
 import server/scenarios {
   Reply, TestClient, anonymous, as_user, move_clock, wait, write_bytes_until,
 }
-import ./downloads
 import ./main
+import ./reading { batch_size }
 import ./sampling { Finding }
 
 pub fn with_server(scenario: fn()) { scenarios.run(main.main, scenario) }
@@ -133,7 +133,7 @@ pub fn Plant.produce_conforming(self, serials: List<Text>) {
 // Makes a sheet's first batch of units. Their long serials overfill a connection, so the server
 // stops after that batch until it has been read.
 pub fn Plant.produce_batch(self) -> List<Text> {
-  serials: List<Text> = List.filled_by(downloads.batch_size, i => "{i}".pad_end(100, '-'))
+  serials: List<Text> = List.filled_by(batch_size, i => "{i}".pad_end(100, '-'))
   @produce_conforming(serials)
   serials
 }
@@ -145,7 +145,7 @@ pub fn Plant.hold_across_batches(self) {
   move_clock(48h)
   @produce(".", first: 2)
   move_clock(-24h)
-  @produce(".".repeat(downloads.batch_size), first: 3)
+  @produce(".".repeat(batch_size), first: 3)
 }
 
 // A unit for a test to draw. A late one is posted while the clock is a day ahead.

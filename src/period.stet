@@ -47,6 +47,10 @@ pub fn Period.keys_after(
 ) -> List<UnitKey> {
   key = previous else return @units(state, line).limit(count).keys()
   at = state.units.get(key)?.posted_at else panic("a unit is never removed")
+
+  // A whole post shares one time, so a batch may end among units that are tied. Going on after that
+  // time would skip the rest of those, so they're read first.
   tied = state.units.all_with_key(it => it.posted, (line, at)).after(key).limit(count).keys()
-  tied + @units(state, line).after((line, at)).limit(count - tied.size).keys()
+  later = @units(state, line).after((line, at)).limit(count - tied.size).keys()
+  tied + later
 }

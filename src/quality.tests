@@ -1,10 +1,10 @@
 import tasks
 import server/scenarios { move_clock, wait }
-import ./downloads { batch_size }
 import ./helpers {
   Made, Plant, columns, give_role, numbered, plan, post_losses, post_results, post_units, report_of,
   server_time, sign_up, with_server,
 }
+import ./reading { batch_size }
 
 with scenarios
 

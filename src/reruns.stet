@@ -6,16 +6,15 @@ import error
 import server/http { Request, SignedIn, Stream }
 import server/slots
 import server/verbs { Verbs }
-import ./access
 import ./comparison { Comparison, Outcome, Rerun }
-import ./downloads { batch_size }
 import ./period { Period, WantedPeriod }
 import ./plan_query { WantedPlan }
-import ./production { Decision, Line, Position, Unit }
+import ./production { Decision, Position, Unit }
 import ./quality { Evidence, Report }
 import ./query_names { OnlyNamesOf }
-import ./sampling { Plan, Run }
-import ./state { database, State, UnitKey }
+import ./reading { Reading }
+import ./sampling { Run }
+import ./state { State }
 import ./unit_sheet { UnitSheet, WantedFormat }
 
 pub fn add_routes(edit router: http.Router<Text>) {
@@ -36,39 +35,7 @@ fn as_rerun(factory: Str, work: fn() fails error.Error) {
   }
 }
 
-// Of the period's units that `line` had replayed, returns the decision of the first and the
-// position of the last, or none if there are none. The replay goes on between batches, so it could
-// overtake a search for any unit that has a decision. This looks at them all, as they're out of
-// order if the clock was set back.
-fn span_of(request: Request, id: Str, line: Line, period: Period) -> (Decision, Position)? {
-  var span: (Position, Position)? = none, previous: UnitKey? = none
-  loop {
-    keys = database.read(request, state => period.keys_after(state, id, previous, batch_size))
-    for (_, position) in keys {
-      if not line.has_replayed(position) { continue }
-      (first, last) = span else (position, position)
-      span = (min(first, position), max(last, position))
-    }
-
-    previous = keys.last() else break
-  }
-
-  (first, last) = try span
-  decision = database.read(request, state => state.units.get((id, first))?.decision)
-  (decision else panic("units are decided in order"), last)
-}
-
 data Row { position: Position, unit: Unit, decision: Decision, outcome: Outcome }
-
-// A rerun can take minutes, so each batch checks that its reader still has a role.
-fn read_batch(state: State, user: Str, id: Str, first: Int, last: Int) -> List<Unit> {
-  claim if succeeds {
-    state.lines.row(id) is some(line) and state.roles.row((line.factory, user)) is not none
-  }
-
-  _ = access.line(state, user, id, :read)
-  state.units.all().from((id, first)).through((id, last)).limit(batch_size).values()
-}
 
 // Moves the rerun past these units, and returns the rows of those in the period. The others are
 // there if the clock was set back, and still count toward switches.
@@ -115,14 +82,13 @@ fn rerun(
   wanted: WantedPeriod,
   add: fn([Row]) fails error.Error,
 ) {
-  line = access.line(database.state(), caller.id, id, :read)
+  reading = Reading(caller, request, id)
   period = Period(wanted)
-  as_rerun(line.factory, () => {
-    (first, last) = span_of(request, id, line, period) else return
+  as_rerun(reading.factory(), () => {
+    (first, last) = reading.replayed_span(period) else return
     var progress = Rerun(first, settings.plan())
     while progress.run.next <= last {
-      units =
-        database.read(request, state => read_batch(state, caller.id, id, progress.run.next, last))
+      units = reading.batch_by_position(progress.run.next, last)
       add(rerun_batch(edit progress, units, period))
     }
   })
@@ -191,19 +157,14 @@ fn report_quality(
   _: OnlyNamesOf<WantedPeriod>,
   wanted: WantedPeriod,
 ) -> Report {
-  at_start = access.line(database.state(), caller.id, id, :read)
+  reading = Reading(caller, request, id)
   period = Period(wanted)
   var evidence = Evidence()
-  as_rerun(at_start.factory, () => {
-    downloads.read_batches(
-      caller,
-      request,
-      id,
+  as_rerun(reading.factory(), () => {
+    reading.replayed_by_time(
       state => period.units(state, id),
-      (_, units) => {
-        for ((_, position), unit) in units {
-          if at_start.has_replayed(position) { evidence.add(unit) }
-        }
+      units => {
+        for (_, unit) in units { evidence.add(unit) }
       },
     )
   })

@@ -6,6 +6,7 @@ import ./helpers {
   Made, Plant, add_line, columns, numbered, plan, post_results, post_units, server_time, sign_up,
   start_download, with_server,
 }
+import ./reading { batch_size }
 
 with scenarios
 

@@ -16,6 +16,7 @@ import ./downloads
 import ./factories
 import ./lines
 import ./replay
+import ./reports
 import ./reruns
 import ./state { database }
 import ./station_keys
@@ -34,6 +35,7 @@ fn add_routes(edit router: http.Router<Text>) {
   stations.add_routes(edit router)
   downloads.add_routes(edit router)
   reruns.add_routes(edit router)
+  reports.add_routes(edit router)
   router.background(() => replay.run())
   router.health("/healthz", () => true)
 }

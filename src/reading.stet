@@ -4,12 +4,17 @@
 // That can take minutes, so each batch of units checks that its reader still has a role.
 import error
 import server/http { Request, SignedIn }
+import server/slots
 import ./access
 import ./period { Period, UnitWalk }
 import ./production { Decision, Line, Position, Unit }
 import ./state { database, State, UnitKey }
 
 pub const batch_size = 1_000
+
+// For a route that adds up a period. That may have millions of units, which the default limits on a
+// request would cut short.
+pub const long_read_limits = http.Options { cpu: 60s, time_limit: 10m }
 
 // One request's reading of one line. `at_start` is the line as it stood when that began.
 pub type Reading { request: read Request, user: Str, line_id: Str, at_start: Line }
@@ -20,7 +25,14 @@ pub fn Reading.new(caller: SignedIn<Text>, request: Request, line_id: Str) -> Re
   Reading { request, user: caller.id, line_id, at_start }
 }
 
-pub fn Reading.factory(self) -> Str { @at_start.factory }
+const reruns_per_factory = slots.Limit { name: "reruns", max_per_key: 2 }
+
+// Does the work as one of the factory's reruns, or fails if it has no more to spare.
+pub fn Reading.as_rerun(self, work: fn() fails error.Error) {
+  if slots.try_run(reruns_per_factory, @at_start.factory, work) is none {
+    fail error.new(429, "The factory already has two reruns going.", code: "too_many_reruns")
+  }
+}
 
 // Whether the replay had passed this unit when the reading began. The replay goes on between
 // batches, and if the clock was set back, it may decide units on both sides of the one that's being

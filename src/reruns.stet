@@ -1,38 +1,22 @@
-// The routes that go over a line's past units, to rerun a plan or to report their quality. They
-// save nothing.
+// The routes that rerun a plan over a line's past units. They save nothing.
 part proofs/repetition
 
 import error
 import server/http { Request, SignedIn, Stream }
-import server/slots
 import server/verbs { Verbs }
 import ./comparison { Comparison, Outcome, Rerun }
 import ./period { Period, WantedPeriod }
 import ./plan_query { WantedPlan }
 import ./production { Decision, Position, Unit }
-import ./quality { Evidence, Report }
 import ./query_names { OnlyNamesOf }
-import ./reading { Reading }
+import ./reading { long_read_limits, Reading }
 import ./sampling { Run }
 import ./state { State }
 import ./unit_sheet { UnitSheet, WantedFormat }
 
 pub fn add_routes(edit router: http.Router<Text>) {
-  // A long period has millions of units, which the default limits on a request would cut short.
   router.any_cpu(group => group.stream("GET /lines/:id/rerun.csv", send_sheet))
-  router.with(http.Options { cpu: 60s, time_limit: 10m }, group => {
-    group.read("GET /lines/:id/rerun", compare)
-    group.read("GET /lines/:id/quality", report_quality)
-  })
-}
-
-const reruns_per_factory = slots.Limit { name: "reruns", max_per_key: 2 }
-
-// Does the work as one of the factory's reruns, or fails if it has no more to spare.
-fn as_rerun(factory: Str, work: fn() fails error.Error) {
-  if slots.try_run(reruns_per_factory, factory, work) is none {
-    fail error.new(429, "The factory already has two reruns going.", code: "too_many_reruns")
-  }
+  router.with(long_read_limits, group => group.read("GET /lines/:id/rerun", compare))
 }
 
 data Row { position: Position, unit: Unit, decision: Decision, outcome: Outcome }
@@ -84,7 +68,7 @@ fn rerun(
 ) {
   reading = Reading(caller, request, id)
   period = Period(wanted)
-  as_rerun(reading.factory(), () => {
+  reading.as_rerun(() => {
     (first, last) = reading.replayed_span(period) else return
     var progress = Rerun(first, settings.plan())
     while progress.run.next <= last {
@@ -146,28 +130,4 @@ fn write_row(edit sheet: UnitSheet, row: Row) {
     production.advice_for(row.outcome.is_selected).name,
     row.outcome.switch?.name else "",
   ])
-}
-
-// Like a rerun, this covers the period's units that had been replayed when it began. Their order
-// doesn't matter here, so one pass is enough.
-fn report_quality(
-  caller: SignedIn<Text>,
-  request: Request,
-  id: Str,
-  _: OnlyNamesOf<WantedPeriod>,
-  wanted: WantedPeriod,
-) -> Report {
-  reading = Reading(caller, request, id)
-  period = Period(wanted)
-  var evidence = Evidence()
-  as_rerun(reading.factory(), () => {
-    reading.replayed_by_time(
-      state => period.units(state, id),
-      units => {
-        for (_, unit) in units { evidence.add(unit) }
-      },
-    )
-  })
-
-  evidence.report()
 }

@@ -44,11 +44,11 @@ pub fn Rerun.new(decision: Decision, plan: Plan) -> Rerun {
 // for, so it takes that unit to conform. A lost unit is lost under any plan. That's a fact if the
 // line pulled it, but an assumption if not, since pulling it might have got it to the gauge.
 pub fn Rerun.advance(edit self, unit: Unit) -> Outcome {
-  claim @run == (old @run).after(unit.inspection?.finding else :conforming)
+  claim @run == (old @run).after(unit.reported?.finding else :conforming)
   claim result.mode == old @run.mode and result.is_selected == (old @run).selects(old @run.next)
   claim result.switch == (old @run).switch_to(@run)
-  spec is_unknown = unit.inspection is none
-    or (unit.inspection?.finding == :lost and unit.decision?.is_selected != true)
+  spec is_unknown = unit.reported is none
+    or (unit.reported?.finding == :lost and unit.decision?.is_selected != true)
   claim @has_assumed == (old @has_assumed or (result.is_selected and is_unknown))
   claim result.has_assumed == @has_assumed
 
@@ -68,7 +68,7 @@ pub fn Rerun.advance(edit self, unit: Unit) -> Outcome {
   is_selected = @run.selects(@run.next)
   was_pulled_and_lost = unit.is_lost() and unit.decision?.is_selected == true
   if is_selected and not unit.has_result() and not was_pulled_and_lost { @has_assumed = true }
-  later = @run.after(unit.inspection?.finding else :conforming)
+  later = @run.after(unit.reported?.finding else :conforming)
   outcome = Outcome {
     mode: @run.mode,
     is_selected,
@@ -94,7 +94,7 @@ spec fn one_if(condition: Bool) -> Int {
   if condition { 1 } else { 0 }
 }
 
-spec fn is_uninspected(unit: Unit) -> Bool { unit.inspection?.finding is none | some(:lost) }
+spec fn is_uninspected(unit: Unit) -> Bool { unit.reported?.finding is none | some(:lost) }
 
 // Whether a total has gone up by `more`, or else is none because it can't be known or wasn't
 // before.
@@ -115,7 +115,7 @@ spec fn Tally.counts(
   has_assumed: Bool,
   switches: [Reason],
 ) -> Bool {
-  is_defect = unit.inspection is some(inspection) and inspection.finding is :defect
+  is_defect = unit.reported is some(reported) and reported.finding is :defect
   @selected == earlier.selected + one_if(is_selected)
     and is_raised(
       @defects_found,
@@ -137,7 +137,7 @@ spec fn Tally.counts(
 
 fn Tally.add_unit(edit self, unit: Unit, is_selected: Bool, has_assumed: Bool) {
   if is_selected { @selected += 1 }
-  if unit.inspection?.finding is some(:defect) {
+  if unit.reported?.finding is some(:defect) {
     edit total = if is_selected { @defects_found } else { @defects_missed }
     total = total.map(count => count + 1)
   }
@@ -184,7 +184,7 @@ pub fn Comparison.add(edit self, unit: Unit, decision: Decision, outcome: Outcom
   claim @different_decisions
     == old @different_decisions + one_if(outcome.is_selected != decision.is_selected)
   claim @assumed_conforming
-    == old @assumed_conforming + one_if(outcome.is_selected and unit.inspection is none)
+    == old @assumed_conforming + one_if(outcome.is_selected and unit.reported is none)
 
   // A lost unit is never counted as a defect, or as a good unit that wasn't missed.
   claim if unit.is_lost() {
@@ -201,5 +201,5 @@ pub fn Comparison.add(edit self, unit: Unit, decision: Decision, outcome: Outcom
   @rerun.add_unit(unit, outcome.is_selected, outcome.has_assumed)
   if outcome.switch is some(reason) { @rerun.add_switch(reason) }
   if outcome.is_selected != decision.is_selected { @different_decisions += 1 }
-  if outcome.is_selected and unit.inspection is none { @assumed_conforming += 1 }
+  if outcome.is_selected and unit.reported is none { @assumed_conforming += 1 }
 }

@@ -46,7 +46,7 @@ fn write_decision(edit sheet: UnitSheet, line: Line, position: Position, unit: U
     line.advice(position, unit).name,
     unit.decision.map(decision => "{decision.at}") else "",
     unit_sheet.result_word(unit),
-    unit.inspection.map(inspection => "{inspection.at}") else "",
+    unit.reported.map(reported => "{reported.at}") else "",
   ])
 }
 

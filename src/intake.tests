@@ -5,12 +5,12 @@ import ./sampling { Finding, Plan }
 type Small = Int where 1 <= it <= 3
 type Share = Int where 0 <= it <= 7
 
-// `inspect` gives a result or a loss to one of the first units that have none, and `replay` takes a
-// short turn.
+// `report` gives a finding to one of the first units that have none, and `replay` takes a short
+// turn.
 type Step =
   | post(Small)
-  | inspect(Share, Finding)
-  | inspect_all
+  | report(Share, Finding)
+  | report_all
   | replay(Small)
   | plan(Small, Small, Small)
 
@@ -19,8 +19,8 @@ fn advice_so_far(state: State) -> List<Advice> {
   state.units.all().to_list().map((((_, position), unit)) => line.advice(position, unit))
 }
 
-fn uninspected(state: State) -> List<Text> {
-  state.units.all().values().filter(unit => unit.inspection is none).map(unit => unit.serial)
+fn unreported(state: State) -> List<Text> {
+  state.units.all().values().filter(unit => unit.reported is none).map(unit => unit.serial)
 }
 
 fn take_step(edit state: State, step: Step) {
@@ -29,11 +29,11 @@ fn take_step(edit state: State, step: Step) {
     :post(count) => for _ in 0..count {
       _ = add_unit(edit state, "press", "u{state.units.size()}", now)
     }
-    :inspect(skipped, finding) => if uninspected(state).get(skipped) is some(serial) {
-      add_result(edit state, "press", serial, Inspection { finding, at: now })
+    :report(skipped, finding) => if unreported(state).get(skipped) is some(serial) {
+      add_finding(edit state, "press", serial, ReportedFinding { finding, at: now })
     }
-    :inspect_all => for serial in uninspected(state) {
-      add_result(edit state, "press", serial, Inspection { finding: :conforming, at: now })
+    :report_all => for serial in unreported(state) {
+      add_finding(edit state, "press", serial, ReportedFinding { finding: :conforming, at: now })
     }
     :replay(limit) => if state.line("press").needs_replay {
       replay.replay_units(edit state, "press", now, limit)
@@ -59,8 +59,8 @@ test "what a station is told about a posted unit is what goes on record" (
     told = latest
   }
 
-  // Once every result is in, nothing is left undecided.
-  take_step(edit state, :inspect_all)
+  // Once every finding is in, nothing is left undecided.
+  take_step(edit state, :report_all)
   while state.line("press").needs_replay { take_step(edit state, :replay(3)) }
   for index, unit in state.units.all().values() {
     expect unit.decision is some(decision)
@@ -77,7 +77,7 @@ test "a lost unit never keeps its line waiting" (
   var state = State {}
   state.lines.insert("press", Line("acme", "Press", 7, Plan { clearance, one_in, watch_run }))
   for step in steps { take_step(edit state, step) }
-  while not uninspected(state).is_empty() { take_step(edit state, :inspect(0, :lost)) }
+  while not unreported(state).is_empty() { take_step(edit state, :report(0, :lost)) }
   while state.line("press").needs_replay { take_step(edit state, :replay(3)) }
 
   line = state.line("press")

@@ -22,7 +22,7 @@ pub data Line {
   next_position: Position = 1,  // of the next unit that's posted
   progress: Progress,
   needs_replay: Bool = false,   // whether the replay may be able to get further
-  waiting_for: Serial? = none,  // the selected unit whose missing result stopped the replay
+  waiting_for: Serial? = none,  // the selected unit whose missing finding stopped the replay
   limit: LimitVersion = LimitVersion {},
 }
 
@@ -76,31 +76,33 @@ pub fn Line.set_limit(edit self, ppm: Limit?) -> Bool {
 pub type Serial = Text where 1 <= it.size <= 100, not it.is_blank()
 
 // A unit's result or its loss, and when that was first reported.
-pub data Inspection { finding: Finding, at: Moment }
+pub data ReportedFinding { finding: Finding, at: Moment }
 
-pub Inspection is store.Row {
+pub ReportedFinding is store.Row {
   version = 2
-  fn upgrade(take old: InspectionV1) -> Inspection {
-    Inspection { finding: if old.conforms { :conforming } else { :defect }, at: old.at }
+  fn upgrade(take old: ReportedFindingV1) -> ReportedFinding {
+    ReportedFinding { finding: if old.conforms { :conforming } else { :defect }, at: old.at }
   }
 }
 
-// An inspection as earlier releases saved it.
-data InspectionV1 { conforms: Bool, at: Moment }
-pub InspectionV1 is store.Row
+// How a finding was saved before losses could be reported.
+data ReportedFindingV1 { conforms: Bool, at: Moment }
+pub ReportedFindingV1 is store.Row
 
 pub data Unit {
   serial: Serial,
   posted_at: Moment,
-  plan: PlanVersion,  // the line's plan when the unit was posted
-  inspection: Inspection? = none,
-  decision: Decision? = none,  // none until the replay has passed this unit
+  plan: PlanVersion,                  // the line's plan when the unit was posted
+  reported: ReportedFinding? = none,  // none until it has a result or a loss
+  decision: Decision? = none,         // none until the replay has passed this unit
 }
 
-pub fn Unit.is_lost(self) -> Bool { @inspection?.finding is some(:lost) }
+pub Unit is store.Row { reported as "inspection" }
+
+pub fn Unit.is_lost(self) -> Bool { @reported?.finding is some(:lost) }
 
 // A lost unit has none, since nobody inspected it.
-pub fn Unit.has_result(self) -> Bool { @inspection?.finding is some(:conforming | :defect) }
+pub fn Unit.has_result(self) -> Bool { @reported?.finding is some(:conforming | :defect) }
 
 // `run` is where the plan stood when it reached the unit, so a rerun can begin at any unit. A
 // switch for a new plan comes before the unit, and any other comes after it, so a unit can have
@@ -110,18 +112,18 @@ pub data Decision { run: Run, is_selected: Bool, switches: List<Reason>, at: Mom
 // Where the plan stood after this unit, or none if the unit hasn't been decided.
 pub spec fn Unit.run_after(self) -> Run? {
   decision = @decision else return none
-  finding = @inspection?.finding else :conforming
+  finding = @reported?.finding else :conforming
   if decision.run.after(finding) returns _ { decision.run.after(finding) } else { none }
 }
 
-// Whether the unit's decision and switches are those that its saved run gives, and it has a result
-// or a loss if it was selected.
+// Whether the unit's decision and switches are those that its saved run gives, and it has a
+// finding if it was selected.
 pub spec fn Unit.is_decided_by_its_run(self) -> Bool {
   Decision { run, is_selected, switches, .. } = @decision else return false
   later = @run_after() else return false
   run.selects(run.next) returns _
     and is_selected == run.selects(run.next)
-    and (not is_selected or @inspection is not none)
+    and (not is_selected or @reported is not none)
     and switches.has(:cleared) == (run.switch_to(later) == :cleared)
     and switches.has(:second_defect) == (run.switch_to(later) == :second_defect)
     and every reason: Reason { switches.count_of(reason) <= 1 }
@@ -135,10 +137,10 @@ pub fn Progress.run_under(self, plan: PlanVersion) -> Run {
   if plan.number == @plan_number { @run } else { Run(plan.settings, @run.seed, plan.first) }
 }
 
-// Decides the line's next unit, or returns none if that's selected and has no result or loss yet.
+// Decides the line's next unit, or returns none if that's selected and has no finding yet.
 pub fn Progress.replay(edit self, unit: Unit, now: Moment) -> Decision? {
   // A selected unit is never taken to conform for want of a result.
-  claim if result is some(decision) and decision.is_selected { unit.inspection is not none }
+  claim if result is some(decision) and decision.is_selected { unit.reported is not none }
   claim if result is none { self == old self }
   claim @run.seed == old @run.seed
   claim if result is some(decision) and decision.run.mode is :full { decision.is_selected }
@@ -153,12 +155,12 @@ pub fn Progress.replay(edit self, unit: Unit, now: Moment) -> Decision? {
 
   // The decision is the plan's, and the plan goes on from the unit's own result.
   spec start = (old self).run_under(unit.plan)
-  claim (result is none) == (start.selects(start.next) and unit.inspection is none)
+  claim (result is none) == (start.selects(start.next) and unit.reported is none)
   claim if result is some(decision) {
     decision.run == start and decision.is_selected == start.selects(start.next)
   }
 
-  claim if result is not none { @run == start.after(unit.inspection?.finding else :defect) }
+  claim if result is not none { @run == start.after(unit.reported?.finding else :defect) }
   claim if result is some(decision) {
     decided = Unit { ..unit, decision }
     decided.is_decided_by_its_run()
@@ -187,8 +189,8 @@ pub fn Progress.replay(edit self, unit: Unit, now: Moment) -> Decision? {
 
   run = @run_under(unit.plan)
   is_selected = run.selects(run.next)
-  if is_selected and unit.inspection is none { return none }
-  finding = unit.inspection?.finding else :conforming  // A passed unit's doesn't count.
+  if is_selected and unit.reported is none { return none }
+  finding = unit.reported?.finding else :conforming  // A passed unit's doesn't count.
   later = run.after(finding)
   proof sampling.a_step_keeps_what_was_foreseen(run, finding)
 

@@ -27,11 +27,11 @@ pub spec data Contribution {
 
 pub spec fn contribution(unit: Unit) -> Contribution {
   is_selected = unit.decision?.is_selected == true
-  is_found = is_selected and unit.inspection?.finding is some(:defect)
+  is_found = is_selected and unit.reported?.finding is some(:defect)
   is_sampled = unit.decision?.run.mode is some(:sampling | :watch)
   Contribution {
     selected: if is_selected { 1 } else { 0 },
-    selected_lost: if is_selected and unit.inspection?.finding is some(:lost) { 1 } else { 0 },
+    selected_lost: if is_selected and unit.reported?.finding is some(:lost) { 1 } else { 0 },
     defects_found: if is_found { 1 } else { 0 },
     implied_missed: if is_found and is_sampled { unit.plan.settings.one_in - 1 } else { 0 },
   }
@@ -56,9 +56,9 @@ pub fn Evidence.add(edit self, unit: Unit) {
   if not decision.is_selected { return }
 
   @selected += 1
-  inspection = unit.inspection else panic("a selected unit is only decided once it's reported")
-  if inspection.finding is :lost { @selected_lost += 1 }
-  if inspection.finding is not :defect { return }
+  reported = unit.reported else panic("a selected unit is only decided once it's reported")
+  if reported.finding is :lost { @selected_lost += 1 }
+  if reported.finding is not :defect { return }
 
   // A sampled defect stands for the rest of its block.
   @defects_found += 1

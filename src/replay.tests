@@ -3,7 +3,7 @@ import ./helpers {
   Plant, add_line, add_station, numbered, plan, post_results, post_units, with_server,
 }
 import ./intake
-import ./production { Inspection }
+import ./production { ReportedFinding }
 import ./sampling { Plan }
 
 with scenarios
@@ -49,7 +49,10 @@ test "a turn decides no more units than its limit, and asks for another if some 
   state.lines.insert("press", Line("acme", "Press", 7, settings))
   for serial in numbered(1, 5) {
     _ = intake.add_unit(edit state, "press", serial, now)
-    intake.add_result(edit state, "press", serial, Inspection { finding: :conforming, at: now })
+    intake.add_finding(edit state, "press", serial, ReportedFinding {
+      finding: :conforming,
+      at: now,
+    })
   }
 
   for (decided, needs_replay) in [(2, true), (4, true), (5, false)] {

@@ -20,7 +20,8 @@ pub data Plan {
 
 pub Plan is Json
 
-// What a station reported about a unit. Nobody knows whether a lost one conformed.
+// What a station reported about a unit. `conforming` and `defect` are results. A loss is a finding
+// but not a result, since nobody knows whether a lost unit conformed.
 pub type Finding = conforming | defect | lost
 
 // `watch` is sampling during a watch run, which selects the same units as plain sampling.

@@ -269,7 +269,7 @@ fn meets_limits(before: State, after: State) -> Bool {
 fn may_post(before: State, after: State, user: Str) -> Bool {
   factory = before.factory_of_station(user)
   after.units.all_changes(before.units, ((id, _), was, unit) => {
-    is_posted = was is none or was?.inspection != unit?.inspection
+    is_posted = was is none or was?.reported != unit?.reported
     not is_posted or after.lines.read(id, line => some(line.factory) == factory) == some(true)
   })
 }
@@ -280,7 +280,7 @@ fn keeps_units(before: State, after: State) -> Bool {
     unit = changed else return false
     unit == Unit {
       ..earlier,
-      inspection: earlier.inspection else unit.inspection,
+      reported: earlier.reported else unit.reported,
       decision: earlier.decision else unit.decision,
     }
   })

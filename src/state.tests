@@ -3,7 +3,7 @@
 
 const sample_plan = Plan { clearance: 2, one_in: 2, watch_run: 2 }
 
-const defect = production.Inspection { finding: :defect, at: Moment.epoch() }
+const defect = production.ReportedFinding { finding: :defect, at: Moment.epoch() }
 
 fn run_at(position: Int) -> sampling.Run { sampling.Run(sample_plan, 7, position) }
 
@@ -44,7 +44,7 @@ fn sample_state() -> State {
   state.key_factories.insert("foreign", "other")
   add_line(edit state, "press")
   unit = new_unit(state, "a")
-  state.units.insert(("press", 1), Unit { ..unit, inspection: defect, decision: selected_at(1) })
+  state.units.insert(("press", 1), Unit { ..unit, reported: defect, decision: selected_at(1) })
   state.units.insert(("press", 2), Unit { ..unit, serial: "b" })
   state.units.insert(("press", 3), Unit { ..unit, serial: "c" })
   move_end(edit state, 4)
@@ -206,13 +206,13 @@ fn may_edit_unit(position: Int, make_edit: fn(edit Unit)) -> Bool {
 }
 
 test "what's on record about a unit never changes" {
-  expect may_edit_unit(2, unit => unit.inspection = defect)
-  expect not may_edit_unit(1, unit => unit.inspection = production.Inspection {
+  expect may_edit_unit(2, unit => unit.reported = defect)
+  expect not may_edit_unit(1, unit => unit.reported = production.ReportedFinding {
     ..defect,
     finding: :conforming,
   })
 
-  expect not may_edit_unit(1, unit => unit.inspection = none)
+  expect not may_edit_unit(1, unit => unit.reported = none)
   expect not may_edit_unit(1, unit => unit.decision = production.Decision {
     ..selected_at(1),
     is_selected: false,
@@ -223,15 +223,15 @@ test "what's on record about a unit never changes" {
 }
 
 test "a loss is final, and doesn't replace a result" {
-  loss = production.Inspection { ..defect, finding: :lost }
-  expect may_edit_unit(2, unit => unit.inspection = loss)
-  expect not may_edit_unit(1, unit => unit.inspection = loss)
+  loss = production.ReportedFinding { ..defect, finding: :lost }
+  expect may_edit_unit(2, unit => unit.reported = loss)
+  expect not may_edit_unit(1, unit => unit.reported = loss)
 
   var before = sample_state()
-  _ = before.units.update(("press", 2), unit => unit.inspection = loss)
-  later = each(none, some(defect), some(production.Inspection { ..loss, at: loss.at + 1s }))
+  _ = before.units.update(("press", 2), unit => unit.reported = loss)
+  later = each(none, some(defect), some(production.ReportedFinding { ..loss, at: loss.at + 1s }))
   expect broken_from(before, "key:gauge", state => {
-    _ = state.units.update(("press", 2), unit => unit.inspection = later)
+    _ = state.units.update(("press", 2), unit => unit.reported = later)
   }) == "what's on record about a unit never changes"
 }
 
@@ -297,6 +297,6 @@ test "only a factory's own stations post its units and results" {
   user = each("key:foreign", "key:revoked", "gauge", "ann", "")
   expect posting(4, end: 5, user: user) == rule
   expect broken_rule(user, state => {
-    _ = state.units.update(("press", 2), unit => unit.inspection = defect)
+    _ = state.units.update(("press", 2), unit => unit.reported = defect)
   }) == rule
 }

@@ -8,7 +8,7 @@ import server/verbs { Verbs }
 import ./access
 import ./intake
 import ./paging { PageSize }
-import ./production { Advice, Inspection, Line, Position, Serial, Unit }
+import ./production { Advice, ReportedFinding, Line, Position, Serial, Unit }
 import ./sampling { Finding }
 import ./state { database, State }
 
@@ -19,7 +19,7 @@ pub fn add_routes(edit router: http.Router<Text>) {
     group.write("POST /station/units", add_units)
     group.read("GET /station/units", show_unit)
     group.read("GET /station/selections", list_selections)
-    group.write("POST /station/results", add_results)
+    group.write("POST /station/results", add_findings)
   })
 }
 
@@ -38,7 +38,7 @@ data UnitView { position: Int, serial: Text?, decision: Advice, conforms: Bool?,
 UnitView is Json { writes_null = true }
 
 fn view(line: Line, position: Position, unit: Unit?) -> UnitView {
-  finding = unit?.inspection?.finding
+  finding = unit?.reported?.finding
   UnitView {
     position,
     serial: unit?.serial,
@@ -178,12 +178,12 @@ fn selections_of(state: State, id: Str, wanted: WantedUnits) -> List<UnitView> {
   units
 }
 
-data NewResult { serial: Serial, conforms: Bool?, lost: Bool? }
-type Results = List<NewResult> where it.size <= max_batch
-data NewResults is Json { results: Results }
+data Entry { serial: Serial, conforms: Bool?, lost: Bool? }
+type Entries = List<Entry> where it.size <= max_batch
+data NewFindings is Json { results: Entries }
 
 // An entry has either `conforms` or `lost: true`. `index` is its place in the batch.
-fn NewResult.finding(self, index: Int) -> Finding {
+fn Entry.finding(self, index: Int) -> Finding {
   match (@conforms, @lost) {
     (some(true), none) => :conforming
     (some(false), none) => :defect
@@ -197,17 +197,17 @@ fn NewResult.finding(self, index: Int) -> Finding {
   }
 }
 
-fn add_results(caller: SignedIn<Text>, request: Request, new: NewResults) -> Response {
+fn add_findings(caller: SignedIn<Text>, request: Request, new: NewFindings) -> Response {
   findings = List.filled_by(new.results.size, index => new.results[index].finding(index))
   id = access.station_line(caller)
   in_turn(new.results.size, () => database.write(request, caller, (state, tx) => {
     spec before = state
-    for index, NewResult { serial, .. } in new.results {
+    for index, Entry { serial, .. } in new.results {
       invariant if before.is_valid() { state.is_valid() and state.adds_to(before) }
       invariant state.has_settings_of(before)
 
-      inspection = Inspection { finding: findings[index], at: tx.now }
-      intake.add_result(edit state, id, serial, inspection) catch refusal {
+      reported = ReportedFinding { finding: findings[index], at: tx.now }
+      intake.add_finding(edit state, id, serial, reported) catch refusal {
         fail refused(refusal, index)
       }
     }

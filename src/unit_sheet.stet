@@ -41,4 +41,4 @@ pub fn UnitSheet.add_row(edit self, position: Position, unit: Unit, more_cells: 
 
 pub fn UnitSheet.flush(edit self, edit body: BodyWriter) { body.add(@writer.take_text()) }
 
-pub fn result_word(unit: Unit) -> Str { unit.inspection?.finding.name else "" }
+pub fn result_word(unit: Unit) -> Str { unit.reported?.finding.name else "" }

@@ -36,11 +36,11 @@ pub spec fn State.holds_record(self, id: Str, line: Line) -> Bool {
     }
 }
 
-// Whether the replay can't get further: no unit is left, or the next is selected and has no result.
+// Whether the replay can't go on: no unit is left, or the next is selected and has no finding.
 pub spec fn State.is_at_rest(self, id: Str, line: Line) -> Bool {
   next = line.progress.run.next
   unit = @units.row((id, next)) else return true
-  unit.inspection is none and line.settled(next, unit) == true
+  unit.reported is none and line.settled(next, unit) == true
 }
 
 // Whether the replay will start this plan afresh at its first unit, or is partway through it.
@@ -155,7 +155,7 @@ pub spec fn State.keeps_units_of(self, earlier: State) -> Bool {
         and unit.serial == was.serial
         and unit.posted_at == was.posted_at
         and unit.plan == was.plan
-        and (was.inspection is none or unit.inspection == was.inspection)
+        and (was.reported is none or unit.reported == was.reported)
         and (was.decision is none or unit.decision == was.decision)
     }
   }

@@ -1,7 +1,7 @@
 // Compares the decisions on record with those that another plan would have made.
 import json { Json }
 import ./production { Decision, Unit }
-import ./sampling { Mode, Plan, Reason, Run }
+import ./sampling { Finding, Mode, Plan, Reason, Run }
 
 // How far a rerun has got. It `has_assumed` once it has selected a unit that the line passed and
 // that has no result. From then on, which units it selects may be wrong, even if that unit is
@@ -40,9 +40,17 @@ pub fn Rerun.new(decision: Decision, plan: Plan) -> Rerun {
   }
 }
 
-// Moves past this unit. A rerun can select a unit that nobody inspected, and has no result to wait
-// for, so it takes that unit to conform. A lost unit is lost under any plan. That's a fact if the
-// line pulled it, but an assumption if not, since pulling it might have got it to the gauge.
+// Whether a rerun that selects a unit has to assume what it would have found. A loss is a fact if
+// the line pulled the unit. If not, pulling it might have got it to the gauge.
+table needs_assumption(finding: Finding?, was_pulled: Bool) -> Bool {
+  some(:conforming) or some(:defect) | _     => false
+  some(:lost)                        | true  => false
+  some(:lost)                        | false => true
+  none                               | _     => true
+}
+
+// Moves past this unit. A rerun can select a unit that has no finding, and can't wait for one, so
+// it takes that unit to conform. It takes a lost unit to be lost under any plan.
 pub fn Rerun.advance(edit self, unit: Unit) -> Outcome {
   claim @run == (old @run).after(unit.reported?.finding else :conforming)
   claim result.mode == old @run.mode and result.is_selected == (old @run).selects(old @run.next)
@@ -66,9 +74,10 @@ pub fn Rerun.advance(edit self, unit: Unit) -> Outcome {
   }
 
   is_selected = @run.selects(@run.next)
-  was_pulled_and_lost = unit.is_lost() and unit.decision?.is_selected == true
-  if is_selected and not unit.has_result() and not was_pulled_and_lost { @has_assumed = true }
-  later = @run.after(unit.reported?.finding else :conforming)
+  finding = unit.reported?.finding
+  was_pulled = unit.decision?.is_selected == true
+  if is_selected and needs_assumption(finding, was_pulled) { @has_assumed = true }
+  later = @run.after(finding else :conforming)
   outcome = Outcome {
     mode: @run.mode,
     is_selected,

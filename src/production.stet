@@ -153,14 +153,19 @@ pub fn Progress.replay(edit self, unit: Unit, now: Moment) -> Decision? {
       and not decision.switches.has(:second_defect)
   }
 
-  // The decision is the plan's, and the plan goes on from the unit's own result.
+  // The decision is the plan's.
   spec start = (old self).run_under(unit.plan)
   claim (result is none) == (start.selects(start.next) and unit.reported is none)
   claim if result is some(decision) {
     decision.run == start and decision.is_selected == start.selects(start.next)
   }
 
-  claim if result is not none { @run == start.after(unit.reported?.finding else :defect) }
+  // The plan goes on from the unit's own finding. A passed unit may have none yet, so the plan has
+  // to be in the same place whatever that turns out to be.
+  claim if result is not none {
+    every possible: Finding { @run == start.after(unit.reported?.finding else possible) }
+  }
+
   claim if result is some(decision) {
     decided = Unit { ..unit, decision }
     decided.is_decided_by_its_run()
@@ -190,7 +195,7 @@ pub fn Progress.replay(edit self, unit: Unit, now: Moment) -> Decision? {
   run = @run_under(unit.plan)
   is_selected = run.selects(run.next)
   if is_selected and unit.reported is none { return none }
-  finding = unit.reported?.finding else :conforming  // A passed unit's doesn't count.
+  finding = unit.reported?.finding else :conforming  // Any would do for a passed unit.
   later = run.after(finding)
   proof sampling.a_step_keeps_what_was_foreseen(run, finding)
 

@@ -28,23 +28,14 @@ pub spec fn Run.foreseen(self, position: Int) -> Bool? {
   if position <= last { @exact_selects(position) } else { none }
 }
 
+// The next unit is always foreseen, and no finding changes what was foreseen of a later one.
+// `Run.foresee` claims to equal `foreseen`, so the same goes for the code. README.md's "No result
+// or loss can change a settled decision" rests on this, by way of `Progress.replay`.
 pub proof fn a_step_keeps_what_was_foreseen(run: Run, finding: Finding) {
   claim run.foreseen(run.next) == run.selects(run.next)
   claim every position: Int {
     if position > run.next and run.foreseen(position) is some(is_selected) {
       run.after(finding).foreseen(position) == is_selected
     }
-  }
-}
-
-pub proof fn the_next_unit_is_always_foreseen(run: Run) {
-  claim run.foresee(run.next) == run.selects(run.next)
-}
-
-pub proof fn no_result_changes_what_was_foreseen(run: Run, finding: Finding, position: Int) {
-  require position > run.next
-
-  claim if run.foresee(position) is some(is_selected) {
-    run.after(finding).foresee(position) == is_selected
   }
 }

@@ -3,25 +3,19 @@
 //
 //     stet build
 //     PROGRAM=$PWD/tmp/main DATA=$(mktemp -d) URL=http://127.0.0.1:8080 stet run slow/long_rerun.stet
-import exec
-import json { Json }
 import system
 import uuid
 import web
-import ../test/server { batch_size, Inspected, Plant }
+import ../test/server { batch_size, Entry, Plan, Plant }
 
 const unit_count = 28_000_000
-
-data Told { serial: Text, decision: Text }
-data Posted is Json { units: List<Told> }
 
 // Posts these units, and each one that's pulled as conforming.
 fn produce(plant: Plant, take serials: List<Text>) {
   while not serials.is_empty() {
-    body = json.object().put("serials", serials).finish()
-    units = plant.station.post_json<Posted>("/station/units", body).units
+    units = plant.post_units(serials)
     pulled = units.filter(unit => unit.decision == "pull")
-    plant.post_results(pulled.map(unit => Inspected { serial: unit.serial, conforms: true }))
+    plant.post_results(pulled.map(unit => Entry { serial: unit.serial, conforms: true }))
     serials = units.filter(unit => unit.decision == "hold").map(unit => unit.serial)
   }
 }
@@ -30,33 +24,22 @@ fn serial(position: Int, is_uuid: Bool) -> Text {
   if is_uuid { "{uuid.v4(Random.bytes(16))}" } else { "SN-{position.zero_pad(9)}" }
 }
 
-fn row_count(engineer: web.Client, path: Url) -> Int {
-  var sheet = engineer.open(path, web.Request { max_body: system.no_limit })
-  var piece = List<u8>(), line_ends = 0
-  while sheet.next(edit piece) { line_ends += piece.count(byte => byte == '\n') }
-  line_ends - 1
-}
-
-data Comparison is Json { units: Int }
-
 fn check_rerun(plant: Plant) {
-  engineer = web.Client { ..plant.engineer, timeout: 10m }
-  totals: Url = "/lines/{plant.line}/rerun?clearance=5&one_in=10&watch_run=5"
-  if engineer.get_json<Comparison>(totals).units != unit_count { panic("the rerun is short") }
-
-  sheet: Url = "/lines/{plant.line}/rerun.csv?clearance=5&one_in=10&watch_run=5"
-  if row_count(engineer, sheet) != unit_count { panic("the sheet is short") }
+  patient = Plant { ..plant, engineer: web.Client { ..plant.engineer, timeout: 10m } }
+  other = Plan { clearance: 5, one_in: 10, watch_run: 5 }
+  if patient.rerun(other).units != unit_count { panic("the rerun is short") }
+  if patient.count_rerun_rows(other) != unit_count { panic("the sheet is short") }
 }
 
 fn main() {
   is_uuid = Env.args() is ["uuid"]
   running = server.start()
-  plant = Plant(clearance: 1, one_in: 1_000, watch_run: 5)
+  plant = Plant(Plan { clearance: 1, one_in: 1_000, watch_run: 5 })
   for first in 1..=unit_count by batch_size {
     produce(plant, List.filled_by(batch_size, i => serial(first + i, is_uuid)))
   }
 
   plant.wait_for_replay(unit_count)
   check_rerun(plant)
-  _ = exec.stop(running, :term, 10s)
+  server.stop(running)
 }

@@ -1,13 +1,9 @@
 // A factory's last engineer has as many keys as it can hold, and keeps trying to give up her role,
 // while another factory's station posts. A change takes no time in a simulation, so only here can
 // one hold up another.
-import exec
-import json { Json }
 import tasks
 import web
 import ./server { keys_per_line, line_count, Plant }
-
-data Created is Json { id: Text }
 
 shared port Refusal = Attempt { end, has_ended }
 
@@ -59,19 +55,19 @@ fn check_refusal(plant: Plant, eve: web.Client, plain: Url, request: web.Request
 
 fn main() {
   running = server.start()
-  (plant, eve) = (Plant(clearance: 1, one_in: 1, watch_run: 1), server.sign_up("eve"))
-  factory = eve.post_json<Created>("/factories", `{"name":"Eve works"}`).id
+  (plant, eve) = (Plant(), server.sign_up("eve"))
+  factory = server.add_factory(eve)
   tasks.each_index(line_count, max_tasks: 32, _ => {
-    _ = server.add_keys(eve, server.add_line(eve, factory, 1, 1, 1), keys_per_line)
+    _ = server.add_keys(eve, server.add_line(eve, factory), keys_per_line)
   })
 
   people: Url = "/factories/{factory}/people"
-  eve_id = eve.post_json<Created>(people, `{"name":"eve","role":"engineer"}`).id
+  eve_id = server.make_engineer(eve, factory, "eve")
   check_refusal(plant, eve, "/factories/{factory}/people/{eve_id}", web.Request {
     method: "DELETE",
   })
 
   demotion = web.Request { method: "POST", body: :json(`{"name":"eve","role":"auditor"}`) }
   check_refusal(plant, eve, people, demotion)
-  _ = exec.stop(running, :term, 10s)
+  server.stop(running)
 }

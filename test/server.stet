@@ -2,7 +2,9 @@
 import exec
 import json { Json }
 import settings
+import system
 import tasks
+import unix
 import web
 
 pub const batch_size = 1_000
@@ -15,8 +17,20 @@ data Joined is Json { token: Text }
 data Created is Json { id: Text }
 data Key is Json { key: Text }
 data Status is Json { replayed: Int }
-pub data Inspected { serial: Text, conforms: Bool? = none, lost: Bool? = none }
-pub Inspected is Json
+data Posted is Json { units: List<Told> }
+pub data Told { serial: Text, decision: Text }
+pub data Plan is Json { clearance: Int = 1, one_in: Int = 1, watch_run: Int = 1 }
+pub data Entry is Json { serial: Text, conforms: Bool? = none, lost: Bool? = none }
+pub data Comparison is Json { units: Int, without_result: Int, different_decisions: Int }
+
+pub data Report is Json {
+  units: Int,
+  selected: Int,
+  selected_lost: Int,
+  defects_found: Int,
+  estimated_missed: Int,
+  defect_ppm: Int,
+}
 
 // Starts the server, and waits until it says that it's ready.
 pub fn start(variables: List<exec.EnvVar> = []) -> exec.Child {
@@ -33,6 +47,19 @@ pub fn start(variables: List<exec.EnvVar> = []) -> exec.Child {
   server
 }
 
+pub fn stop(take server: exec.Child) {
+  // On Windows, :term is a kill.
+  stopped = exec.stop(server, :term, 10s)
+  if stopped is not :exited(0) and Process.system() is not :windows {
+    panic("the server didn't stop cleanly")
+  }
+}
+
+pub fn kill_and_restart(take server: exec.Child) -> exec.Child {
+  _ = exec.stop(server, :kill, 0s)
+  start()
+}
+
 fn server_url() -> Url { settings.url("URL") else panic("URL isn't set") }
 
 fn signed_in(take token: Text) -> web.Client {
@@ -46,16 +73,20 @@ pub fn sign_up(name: Str) -> web.Client {
   signed_in(guest.post_json<Joined>("/join", account).token)
 }
 
+// Returns the new factory's id.
+pub fn add_factory(founder: web.Client) -> Text {
+  founder.post_json<Created>("/factories", `{"name":"Acme"}`).id
+}
+
+// Returns the id of the account that has this name.
+pub fn make_engineer(by: web.Client, factory: Str, name: Str) -> Text {
+  new_role = json.object().put("name", name).put("role", "engineer").finish()
+  by.post_json<Created>("/factories/{factory}/people", new_role).id
+}
+
 // Returns the new line's id.
-pub fn add_line(
-  engineer: web.Client,
-  factory: Str,
-  clearance: Int,
-  one_in: Int,
-  watch_run: Int,
-) -> Text {
-  plan = json.object().put("clearance", clearance).put("one_in", one_in).put("watch_run", watch_run)
-  new_line = json.object().put("name", "Press").put("seed", 7).object("plan", plan).finish()
+pub fn add_line(engineer: web.Client, factory: Str, plan: Plan = Plan {}) -> Text {
+  new_line = json.object().put("name", "Press").put("seed", 7).put("plan", plan).finish()
   engineer.post_json<Created>("/factories/{factory}/lines", new_line).id
 }
 
@@ -72,18 +103,18 @@ pub fn add_keys(engineer: web.Client, line: Str, count: Int) -> web.Client {
 // A factory that has one engineer, one line and one station.
 pub data Plant { engineer: web.Client, factory: Text, line: Text, station: web.Client }
 
-pub fn Plant.new(clearance: Int, one_in: Int, watch_run: Int) -> Plant {
+pub fn Plant.new(plan: Plan = Plan {}) -> Plant {
   engineer = sign_up("ann")
-  factory = engineer.post_json<Created>("/factories", `{"name":"Acme"}`).id
-  line = add_line(engineer, factory, clearance, one_in, watch_run)
+  factory = add_factory(engineer)
+  line = add_line(engineer, factory, plan)
   Plant { engineer, factory, line, station: add_station(engineer, line) }
 }
 
-pub fn Plant.post_units(self, serials: List<Text>) {
-  _ = @station.post("/station/units", :json(json.object().put("serials", serials).finish()))
+pub fn Plant.post_units(self, serials: List<Text>) -> ignorable List<Told> {
+  @station.post_json<Posted>("/station/units", json.object().put("serials", serials).finish()).units
 }
 
-pub fn Plant.post_results(self, results: List<Inspected>) {
+pub fn Plant.post_results(self, results: List<Entry>) {
   _ = @station.post("/station/results", :json(json.object().put("results", results).finish()))
 }
 
@@ -94,4 +125,34 @@ pub fn Plant.wait_for_replay(self, unit_count: Int) {
   }
 
   panic("the replay didn't finish")
+}
+
+pub fn Plant.report(self) -> Report { @engineer.get_json<Report>("/lines/{@line}/quality") }
+
+fn Plan.added_to(self, path: Url) -> Url {
+  path
+    .add_query_param("clearance", "{@clearance}")
+    .add_query_param("one_in", "{@one_in}")
+    .add_query_param("watch_run", "{@watch_run}")
+}
+
+pub fn Plant.rerun_path(self, plan: Plan) -> Url { plan.added_to("/lines/{@line}/rerun") }
+
+pub fn Plant.rerun(self, plan: Plan) -> Comparison {
+  @engineer.get_json<Comparison>(@rerun_path(plan))
+}
+
+pub fn Plant.count_decisions(self) -> Int { @count_rows("/lines/{@line}/decisions.csv") }
+pub fn Plant.count_switches(self) -> Int { @count_rows("/lines/{@line}/switches.csv") }
+
+pub fn Plant.count_rerun_rows(self, plan: Plan) -> Int {
+  @count_rows(plan.added_to("/lines/{@line}/rerun.csv"))
+}
+
+// Counts the rows below a sheet's heading as they arrive, since it may be too long to hold.
+fn Plant.count_rows(self, path: Url) -> Int {
+  var sheet = @engineer.open(path, web.Request { max_body: system.no_limit })
+  var piece = List<u8>(), line_ends = 0
+  while sheet.next(edit piece) { line_ends += piece.count(byte => byte == '\n') }
+  line_ends - 1
 }

@@ -3,7 +3,6 @@
 //
 //     stet build
 //     PROGRAM=$PWD/tmp/main DATA=$(mktemp -d) URL=http://127.0.0.1:8080 stet run slow/long_rerun.stet
-import system
 import uuid
 import web
 import ../test/server { batch_size, Entry, Plan, Plant }

@@ -1,5 +1,6 @@
 // The routes for a factory's lines, their plans and their quality limits.
 import error
+import format { Flat }
 import json { Json }
 import server/http { Created, Reply, Request, Response, SignedIn }
 import server/saved_state { Tx }
@@ -7,7 +8,6 @@ import server/verbs { Verbs }
 import ./access
 import ./forecast { Limit, Ppm }
 import ./paging { Page }
-import ./plan_query { WantedPlan }
 import ./production { Line, Name, OverLimit }
 import ./sampling { Count, Plan, Seed }
 import ./state { database, LimitChange, PlanChange, State }
@@ -133,22 +133,20 @@ fn list_plans(
   })
 }
 
-data WantedRate is http.Query { defect_ppm: Ppm }
+// The library reads plain fields before flat ones. The rate is flat so that a bad plan is named
+// first.
+data WantedForecast is http.Query { plan: Flat<Plan>, rate: Flat<DefectRate> }
+data DefectRate { defect_ppm: Ppm }
 
 data Forecast { inspected_ppm: Ppm, outgoing_ppm: Ppm, aoql_ppm: Ppm, least_clearance: Count? }
 Forecast is Json { writes_null = true }
 
-fn show_forecast(
-  caller: SignedIn<Text>,
-  id: Str,
-  settings: WantedPlan,
-  wanted: WantedRate,
-) -> Forecast {
+fn show_forecast(caller: SignedIn<Text>, id: Str, wanted: WantedForecast) -> Forecast {
   line = access.line(database.state(), caller.id, id, :read)
-  plan = settings.plan()
+  (plan, defect_ppm) = (wanted.plan.value, wanted.rate.value.defect_ppm)
   Forecast {
-    inspected_ppm: forecast.inspected_ppm(plan, wanted.defect_ppm),
-    outgoing_ppm: forecast.outgoing_ppm(plan, wanted.defect_ppm),
+    inspected_ppm: forecast.inspected_ppm(plan, defect_ppm),
+    outgoing_ppm: forecast.outgoing_ppm(plan, defect_ppm),
     aoql_ppm: forecast.aoql_ppm(plan),
     least_clearance: if line.limit.ppm is some(limit) {
       forecast.least_clearance(plan.one_in, plan.watch_run, limit)

@@ -61,3 +61,14 @@ test "a route that takes a period accepts just the names that are listed for it"
     }
   })
 }
+
+test "a value that can't be decoded is named before a plan's bad count" {
+  with_server(() => {
+    plant = Plant("ann")
+    for (route, name) in [("rerun", "from"), ("rerun.csv", "to"), ("forecast", "defect_ppm")] {
+      path = "{plant.line}/{route}?clearance=0&one_in=1&watch_run=1"
+      expect plant.engineer.get("{path}&{name}=%ff").text_at("field") == name
+      expect plant.engineer.get("{path}&{name}=x").text_at("field") == "clearance"
+    }
+  })
+}

@@ -2,15 +2,15 @@
 part proofs/repetition
 
 import error
+import format { Flat }
 import server/http { Request, SignedIn, Stream }
 import server/verbs { Verbs }
 import ./comparison { Comparison, Outcome, Rerun }
 import ./period { Period, WantedPeriod }
-import ./plan_query { WantedPlan }
 import ./production { Decision, Position, Unit }
 import ./query_names { OnlyNamesOf }
 import ./reading { long_read_limits, Reading }
-import ./sampling { Run }
+import ./sampling { Plan, Run }
 import ./state { State }
 import ./unit_sheet { UnitSheet, WantedFormat }
 
@@ -18,6 +18,8 @@ pub fn add_routes(edit router: http.Router<Text>) {
   router.any_cpu(group => group.stream("GET /lines/:id/rerun.csv", send_sheet))
   router.with(long_read_limits, group => group.read("GET /lines/:id/rerun", compare))
 }
+
+data WantedRerun is http.Query { plan: Flat<Plan>, period: Flat<WantedPeriod> }
 
 data Row { position: Position, unit: Unit, decision: Decision, outcome: Outcome }
 
@@ -62,15 +64,14 @@ fn rerun(
   caller: SignedIn<Text>,
   request: Request,
   id: Str,
-  settings: WantedPlan,
-  wanted: WantedPeriod,
+  wanted: WantedRerun,
   add: fn([Row]) fails error.Error,
 ) {
   reading = Reading(caller, request, id)
-  period = Period(wanted)
+  period = Period(wanted.period.value)
   reading.as_rerun(() => {
     (first, last) = reading.replayed_span(period) else return
-    var progress = Rerun(first, settings.plan())
+    var progress = Rerun(first, wanted.plan.value)
     while progress.run.next <= last {
       units = reading.batch_by_position(progress.run.next, last)
       add(rerun_batch(edit progress, units, period))
@@ -82,12 +83,11 @@ fn compare(
   caller: SignedIn<Text>,
   request: Request,
   id: Str,
-  _: OnlyNamesOf<WantedPlan, WantedPeriod>,
-  settings: WantedPlan,
-  wanted: WantedPeriod,
+  _: OnlyNamesOf<WantedRerun>,
+  wanted: WantedRerun,
 ) -> Comparison {
   var totals = Comparison {}
-  rerun(caller, request, id, settings, wanted, rows => {
+  rerun(caller, request, id, wanted, rows => {
     for row in rows { totals.add(row.unit, row.decision, row.outcome) }
   })
 
@@ -99,9 +99,8 @@ fn send_sheet(
   edit out: Stream,
   request: Request,
   id: Str,
-  _: OnlyNamesOf<WantedPlan, WantedPeriod, WantedFormat>,
-  settings: WantedPlan,
-  wanted: WantedPeriod,
+  _: OnlyNamesOf<WantedRerun, WantedFormat>,
+  wanted: WantedRerun,
   format: WantedFormat,
 ) {
   unit_sheet.stream(edit out, "rerun.csv", body => {
@@ -114,7 +113,7 @@ fn send_sheet(
       "rerun_switch",
     ])
     sheet.flush(edit body)
-    rerun(caller, request, id, settings, wanted, rows => {
+    rerun(caller, request, id, wanted, rows => {
       for row in rows { write_row(edit sheet, row) }
       sheet.flush(edit body)
     })

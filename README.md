@@ -1,64 +1,159 @@
 # Continuous inspection
 
-An HTTP service that runs continuous sampling plans (CSP-2) for factories' production lines.
-Engineers set a plan for each line, stations post units and results and learn which units to pull,
-and auditors download the record or rerun it under other settings. It also estimates a line's
-outgoing quality, and can hold the line to a limit. SPEC.md is the brief, and NOTES.md has the rules
-and what was decided where the brief is silent.
+This HTTP service tells a factory which units on a production line to inspect. A line that's making
+good units only has a fraction of them inspected, and goes back to having all of them inspected when
+defects come close together. The service keeps every decision for auditors. It also estimates how many
+defects a line lets through, and can refuse a plan that would let through too many.
+
+SPEC.md is the owner's brief. NOTES.md has the rules that must always hold, and the finer ones that
+this page leaves out.
+
+## How a line is inspected
+
+An *engineer* gives each line a *plan*. That's a continuous sampling plan of the standard kind called
+CSP-2, and it has three counts: `clearance`, `one_in` and `watch_run`.
+
+1. The line begins with *full inspection*, where every unit is selected for inspection. It *clears* once
+   `clearance` units in a row have conformed.
+2. Then it's *sampling*. Its units are taken in *blocks* of `one_in`, and one unit of each block is
+   selected. The choice comes from the line's *seed*, so it can be repeated.
+3. A defect in a selected unit starts a *watch run*, which covers the next `watch_run` units that are
+   selected and inspected. A second defect among those brings back full inspection. Otherwise the line
+   goes on sampling.
+
+A *station* on the line posts each unit's serial, and is told to `pull` the unit for inspection or to
+let it `pass`. It then posts the *result* of each inspection, or reports that the unit was *lost*.
+
+A background job, *the replay*, takes the units in the order that they were made, and puts on record each
+decision and each *switch* between full inspection and sampling. A decision is *settled* once it's on
+record, or once no result that's still to be replayed could switch the line before that unit. Until
+then, the station is told to `hold` the unit.
+
+An *auditor* downloads the record as spreadsheets, and can *rerun* it to see what another plan would
+have done.
 
 ## Running it
 
     stet build && tmp/main
 
-It listens on `HOST`:`PORT` (127.0.0.1:8080), and keeps its data in the folder `DATA` (data/). Anyone
+It listens on 127.0.0.1:8080 and keeps its data in data/, unless you set `HOST`, `PORT` or `DATA`. Anyone
 who can reach it may sign up, and a line may store any number of units, so watch the disk.
 
 Take a backup before you upgrade from a release that couldn't report losses, since that release refuses
 the data afterward. The first start takes about 2 seconds for each million units.
 
-This sets up a line that clears after 2 good units, and then inspects 1 in 4:
+## A first line
+
+Start the server with no data, and paste these commands into Bash. They need Python, and curl 7.82 or
+later. The lines that begin with `#>` show the replies. Long ones are wrapped, and your times will differ.
+
+Ann signs up and creates a factory. She adds a line that clears after 2 good units, then inspects 1 in 3,
+and has a watch run of 2. She makes a key for its station, and makes Bo an auditor.
 
 ```sh
 api=http://127.0.0.1:8080
 field() { python3 -c "import json, sys; print(json.load(sys.stdin)['$1'])"; }
+sign_up() { curl -s $api/join --json "{\"name\": \"$1\", \"password\": \"a long password\"}" | field token; }
+call() { curl -s -H "Authorization: Bearer $1" "$api$2" "${@:3}"; }
 
-ann="Authorization: Bearer $(curl -s $api/join --json '{"name": "ann", "password": "a long password"}' | field token)"
-factory=$(curl -s $api/factories -H "$ann" --json '{"name": "Acme"}' | field id)
-line=$(curl -s $api/factories/$factory/lines -H "$ann" \
-  --json '{"name": "Press", "plan": {"clearance": 2, "one_in": 4, "watch_run": 3}}' | field id)
-station="Authorization: Bearer $(curl -s $api/lines/$line/keys -H "$ann" --json '{"label": "Gauge"}' | field key)"
+ann=$(sign_up ann)
+bo=$(sign_up bo)
+factory=$(call $ann /factories --json '{"name": "Acme"}' | field id)
+line=$(call $ann /factories/$factory/lines \
+  --json '{"name": "Press", "seed": 7, "plan": {"clearance": 2, "one_in": 3, "watch_run": 2}}' | field id)
+station=$(call $ann /lines/$line/keys --json '{"label": "Gauge"}' | field key)
+call $ann /factories/$factory/people --json '{"name": "bo", "role": "auditor"}' | field role
+#> auditor
+```
 
-curl $api/station/units -H "$station" --json '{"serials": ["A1", "A2"]}'
-curl $api/station/results -H "$station" \
+The line begins with full inspection, so the station is told to pull its first two units. Both conform,
+and the line clears. `mode` gives the replay a second to catch up, and then asks where the line stands.
+
+```sh
+mode() { sleep 1; call $ann /lines/$line | field mode; }
+
+call $station /station/units --json '{"serials": ["A1", "A2"]}'
+#> {"units":[{"position":1,"serial":"A1","decision":"pull","conforms":null,"lost":false},
+#>           {"position":2,"serial":"A2","decision":"pull","conforms":null,"lost":false}],"repeated":[]}
+call $station /station/results \
   --json '{"results": [{"serial": "A1", "conforms": true}, {"serial": "A2", "conforms": true}]}'
-sleep 1
-curl $api/station/selections -H "$station"
+mode
+#> sampling
+```
 
-curl $api/lines/$line/switches.csv -H "$ann"
-curl "$api/lines/$line/rerun?clearance=1&one_in=10&watch_run=3" -H "$ann"
+Now one unit is pulled from each block of three. A8 is held, since defects in both A5 and A7 would bring
+back full inspection before it.
+
+```sh
+call $station /station/units --json '{"serials": ["A3", "A4", "A5", "A6", "A7", "A8"]}'
+#> {"units":[{"position":3,"serial":"A3","decision":"pass","conforms":null,"lost":false},
+#>           {"position":4,"serial":"A4","decision":"pass","conforms":null,"lost":false},
+#>           {"position":5,"serial":"A5","decision":"pull","conforms":null,"lost":false},
+#>           {"position":6,"serial":"A6","decision":"pass","conforms":null,"lost":false},
+#>           {"position":7,"serial":"A7","decision":"pull","conforms":null,"lost":false},
+#>           {"position":8,"serial":"A8","decision":"hold","conforms":null,"lost":false}],"repeated":[]}
+```
+
+A5 is a defect, which starts a watch run. A7 is a second defect within that run, so full inspection
+resumes. The station asks about A8 again, and is told to pull it.
+
+```sh
+call $station /station/results --json '{"results": [{"serial": "A5", "conforms": false}]}'
+mode
+#> watch
+call $station /station/results --json '{"results": [{"serial": "A7", "conforms": false}]}'
+mode
+#> full
+call $station "/station/units?serial=A8"
+#> {"position":8,"serial":"A8","decision":"pull","conforms":null,"lost":false}
+```
+
+Bo's sheet has both switches, with their reasons. The `'` before a serial makes a spreadsheet keep it as
+text.
+
+```sh
+call $bo /lines/$line/switches.csv
+#> position,serial,posted_at,plan_number,from,to,reason,applies_from_position,decided_at
+#> "2","'A2","2027-01-07T08:00:00.104Z","1","full","fractional","cleared","3","2027-01-07T08:00:00.121Z"
+#> "7","'A7","2027-01-07T08:00:01.162Z","1","fractional","full","second_defect","8","2027-01-07T08:00:02.215Z"
 ```
 
 ## Choosing a plan
 
-Say that a customer contracts for an average outgoing quality limit (AOQL) of 2%, which is 20,000 parts
-per million (ppm). Going on from above:
+A plan's *average outgoing quality limit* (AOQL) is the greatest share of defects that it lets through
+in the long run, whatever the line's defect rate. Rates are given in parts per million (ppm).
+
+Say that a customer contracts for an AOQL of 2%, which is 20,000 ppm. First estimate the line's defect
+rate, which is its quality report's `defect_ppm`.
 
 ```sh
-# 1. Estimate the line's defect rate, which is the report's defect_ppm.
-curl $api/lines/$line/quality -H "$ann"
+call $ann /lines/$line/quality
+#> {"units":7,"selected":4,"selected_lost":0,"defects_found":2,"estimated_missed":3,
+#>  "defect_ppm":714286,"outgoing_ppm":428571}
+```
 
-# 2. Forecast some plans at that rate, here 15,000. Of those whose aoql_ppm is at most 20,000, the one
-#    with the lowest inspected_ppm is the least work. These have AOQLs of 28,593 and 19,714.
-curl "$api/lines/$line/forecast?clearance=50&one_in=10&watch_run=50&defect_ppm=15000" -H "$ann"
-curl "$api/lines/$line/forecast?clearance=50&one_in=5&watch_run=50&defect_ppm=15000" -H "$ann"
+Seven units are too few to go by, so suppose that a longer record gave 15,000. Forecast some plans at that
+rate. Of those whose `aoql_ppm` is at most 20,000, the one with the lowest `inspected_ppm` is the least work.
 
-# 3. Set a plan that meets the limit, and then the limit. From now on, a plan that's over it gets 409.
-curl -X PUT $api/lines/$line/plan -H "$ann" --json '{"clearance": 50, "one_in": 5, "watch_run": 50}'
-curl -X PUT $api/lines/$line/quality_limit -H "$ann" --json '{"limit_ppm": 20000}'
+```sh
+call $ann "/lines/$line/forecast?clearance=50&one_in=10&watch_run=50&defect_ppm=15000"
+#> {"inspected_ppm":133888,"outgoing_ppm":12992,"aoql_ppm":28593,"least_clearance":null}
+call $ann "/lines/$line/forecast?clearance=50&one_in=5&watch_run=50&defect_ppm=15000"
+#> {"inspected_ppm":258059,"outgoing_ppm":11129,"aoql_ppm":19714,"least_clearance":null}
+```
 
-# 4. Forecasts now give least_clearance. It says that 1 in 10 would do, with a clearance of 74.
-curl "$api/lines/$line/forecast?clearance=50&one_in=10&watch_run=50&defect_ppm=15000" -H "$ann"
-curl -X PUT $api/lines/$line/plan -H "$ann" --json '{"clearance": 74, "one_in": 10, "watch_run": 50}'
+Set a plan that meets the limit, and then the limit. From now on, a plan that's over it is refused.
+Forecasts now give `least_clearance`, which says that 1 in 10 would do with a clearance of 74.
+
+```sh
+call $ann /lines/$line/plan -X PUT --json '{"clearance": 50, "one_in": 5, "watch_run": 50}' | field aoql_ppm
+#> 19714
+call $ann /lines/$line/quality_limit -X PUT --json '{"limit_ppm": 20000}' | field limit_ppm
+#> 20000
+call $ann "/lines/$line/forecast?clearance=50&one_in=10&watch_run=50&defect_ppm=15000" | field least_clearance
+#> 74
+call $ann /lines/$line/plan -X PUT --json '{"clearance": 74, "one_in": 10, "watch_run": 50}' | field aoql_ppm
+#> 19902
 ```
 
 **These figures are estimates. Forecasts and the AOQL assume a steady defect rate, with found defects
@@ -183,8 +278,9 @@ decisions as they now stand.
 result. Send `{serial, lost: true}` in place of `{serial, conforms}`, in any batch of results:
 
 ```sh
-curl $api/station/units -H "$station" --json '{"serials": ["A3"]}'
-curl $api/station/results -H "$station" --json '{"results": [{"serial": "A3", "lost": true}]}'
+call $station /station/results --json '{"results": [{"serial": "A8", "lost": true}]}'
+call $station "/station/units?serial=A8"
+#> {"position":8,"serial":"A8","decision":"pull","conforms":null,"lost":true}
 ```
 
 - Any posted unit without a result may be reported lost, and the line goes on without it.

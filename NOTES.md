@@ -21,12 +21,10 @@
     shows how many of its selected units were lost.
 
 ## Other rules
-- A plan's three counts are each from 1 to 1,000,000, so the fraction is always one in some number.
 - Blocks count from the first unit after the line clears. A second defect or a new plan ends a block
   early, and a new plan may do so before that block's selected unit.
-- Results count in the order that the units were made. A later unit is told `hold` for as long as a
-  missing result could switch the line before it. So a selected unit stops the line's decisions until
-  it's given a result or reported lost, even if a new plan is set.
+- A selected unit stops the line's decisions until it's given a result or reported lost, even if a new
+  plan is set.
 - Under a plan of 1 in 1, a unit can be told `hold` though it's sure to be pulled.
 - Like a result, a loss only settles later units once the replay has reached it.
 - A defect in a unit that wasn't selected is stored, exported and used by reruns, but the plan and the
@@ -38,18 +36,12 @@
 - Setting the plan that a line already has changes nothing. A different one may change what was
   foreseen for units that haven't been posted, so the reply to a unit's post is what counts.
 - A limit that's left out of the body, or is out of range, gets 400 before any 403 or 404.
-- A line's seed is random unless one is given, and never changes.
 - A serial names one unit on its line. Posting it again adds nothing, and the reply lists it under
   `repeated`, so a reworked unit needs a new serial.
 - Serials and account names that only look alike are distinct. So `A` is another unit if a space or a
   scanner's carriage return follows it, and `ann` is another account if its first letter is Cyrillic.
-- A batch is saved whole or not at all, and a malformed entry gets 400 before any other entry's 404 or
-  409.
-- A unit's time is when the server received it. A period includes `from` but not `to`, and a switch
-  is in the period of the unit that it goes with.
-- A rerun covers the period's units that had been replayed when it began, as if its plan had been set
-  at the first of them. So the line's own settings carry on from where it stood and repeat the record
-  until its next change of plan, and other settings begin with full inspection.
+- A batch may be empty. It's saved whole or not at all, and a malformed entry gets 400 before any other
+  entry's 404 or 409.
 - After the clock is set back, decisions.csv and switches.csv go by time, which is then not the line's
   order. rerun.csv goes by position.
 - If the clock was set back, units from outside a period may lie between its first and its last. A
@@ -64,13 +56,12 @@
 - Every sheet is UTF-8 and begins with a byte-order mark, even with `serials=exact`.
 - A sheet, a rerun or a quality report breaks off at its next batch if its reader is removed. But a
   rerun first finds its period's ends, and may go on with that before it breaks off.
-- A factory may have two reruns or quality reports going at once, and a third of either gets 429. A slow
-  download of rerun.csv keeps one of the two for as long as it lasts.
 - A long sheet of decisions is read as it's sent, so its later rows may include newer results. A sheet
   of switches has those of the units that had been replayed when it began.
 - A factory's posts take turns with other factories'. One that waits 20 seconds gets 503, and can be
   sent again.
-- A factory always keeps an engineer. If its last one has keys, the choice about them is checked first.
+- A factory's last engineer can't give up the role. If they have keys, the choice about those is checked
+  first.
 - The service knows accounts and not people, so the other engineer who keeps someone's keys may be
   that person's second account.
 - Keys that were kept still count as their maker's, so they need a new choice if that person becomes an
@@ -81,9 +72,6 @@
   refused change of role only counts them, which takes some 25 ms.
 - An engineer may give a role to any account, which doesn't have to accept it. So someone can be made
   a factory's last engineer, and then can't leave without naming another.
-- Making a station's key needs the password, unless the engineer logged in during the last ten
-  minutes.
-- Factories, lines, units and accounts can't be deleted, and nothing limits how many units are stored.
-  So anyone who signs up can fill the disk that all factories share.
+- Factories, lines, units and accounts can't be deleted.
 - Limits: 1,000 units or results in a post, 100 bytes in a serial, 100 characters in a name, 100 keys
   for a line, 1,000 lines and 10,000 people in a factory, and 20 factories created by one account.

@@ -162,104 +162,21 @@ on only a few sampled defects can be far from the truth.
 
 ## Routes
 
-People get a bearer token from `POST /join` or `POST /login`, which take `{name, password}`, and end
-it with `POST /logout`. Whoever creates a factory is its first engineer. Engineers may do all of the
-following in their factory, and auditors may read.
+Bodies are JSON, and a `?` below marks a field that may be left out. Times look like
+`2027-01-07T08:00:00Z`. Lists other than keys and selections come in pages: pass `limit`, and the last
+page's `next` as `cursor`.
+
+### Connecting a station
+
+An engineer makes a key for each station. That needs their `password`, unless they logged in during the
+last ten minutes.
 
 | Route | Body or query | What it does |
 |-|-|-|
-| `POST`, `GET /factories` | `{name}` | Creates a factory, or lists yours |
-| `POST`, `GET /factories/:id/people` | `{name, role}`, `keys?` | Makes an account an `engineer` or an `auditor`, or lists them |
-| `DELETE /factories/:id/people/:member` | `keys?` | Removes someone. Anyone may remove themselves |
-| `POST`, `GET /factories/:id/lines` | `{name, plan, seed?}` | Creates a line, or lists them |
-| `GET /lines/:id` | | Shows its plan, that plan's `aoql_ppm`, its `limit_ppm`, seed, mode, progress and the unit that it's `waiting_for` |
-| `PUT /lines/:id/plan` | `{clearance, one_in, watch_run}` | Sets the plan, from the next unit on |
-| `GET /lines/:id/plans` | | Lists its plans, and who set each |
-| `PUT /lines/:id/quality_limit` | `{limit_ppm}` | Sets the limit, from 1 to 1,000,000, or lifts it with null |
-| `GET /lines/:id/quality_limits` | | Lists each change of limit, oldest first: `limit_ppm`, `first_position`, `set_at` and `set_by` |
-| `GET /lines/:id/quality` | `from?`, `to?` | Estimates the quality of what the line made and let through |
-| `GET /lines/:id/forecast` | `clearance`, `one_in`, `watch_run`, `defect_ppm` | What any plan would do at a defect rate from 0 to 1,000,000 |
 | `POST`, `GET /lines/:id/keys` | `{label, password?}` | Creates a station's key, which is shown once, or lists them |
 | `DELETE /lines/:id/keys/:key` | | Revokes a key |
-| `GET /lines/:id/decisions.csv` | `from?`, `to?`, `serials?` | Each unit's decision and result |
-| `GET /lines/:id/switches.csv` | `from?`, `to?`, `serials?` | Each switch, and its reason: `cleared`, `second_defect` or `plan_changed` |
-| `GET /lines/:id/rerun` | `clearance`, `one_in`, `watch_run`, `from?`, `to?` | Totals for these settings, beside the record's |
-| `GET /lines/:id/rerun.csv` | the same, and `serials?` | The same comparison, unit by unit |
 
-Times look like `2027-01-07T08:00:00Z`. Lists other than keys come in pages: pass `limit`, and the
-last page's `next` as `cursor`.
-
-On `/quality`, `/rerun` and the three sheets, a query name that isn't listed above for that route gets
-400, with a message that names the first such. Case matters, and an empty value doesn't excuse it. Other
-routes ignore a name that they don't know.
-
-To take away an engineer's role, by removal, by leaving or by making them an auditor, the query has to
-say what becomes of any working keys that they made for the factory's lines:
-- `keys=revoke` ends just those keys, together with the role.
-- `keys=keep` leaves them working. Only another engineer may choose that, and for yourself it gets 403.
-- With neither, the request gets 409 `has_keys`, whose message gives the number of keys.
-
-A refused request changes no role and no key. Where there's nothing to choose, both values are
-ignored. Any other value gets 400, even an empty one.
-
-The three sheets put a `'` before most serials, as in `'SN-000123`, so that a spreadsheet keeps them as
-text. With `serials=exact`, each serial is written just as it was posted, with only CSV's own quoting.
-**Such a sheet is for programs or for importing as text, since a spreadsheet that opens it may run its
-serials as formulas, or convert them to numbers or dates.** Any other value gets 400, even an empty one.
-
-In decisions.csv and rerun.csv, a unit's `result` is `conforming`, `defect`, `lost` or empty. A lost
-unit's `inspected_at` is when its loss was first reported.
-
-A rerun's totals give the number of `units`, and how many of those are `without_result`, which includes
-the lost ones. A total of defects that would depend on a missing result is null:
-- If `without_result` is above 0, `defects_missed` is null on both the `recorded` and the `rerun` side.
-- `assumed_conforming` counts the units that the rerun selected and that have neither a result nor a
-  loss. If that's above 0, the rerun's `defects_found` is null too.
-- The rerun's `defects_found` is also null if it selects a lost unit that the line passed. One that the
-  line pulled just adds nothing to it.
-- If the clock was set back, a rerun may select an uninspected unit from outside the period. Both of
-  its defect totals are then null, even if those two counts are 0.
-
-To go on past such a unit, the rerun still takes it as conforming, or as lost if it was reported lost.
-So its `selected`, `switches_to_fractional` and `switches_to_full`, the `different_decisions`, and
-rerun.csv's three `rerun_` columns all assume that, as does `assumed_conforming` itself. The record's
-side assumes nothing.
-
-`/rerun` has ten minutes, which is enough for some 30 million units. One that takes longer gets a 5xx,
-so ask for it in shorter periods. rerun.csv has no limit on its time, so it covers any period.
-
-The quality report covers the units that a rerun would, for periods as long, and counts toward the
-factory's two reruns. It ignores the results of units that weren't selected, since people check the
-units that they suspect.
-- `units`, `selected` and `defects_found` are as on a rerun's `recorded` side.
-- `selected_lost` is how many of the `selected` units are lost, in any mode. A lost unit that the line
-  passed doesn't count.
-- `estimated_missed` adds `one_in` − 1, by the unit's own plan, for each defect that was selected during
-  sampling or a watch run. It's capped at the number of passed units.
-- `defect_ppm` is the defects found and estimated missed, over `units`, and `outgoing_ppm` is just the
-  estimated missed, over `units`. Both are null without units.
-
-**Read the estimates beside `selected_lost`.** They rest on just the `selected` − `selected_lost` units
-that were inspected. A lost unit adds no defect, for itself or for the rest of its block, so losses can
-make `estimated_missed` and both rates too low. With 167 selected and 93 lost, 0 ppm only says that 74
-units conformed, and those may all have come before sampling began. decisions.csv shows which were lost.
-
-A forecast gives the standard CSP-2 figures:
-- `inspected_ppm` is the share of units inspected, and `outgoing_ppm` is the defect rate after that.
-- `aoql_ppm` is the greatest outgoing rate at any defect rate.
-- `least_clearance` is the smallest clearance that meets the line's limit with this `one_in` and
-  `watch_run`. It's null if there's none, or no limit.
-
-`aoql_ppm` is rounded up, and the other rates to the nearest, halves up. Within 0.001 of a rounding
-boundary, a forecast or an AOQL may go either way.
-
-A line starts without a limit. A plan meets a limit if its `aoql_ppm` is no greater. Setting a limit
-that the latest plan doesn't meet, or a plan that doesn't meet the limit, gets 409 `over_limit`, whose
-message gives both numbers, and changes nothing. Setting or lifting a limit changes no decision, and
-doesn't restart full inspection. Setting the one that's already there records nothing. A change's
-`first_position` is that of the next unit to be posted.
-
-A station sends its key as a bearer token, and the key says which line it's on.
+The station sends its key as a bearer token, and the key says which line it's on.
 
 | Route | Body or query | What it does |
 |-|-|-|
@@ -272,7 +189,9 @@ A station sends its key as a bearer token, and the key says which line it's on.
 A decision is `pull`, `pass` or `hold`. `hold` means that it isn't settled, because a result that's
 missing or hasn't been replayed yet could switch the line before that unit, so ask again. Both posts
 are safe to repeat. `POST /station/units` ignores an `Idempotency-Key` header, so a repeat gets the
-decisions as they now stand.
+decisions as they now stand. A result is final, so a different one gets 409 `different_result`.
+
+### Reporting a lost unit
 
 **If a unit is dropped or scrapped before it's inspected, report it lost,** or the line may wait for its
 result. Send `{serial, lost: true}` in place of `{serial, conforms}`, in any batch of results:
@@ -295,11 +214,151 @@ call $station "/station/units?serial=A8"
 - Nor is it a conforming unit. It doesn't count toward a watch run, and during full inspection the
   count of consecutive conforming units starts again after it.
 
-## What's proved
+### Accounts, factories and roles
 
-The replay is the background job that decides a line's units in order, a short turn at a time. A
-decision is settled once it's on record, or no result that's still to be replayed could switch the line
-before that unit.
+People get a bearer token from `POST /join` or `POST /login`, which take `{name, password}`, and end
+it with `POST /logout`. That doesn't end the keys that they've made. Whoever creates a factory is its
+first engineer. Engineers may use every route for their factory apart from a station's, and auditors
+may read.
+
+| Route | Body or query | What it does |
+|-|-|-|
+| `POST`, `GET /factories` | `{name}` | Creates a factory, or lists yours |
+| `POST`, `GET /factories/:id/people` | `{name, role}`, `keys?` | Makes an account an `engineer` or an `auditor`, or lists them |
+| `DELETE /factories/:id/people/:member` | `keys?` | Removes someone. Anyone may remove themselves |
+
+To take away an engineer's role, by removal, by leaving or by making them an auditor, the query has to
+say what becomes of any working keys that they made for the factory's lines:
+- `keys=revoke` ends just those keys, together with the role.
+- `keys=keep` leaves them working. Only another engineer may choose that, and for yourself it gets 403.
+- With neither, the request gets 409 `has_keys`, whose message gives the number of keys.
+
+A refused request changes no role and no key. Where there's nothing to choose, both values are
+ignored. Any other value gets 400, even an empty one.
+
+### Lines and plans
+
+| Route | Body or query | What it does |
+|-|-|-|
+| `POST`, `GET /factories/:id/lines` | `{name, plan, seed?}` | Creates a line, or lists them |
+| `GET /lines/:id` | | Shows its plan, that plan's `aoql_ppm`, its `limit_ppm`, seed, mode, progress and the unit that it's `waiting_for` |
+| `PUT /lines/:id/plan` | `{clearance, one_in, watch_run}` | Sets the plan, from the next unit on |
+| `GET /lines/:id/plans` | | Lists its plans, and who set each |
+
+A plan's three counts are each from 1 to 1,000,000. A line's seed is from 0 to 999,999,999,999,999, and
+is random unless you give one.
+
+### Forecasts and quality limits
+
+| Route | Body or query | What it does |
+|-|-|-|
+| `GET /lines/:id/forecast` | `clearance`, `one_in`, `watch_run`, `defect_ppm` | What any plan would do at a defect rate from 0 to 1,000,000 |
+| `PUT /lines/:id/quality_limit` | `{limit_ppm}` | Sets the limit, from 1 to 1,000,000, or lifts it with null |
+| `GET /lines/:id/quality_limits` | | Lists each change of limit, oldest first: `limit_ppm`, `first_position`, `set_at` and `set_by` |
+
+A forecast gives the standard CSP-2 figures:
+- `inspected_ppm` is the share of units inspected, and `outgoing_ppm` is the defect rate after that.
+- `aoql_ppm` is the greatest outgoing rate at any defect rate.
+- `least_clearance` is the smallest clearance that meets the line's limit with this `one_in` and
+  `watch_run`. It's null if there's none, or no limit.
+
+`aoql_ppm` is rounded up, and the other rates to the nearest, halves up. Within 0.001 of a rounding
+boundary, a forecast or an AOQL may go either way.
+
+A line starts without a limit. A plan meets a limit if its `aoql_ppm` is no greater. Setting a limit
+that the latest plan doesn't meet, or a plan that doesn't meet the limit, gets 409 `over_limit`, whose
+message gives both numbers, and changes nothing. Setting or lifting a limit changes no decision, and
+doesn't restart full inspection. Setting the one that's already there records nothing. A change's
+`first_position` is that of the next unit to be posted.
+
+A limit binds only the latest plan. Units that were posted under an earlier one are still decided by
+that, even if it doesn't meet the limit.
+
+### Asking for a period
+
+The sheets, reruns and quality reports cover a line's whole record, unless you give `from` or `to`. A
+period includes `from` but not `to`. A unit's time is when the server received it, and a switch is in
+the period of the unit that it goes with.
+
+On `/quality`, `/rerun` and the three sheets, a query name that isn't listed below for that route gets
+400, with a message that names the first such. Case matters, and an empty value doesn't excuse it. Other
+routes ignore a name that they don't know.
+
+### Sheets
+
+| Route | Body or query | What it does |
+|-|-|-|
+| `GET /lines/:id/decisions.csv` | `from?`, `to?`, `serials?` | Each unit's decision and result |
+| `GET /lines/:id/switches.csv` | `from?`, `to?`, `serials?` | Each switch, and its reason: `cleared`, `second_defect` or `plan_changed` |
+
+A third sheet, rerun.csv, is described under Reruns.
+
+The three sheets put a `'` before most serials, as in `'SN-000123`, so that a spreadsheet keeps them as
+text. With `serials=exact`, each serial is written just as it was posted, with only CSV's own quoting.
+**Such a sheet is for programs or for importing as text, since a spreadsheet that opens it may run its
+serials as formulas, or convert them to numbers or dates.** Any other value gets 400, even an empty one.
+
+In decisions.csv and rerun.csv, a unit's `result` is `conforming`, `defect`, `lost` or empty. A lost
+unit's `inspected_at` is when its loss was first reported.
+
+### Reruns
+
+| Route | Body or query | What it does |
+|-|-|-|
+| `GET /lines/:id/rerun` | `clearance`, `one_in`, `watch_run`, `from?`, `to?` | Totals for these settings, beside the record's |
+| `GET /lines/:id/rerun.csv` | the same, and `serials?` | The same comparison, unit by unit |
+
+A rerun covers the period's units that had been replayed when it began, as if its plan had been set at
+the first of them. So the line's own settings carry on from where it stood and repeat the record until
+its next change of plan, and other settings begin with full inspection.
+
+A rerun's totals give the number of `units`, and how many of those are `without_result`, which includes
+the lost ones. A total of defects that would depend on a missing result is null:
+- If `without_result` is above 0, `defects_missed` is null on both the `recorded` and the `rerun` side.
+- `assumed_conforming` counts the units that the rerun selected and that have neither a result nor a
+  loss. If that's above 0, the rerun's `defects_found` is null too.
+- The rerun's `defects_found` is also null if it selects a lost unit that the line passed. One that the
+  line pulled just adds nothing to it.
+- If the clock was set back, a rerun may select an uninspected unit from outside the period. Both of
+  its defect totals are then null, even if those two counts are 0.
+
+To go on past such a unit, the rerun still takes it as conforming, or as lost if it was reported lost.
+So its `selected`, `switches_to_fractional` and `switches_to_full`, the `different_decisions`, and
+rerun.csv's three `rerun_` columns all assume that, as does `assumed_conforming` itself. The record's
+side assumes nothing.
+
+`/rerun` has ten minutes, which is enough for some 30 million units. One that takes longer gets a 5xx,
+so ask for it in shorter periods. rerun.csv has no limit on its time, so it covers any period.
+
+A factory may have two reruns or quality reports going at once, and a third of either gets 429. A slow
+download of rerun.csv keeps one of the two for as long as it lasts.
+
+### Quality reports
+
+| Route | Body or query | What it does |
+|-|-|-|
+| `GET /lines/:id/quality` | `from?`, `to?` | Estimates the quality of what the line made and let through |
+
+A quality report covers the units that a rerun would, and also has ten minutes. It ignores the results
+of units that weren't selected, since people check the units that they suspect.
+- `units`, `selected` and `defects_found` are as on a rerun's `recorded` side.
+- `selected_lost` is how many of the `selected` units are lost, in any mode. A lost unit that the line
+  passed doesn't count.
+- `estimated_missed` adds `one_in` − 1, by the unit's own plan, for each defect that was selected during
+  sampling or a watch run. It's capped at the number of passed units.
+- `defect_ppm` is the defects found and estimated missed, over `units`, and `outgoing_ppm` is just the
+  estimated missed, over `units`. Both are null without units.
+
+**Read the estimates beside `selected_lost`.** They rest on just the `selected` − `selected_lost` units
+that were inspected. A lost unit adds no defect, for itself or for the rest of its block, so losses can
+make `estimated_missed` and both rates too low. With 167 selected and 93 lost, 0 ppm only says that 74
+units conformed, and those may all have come before sampling began. decisions.csv shows which were lost.
+
+## What's proved, and what's only tested
+
+`stet prove --thorough` checks the proofs, and `stet test --thorough --scripts` runs the tests.
+
+### Proved
 
 These are proved of the code that decides a line's next unit, for every plan, seed, result and loss:
 - During full inspection every unit is selected, and sampling begins exactly when the last
@@ -356,7 +415,9 @@ And these are proved of single functions:
 - The permission check passes an engineer of the factory, an auditor who only reads, and nobody else.
   Its refusal tells a stranger nothing, not even whether the factory or line exists.
 
-**Where the proofs stop.** They take the store's word for what it saves and reads, and say nothing of
+### Where the proofs stop
+
+The proofs take the store's word for what it saves and reads, and say nothing of
 a call that panics, which saves nothing. Those about saved data start from an empty server, so they
 don't cover data that an earlier release saved, or files that were edited by hand. They don't show that
 a post is accepted, that what's saved is what was posted, or that a long rerun finishes. They end before
@@ -366,19 +427,24 @@ For reruns and quality reports, each step is proved, but joining the steps is on
 finding the period's units, taking each once and in order, and carrying what a rerun did with each
 into its totals.
 
-**Checked on every write, but not proved:** only a factory's own stations post its units, results and
-losses, and the quotas. The proved rules about positions, about what never changes, about engineers
-and about limits are checked on every write too.
+### Checked on every write
 
-**Only tested:**
+Two rules are checked on every write, but aren't proved: only a factory's own stations post its units,
+results and losses, and nobody goes over the quotas of factories, people and lines. The proved rules
+about positions, about what never changes, about engineers and about limits are checked on every write too.
+
+### Only tested
+
+The tests check these things, and no proof covers them:
 - that posts are saved as they were sent, and survive crashes, power failures and a full disk
 - which entries are refused, and the `conforms` and `lost` that a station is shown
-- that results from before losses could be reported are read as they were saved, and that a line with
-  no lost units gets the same decisions and figures as it did then
+- that results from before losses could be reported are read as they were saved, and that a seed
+  selects the same units as it did in earlier releases
 - that a marked line gets its turn, that turns are short, and that factories take fair turns
 - that a decision counts as settled as soon as no result could switch the line before it, and that a
   reply is about the units that were asked for, and leaves out no posted one
 - that a repeated post of units gets a fresh reply, even with an `Idempotency-Key`
+- that logging in needs the password, and that logging out ends the token
 - that the choice within a block is even
 - that each route makes its permission check, and that no reply to another factory depends on a
   line's existence, units or plans. Timing isn't tested
@@ -392,6 +458,8 @@ and about limits are checked on every write too.
 - that a download or a quality report has no holes if the replay is under way, and that its memory
   doesn't grow with the period
 - that `/rerun` and rerun.csv cover 28 million units. That's slow/long_rerun.stet, which is run by hand
+
+## Speed
 
 On a four-core machine it took in and replayed about 10,000 units a second with their results. With 28
 million units, `/rerun` took 14 seconds, rerun.csv up to 35, decisions.csv 71 and a quality report up to 87.
